@@ -1,0 +1,32 @@
+// Toothed wheels, and how two of them touch.
+import ./ratio { Teeth }
+
+pub type Coordinate = Int where -10_000 <= it <= 10_000
+pub data Point { x: Coordinate, y: Coordinate }
+
+pub fn Point.is_within(self, distance: Int, other: Point) -> Bool {
+  (across, down) = (@x - other.x, @y - other.y)
+  across * across + down * down < distance * distance
+}
+
+// Oak wheels lie low and brass ones ride above them, so each meshes only with its own kind.
+pub type Material = oak | brass
+
+// Wheels at the same point are fixed to the same shaft.
+pub data Wheel { at: Point, teeth: Teeth, material: Material = :oak }
+
+// The donkey walks inside this one, and everything else is driven from its rim.
+pub const great_wheel = Wheel { at: Point { x: 600, y: 390 }, teeth: 60 }
+
+// How far from a perfect fit two wheels may be, and still mesh.
+const play = 2
+
+// All teeth are the same size, so a wheel's radius follows from their number.
+pub fn Wheel.radius(self) -> Int { @teeth * 2 }
+
+pub fn Wheel.meshes_with(self, other: Wheel) -> Bool {
+  reach = @radius() + other.radius()
+  @material == other.material
+    and @at.is_within(reach + play, other.at)
+    and not @at.is_within(reach - play, other.at)
+}
