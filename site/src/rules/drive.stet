@@ -1,0 +1,138 @@
+// The donkey and the axle: how he slows under strain, when he rests, and where his energy goes.
+//
+// Everything is in whole numbers, so that no energy can appear through rounding. A pace is in
+// ten-thousandths of a turn a minute. Pulls and loads are as they're felt at the donkey's axle.
+
+pub const ticks_a_second = 10
+pub const ticks_a_minute = 60 * ticks_a_second
+pub const one_rpm = 10_000
+
+// With nothing to pull he walks at this pace, and each unit of pull takes one unit off it.
+pub const free_pace = 6 * one_rpm
+
+// He can keep this pull up all day, at four turns a minute.
+pub const full_pull = 20_000
+const hardest_heave = 30_000
+
+// He struggles with too great a load for two seconds, and then rests for six.
+pub const patience = 2 * ticks_a_second
+pub const rest_ticks = 6 * ticks_a_second
+
+// A tick's stride is the sum of the paces at its two ends, and energy is pull times stride.
+pub const lap = 2 * one_rpm * ticks_a_minute
+
+// One donkey power is 250 watts, which he gives at his full pull.
+pub const joule = full_pull * 2 * (free_pace - full_pull) * ticks_a_second / 250
+
+pub type Amount = Int where it >= 0
+pub type Pace = Int where 0 <= it <= free_pace
+pub type Inertia = Int where it >= 1
+
+// The inertia of the works when they have no flywheel.
+pub const bare_inertia = 3
+
+pub data Load { machines: Amount = 0, friction: Amount = 0 }
+
+pub fn Load.total(self) -> Int { @machines + @friction }
+
+pub type Drive {
+  pub readonly pace: Pace = 0,
+  pub readonly inertia: Inertia = bare_inertia,
+  pub readonly stride: Amount = 0,
+  pub readonly walked: Amount = 0,
+  pub readonly fatigue: Amount = 0,
+  pub readonly rest_left: Amount = 0,
+  pub readonly supplied: Amount = 0,
+  pub readonly to_machines: Amount = 0,
+  pub readonly to_friction: Amount = 0,
+}
+  // All the energy that's been used, or is still in the spinning wheels, came from the donkey.
+  claim @to_machines + @to_friction + @inertia * @pace * @pace <= @supplied
+  claim if @rest_left > 0 { @pace == 0 }
+  claim @fatigue < patience and @rest_left <= rest_ticks
+
+pub proof fn machines_never_use_more_than_was_supplied(drive: Drive) {
+  claim drive.to_machines <= drive.supplied
+}
+
+pub fn Drive.new() -> Drive { Drive {} }
+
+pub fn Drive.is_resting(self) -> Bool { @rest_left > 0 }
+
+pub fn Drive.stored(self) -> Int { @inertia * @pace * @pace }
+
+pub fn Drive.pull(self) -> Int {
+  if @is_resting() { 0 } else { min(free_pace - @pace, hardest_heave) }
+}
+
+// A heavy load doesn't overload him for as long as a flywheel keeps his pace up.
+pub fn Drive.is_overloaded_by(self, load: Load) -> Bool {
+  claim result == (not @is_resting() and load.total() > full_pull and @pace < 4 * one_rpm)
+
+  load.total() > full_pull and @pull() > full_pull
+}
+
+pub fn Drive.tick(edit self, load: Load) {
+  // Each overloaded tick brings a rest nearer, and nothing else brings one on.
+  claim if old @is_overloaded_by(load) {
+    @rest_left == rest_ticks or @fatigue == old @fatigue + 1
+  } else {
+    @rest_left == max(old @rest_left - 1, 0)
+  }
+
+  claim if old @is_resting() { @stride == 0 and @supplied == old @supplied }
+
+  // He's credited with just the work that he does, and the machines are charged for all of theirs.
+  claim @supplied == old @supplied + old @pull() * @stride
+  claim @to_machines == old @to_machines + load.machines * @stride
+  claim @walked == old @walked + @stride
+
+  if @is_resting() {
+    @rest_left -= 1
+    @stride = 0
+    return
+  }
+
+  is_overloaded = @is_overloaded_by(load)
+  @walk(load)
+  if not is_overloaded {
+    @fatigue = max(@fatigue - 1, 0)
+  } else if @fatigue + 1 < patience {
+    @fatigue += 1
+  } else {
+    @pace = 0
+    @fatigue = 0
+    @rest_left = rest_ticks
+  }
+}
+
+fn Drive.walk(edit self, load: Load) {
+  pull = @pull()
+
+  // Rounding down loses a little energy, where rounding up would make some.
+  pace = @pace + (pull - load.total()).floor_div(@inertia)
+  proof speeding_up_is_paid_for(@pace, pace, @inertia, pull - load.total())
+  @stride = if pace < 0 { 0 } else { @pace + pace }
+  @pace = max(pace, 0)
+  @walked += @stride
+  @supplied += pull * @stride
+  @to_machines += load.machines * @stride
+  @to_friction += load.friction * @stride
+}
+
+// The wheels gain no more energy than the spare pull does work over the stride.
+proof fn speeding_up_is_paid_for(from: Int, to: Int, inertia: Int, spare_pull: Int) {
+  require inertia * (to - from) <= spare_pull
+  claim if from + to >= 0 {
+    inertia * to * to <= inertia * from * from + spare_pull * (from + to)
+  }
+}
+
+// A new flywheel has to be brought up to speed, so it slows the axle. One that's taken off takes
+// its energy with it.
+pub fn Drive.set_inertia(edit self, inertia: Inertia) {
+  claim @supplied == old @supplied and @rest_left == old @rest_left and @fatigue == old @fatigue
+
+  if inertia > @inertia { @pace = @pace * @inertia / inertia }
+  @inertia = inertia
+}
