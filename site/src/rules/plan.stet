@@ -1,0 +1,87 @@
+// A list of what the owner has bought and where it goes. A plan may be one that can't be built.
+import ./village { Beat, Machine, beat_count }
+import ./wheel { Point, Wheel }
+
+pub const shaft_price = 2
+pub const clutch_price = 40
+pub const cam_price = 80
+pub const flywheel_price = 600
+
+// How a machine is joined to its shaft. A cam works the clutch, and has a lobe for each beat on
+// which that's to be in.
+pub type Coupling = fixed | clutch(is_in: Bool) | cam(lobes: [Bool; beat_count])
+
+pub fn Coupling.is_in(self, beat: Beat) -> Bool {
+  match self {
+    :fixed => true
+    :clutch(is_in) => is_in
+    :cam(lobes) => lobes[beat]
+  }
+}
+
+pub fn Coupling.price(self) -> Int {
+  match self {
+    :fixed => 0
+    :clutch(_) => clutch_price
+    :cam(_) => clutch_price + cam_price
+  }
+}
+
+pub data Plan {
+  wheels: List<Wheel> = [],
+  flywheels: List<Point> = [],
+  couplings: Map<Machine, Coupling> = Map(),
+}
+
+pub type Change =
+  | add_wheel(Wheel)
+  | remove_wheel(Wheel)
+  | add_flywheel(Point)
+  | remove_flywheel(Point)
+  | couple(Machine, Coupling)
+
+pub fn Plan.after(self, change: Change) -> Plan {
+  var plan = self
+  match change {
+    :add_wheel(wheel) => plan.wheels.push(wheel)
+    :remove_wheel(wheel) => {
+      plan.wheels.retain(other => other != wheel)
+
+      // A shaft goes with its last wheel, and takes its flywheel along.
+      if not plan.has_shaft(wheel.at) { plan.flywheels.retain(at => at != wheel.at) }
+    }
+    :add_flywheel(at) => plan.flywheels.push(at)
+    :remove_flywheel(at) => plan.flywheels.retain(other => other != at)
+    :couple(machine, coupling) => plan.couplings[machine] = coupling
+  }
+
+  plan
+}
+
+pub fn Plan.has_shaft(self, at: Point) -> Bool { @wheels.any(wheel => wheel.at == at) }
+
+pub fn Plan.shafts(self) -> List<Point> {
+  var shafts = List<Point>()
+  for wheel in @wheels {
+    if not shafts.has(wheel.at) { shafts.push(wheel.at) }
+  }
+
+  shafts
+}
+
+pub fn Plan.coupling(self, machine: Machine) -> Coupling { @couplings.get(machine) else :fixed }
+
+pub fn wheel_price(wheel: Wheel) -> Int {
+  match wheel.material {
+    :oak => 2 + wheel.teeth / 4
+    :brass => 10 + wheel.teeth
+  }
+}
+
+// Everything sells for what it cost, so a change costs the difference between two of these.
+pub fn Plan.price(self) -> Int {
+  @wheels.sum(wheel_price)
+    + @shafts().sum(at => village.machine_at(at)?.shaft_price else shaft_price)
+    + @flywheels.size * flywheel_price
+    + @couplings.values().sum(coupling => coupling.price())
+}

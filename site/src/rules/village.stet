@@ -1,0 +1,51 @@
+// The village green, and the machines that stand round it.
+import ./wheel { Coordinate, Point }
+
+pub const width = 1200
+pub const height = 780
+
+// A lap of the donkey's track is divided into this many beats, by which the cams keep time.
+pub const beat_count = 6
+pub type Beat = Int where 0 <= it < beat_count
+
+// - `strain` is the percent of the donkey's pull that a machine takes, if it's geared to turn at
+//   `best_rpm` while he walks at five turns a minute.
+// - `beats` is how many beats of each lap it needs, to keep up with its orders.
+// - `takings` is the most coins that those orders bring in a minute.
+pub table Machine | title: Str | best_rpm: Int | strain: Int | beats: Int | takings: Int
+    | shaft_price: Int {
+  mill     | "Millstone" | 15 | 40  | 2 | 60    | 5
+  press    | "Oil press" | 7  | 45  | 1 | 150   | 40
+  saw      | "Saw"       | 50 | 40  | 2 | 360   | 250
+  loom     | "Loom"      | 24 | 20  | 3 | 700   | 1_000
+  clock    | "Clock"     | 1  | 4   | 6 | 1_200 | 3_000
+  forge    | "Forge"     | 35 | 130 | 1 | 2_500 | 7_500
+  carousel | "Carousel"  | 3  | 30  | 2 | 5_000 | 20_000
+}
+
+fn point(x: Coordinate, y: Coordinate) -> Point { Point { x, y } }
+
+// Where a machine's shaft goes. A wheel that's put there drives the machine.
+pub table post(machine: Machine) -> Point {
+  :mill     => point(378, 340)
+  :press    => point(850, 420)
+  :saw      => point(850, 170)
+  :loom     => point(560, 665)
+  :clock    => point(500, 115)
+  :forge    => point(900, 655)
+  :carousel => point(290, 560)
+}
+
+pub const house_radius = 62
+
+pub table house(machine: Machine) -> Point {
+  :mill     => point(225, 285)
+  :press    => point(1030, 400)
+  :saw      => point(1000, 125)
+  :loom     => point(420, 690)
+  :clock    => point(355, 110)
+  :forge    => point(1050, 660)
+  :carousel => point(120, 560)
+}
+
+pub fn machine_at(at: Point) -> Machine? { Machine.all.first_where(machine => post(machine) == at) }
