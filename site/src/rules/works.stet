@@ -1,0 +1,102 @@
+// A plan that has been checked and built, and what it takes to turn it.
+import ./drive { Amount, Inertia, Load }
+import ./plan { Plan }
+import ./ratio { Ratio }
+import ./room { Obstacle }
+import ./train { Fault, Train }
+import ./village { Beat, Machine }
+import ./wheel { Point, great_wheel }
+
+pub const top_ratio = 40
+
+// The pace at which a machine's `strain` is given, in turns a minute.
+pub const usual_rpm = 5
+
+// Each wheel and flywheel drags a little on its bearings, and more the faster it's geared.
+const bearing_drag = 60
+const speed_drag = 20
+
+pub type Refusal =
+  | no_room(Obstacle)
+  | jammed
+  | too_intricate
+  | too_fast
+  | flywheel_without_shaft
+  | second_flywheel
+  | too_dear(short_by: Int)
+
+pub type Works {
+  pub readonly plan: Plan,
+  pub readonly train: Train,
+  pub readonly friction: Amount,
+  pub readonly inertia: Inertia,
+  machine_ratios: List<Ratio?>,
+}
+  // The train's rules cover every wheel that's been bought.
+  claim @train.wheels == [great_wheel] + @plan.wheels
+
+pub fn Works.new(plan: Plan) -> Works {
+  claim if succeeds { identical(result.plan, plan) }
+
+  if room.first_obstacle(plan.wheels) is some(obstacle) { fail Refusal.no_room(obstacle) }
+  for index, at in plan.flywheels {
+    if not plan.has_shaft(at) { fail Refusal.flywheel_without_shaft }
+    if plan.flywheels[..index].has(at) { fail Refusal.second_flywheel }
+  }
+
+  train = Train([great_wheel] + plan.wheels) catch fault {
+    fail if fault == Fault.jammed { Refusal.jammed } else { Refusal.too_intricate }
+  }
+
+  wheels = plan.wheels.filter_map(wheel => shaft_ratio(train, wheel.at))
+  flywheels = plan.flywheels.filter_map(at => shaft_ratio(train, at))
+  if wheels.any(ratio => ratio.turns > top_ratio * ratio.per) { fail Refusal.too_fast }
+
+  Works {
+    plan,
+    friction: (wheels + flywheels).sum(ratio => bearing_drag + ratio.scale(speed_drag)),
+    inertia: drive.bare_inertia + flywheels.sum(flywheel_inertia),
+    machine_ratios: Machine.all.map(machine => shaft_ratio(train, village.post(machine))),
+    train,
+  }
+}
+
+pub fn Works.bare() -> Works {
+  Works(Plan {}) catch _ { panic("the great wheel can always turn alone") }
+}
+
+fn shaft_ratio(train: Train, at: Point) -> Ratio? {
+  train.ratio(try train.wheels.find_where(wheel => wheel.at == at))
+}
+
+// A flywheel that spins twice as fast holds four times the energy.
+fn flywheel_inertia(ratio: Ratio) -> Int {
+  (ratio.turns * ratio.turns).ceil_div(2 * ratio.per * ratio.per)
+}
+
+// These two are none for a shaft that the donkey doesn't turn.
+pub fn Works.ratio_at(self, at: Point) -> Ratio? { shaft_ratio(@train, at) }
+pub fn Works.ratio_of(self, machine: Machine) -> Ratio? { @machine_ratios[Int(machine)] }
+
+pub fn Works.drives(self, machine: Machine) -> Bool { @ratio_of(machine) is not none }
+
+// What a machine adds to the load while its clutch is in. Gearing it up to twice the speed makes it
+// twice as hard to pull.
+pub fn Works.load_of(self, machine: Machine) -> Int {
+  ratio = @ratio_of(machine) else return 0
+  ratio.scale(drive.full_pull * machine.strain / 100 * usual_rpm) / machine.best_rpm
+}
+
+pub fn Works.load(self, beat: Beat) -> Load {
+  machines = Machine.all.sum(machine => {
+    if @plan.coupling(machine).is_in(beat) { @load_of(machine) } else { 0 }
+  })
+
+  Load { machines, friction: @friction }
+}
+
+// A machine's speed, in the same units as the pace.
+pub fn Works.speed_of(self, machine: Machine, beat: Beat, pace: drive.Pace) -> Amount {
+  ratio = @ratio_of(machine) else return 0
+  if @plan.coupling(machine).is_in(beat) { ratio.scale(pace) } else { 0 }
+}

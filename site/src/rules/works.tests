@@ -1,0 +1,46 @@
+import ./samples { brass, oak, to_mill, to_press, to_saw }
+
+test "each machine turns at the ratio of its wheels" {
+  works = Works(Plan { wheels: to_mill + to_press + to_saw })
+  ratios = Machine.all.map(machine => works.ratio_of(machine)?.label() else "-")
+  expect ratios == ["×3", "×3/2", "×10", "-", "-", "-", "-"]
+  expect works.speed_of(:saw, 0, 45_000) == 450_000
+}
+
+test "the millstone takes two fifths of his pull, and each wheel adds friction" {
+  expect Works(Plan { wheels: to_mill }).load(0) == Load { machines: 8_000, friction: 240 }
+  expect Works(Plan { wheels: to_mill + [oak(12, 744, 390)] }).friction == 240 + 160
+}
+
+test "wheels that he doesn't turn cost him nothing" {
+  plan = Plan { wheels: [to_mill[0]], flywheels: [to_mill[0].at] }
+  expect Works(plan).load(0) == Load {} and Works(plan).inertia == 3
+}
+
+test "a cam loads him only on its lobes, but its wheels rub all the time" {
+  lobes = [false, true, false, false, true, false]
+  works = Works(Plan { wheels: to_mill }.after(:couple(:mill, :cam(lobes))))
+  expect List.filled_by(6, beat => works.load(beat).total()) == [240, 8240, 240, 240, 8240, 240]
+  expect works.speed_of(:mill, 0, 50_000) == 0 and works.speed_of(:mill, 1, 50_000) == 150_000
+}
+
+test "a flywheel counts by the square of its shaft's speed" {
+  expect Works(Plan { wheels: to_saw, flywheels: [to_saw[1].at] }).inertia == 3 + 13
+  expect Works(Plan { wheels: to_saw, flywheels: [to_saw[3].at] }).inertia == 3 + 50
+}
+
+test "a flywheel needs a shaft to itself" {
+  at = to_mill[0].at
+  expect Works(Plan { flywheels: [at] }) fails Refusal.flywheel_without_shaft
+  expect Works(Plan { wheels: to_mill, flywheels: [at, at] }) fails Refusal.second_flywheel
+}
+
+test "two wheels that mesh with the great wheel and each other are refused" {
+  expect Works(Plan { wheels: [oak(20, 440, 390), oak(20, 460, 467)] }) fails Refusal.jammed
+}
+
+test "a shaft may turn 40 times as fast as the donkey, and no faster" {
+  lead = [oak(40, 800, 390), oak(8, 800, 486), brass(48, 800, 486)]
+  expect Works(Plan { wheels: lead + [brass(9, 800, 600)] }).friction > 0
+  expect Works(Plan { wheels: lead + [brass(8, 800, 598)] }) fails Refusal.too_fast
+}
