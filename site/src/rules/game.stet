@@ -1,0 +1,47 @@
+// The whole game: the works, their motion, the owner's purse and the time.
+import ./drive { Amount }
+import ./plan { Plan }
+import ./works { Refusal, Works }
+import ./workshop { Workshop, coin }
+
+const starting_coins = 30
+pub const tick_ms = 1000 / drive.ticks_a_second
+
+// The donkey goes on for this long while nobody is watching.
+pub const longest_absence = 1h
+
+pub type Game {
+  pub readonly works: Works = Works.bare(),
+  pub readonly workshop: Workshop = Workshop(),
+  pub readonly purse: Amount = starting_coins * coin,
+  pub readonly time: Moment,
+}
+
+pub fn Game.new(now: Moment) -> Game { Game { time: now } }
+
+pub fn Game.coins(self) -> Int { @purse / coin }
+
+// Replaces the works, buying the parts that are new and selling those that are left over.
+pub fn Game.rebuild(edit self, plan: Plan) {
+  claim if fails { identical(self, old self) } else { identical(@works.plan, plan) }
+  claim @purse + @works.plan.price() * coin == old @purse + old @works.plan.price() * coin
+  claim identical(@workshop, old @workshop)
+
+  works = Works(plan)
+  cost = plan.price() - @works.plan.price()
+  if cost > @coins() { fail Refusal.too_dear(cost - @coins()) }
+  @purse -= cost * coin
+  @works = works
+}
+
+pub fn Game.advance_to(edit self, now: Moment) {
+  claim @purse >= old @purse
+
+  // If the clock has been set back, the game carries on from the new time.
+  if now < @time { @time = now }
+  if now - @time > longest_absence { @time = now - longest_absence }
+
+  ticks = (now - @time).ms() / tick_ms
+  for _ in 0..ticks { @purse += @workshop.tick(@works) }
+  @time = @time + Duration.from_ms(ticks * tick_ms)
+}

@@ -1,0 +1,71 @@
+// The works in motion: the donkey turns the cams and the machines, and the machines fill orders.
+import ./drive { Amount, Drive, Load }
+import ./village { Beat, Machine, beat_count }
+import ./works { Works }
+
+// Money is counted in parts of a coin, so small that a tick's pay is always a whole number of them.
+pub const coin = drive.ticks_a_minute * beat_count * 100
+
+// Orders pile up at an idle machine for this long. After that, people take them elsewhere.
+const queue_ticks = 20 * drive.ticks_a_second
+
+// The percent of the full price that work fetches when it's done at this speed. Half the best speed
+// is as bad as double.
+pub fn quality(machine: Machine, speed: Amount) -> Int {
+  claim 0 <= result <= 100
+  claim if speed == machine.best_rpm * drive.one_rpm { result == 100 }
+  claim if speed == 0 { result == 0 }
+
+  best = machine.best_rpm * drive.one_rpm
+  miss: Amount = 8 * (speed - best) * (speed - best)
+  100 - 100 * miss / (miss + speed * best)
+}
+
+data Trade { orders: Amount = 0, earned: Amount = 0 }
+
+// Takes one tick's orders, fills what it can, and returns the pay.
+fn Trade.tick(edit self, machine: Machine, speed: Amount) -> Amount {
+  claim if speed == 0 { result == 0 }
+
+  @orders = min(@orders + machine.beats, machine.beats * queue_ticks)
+  if speed == 0 { return 0 }
+
+  filled = min(@orders, beat_count)
+  pay = filled * machine.takings * beat_count / machine.beats * quality(machine, speed)
+  @orders -= filled
+  @earned += pay
+  pay
+}
+
+pub type Workshop { pub readonly drive: Drive = Drive(), trades: Map<Machine, Trade> = Map() }
+
+pub fn Workshop.new() -> Workshop { Workshop {} }
+
+pub fn Workshop.beat(self) -> Beat { @drive.walked % drive.lap * beat_count / drive.lap }
+
+pub fn Workshop.earned_by(self, machine: Machine) -> Int { @trades.get(machine)?.earned else 0 }
+
+// How full a machine's queue is, in percent.
+pub fn Workshop.backlog(self, machine: Machine) -> Int {
+  100 * (@trades.get(machine)?.orders else 0) / (machine.beats * queue_ticks)
+}
+
+// Runs the works for one tick, and returns what they earned.
+pub fn Workshop.tick(edit self, works: Works) -> Amount {
+  beat = @beat()
+  @drive.set_inertia(works.inertia)
+  @drive.tick(works.load(beat))
+
+  var pay: Amount = 0
+  for machine in Machine.all {
+    if not works.drives(machine) { continue }
+    speed = works.speed_of(machine, beat, @drive.pace)
+    pay += @trades.get_or_insert(machine, Trade {}).tick(machine, speed)
+  }
+
+  pay
+}
+
+pub fn Workshop.turn_orders_away(edit self) {
+  for _, edit trade in @trades { trade.orders = 0 }
+}

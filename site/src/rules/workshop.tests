@@ -1,0 +1,41 @@
+import ./plan { Plan }
+import ./samples { to_mill }
+
+expect [0, 7, 14, 15, 18, 30].map(rpm => quality(:mill, rpm * 10_000)) == [0, 18, 97, 100, 79, 20]
+expect quality(:mill, 75_000) == quality(:mill, 300_000)
+
+// Returns the whole coins that were earned.
+fn Workshop.run(edit self, plan: Plan, seconds: Int) -> Int {
+  works = Works(plan)
+  var pay = 0
+  for _ in 0..seconds * 10 { pay += @tick(works) }
+  pay / coin
+}
+
+test "the millstone earns a coin a second at its best speed" {
+  var workshop = Workshop()
+  _ = workshop.run(Plan { wheels: to_mill }, 5)
+  expect workshop.run(Plan { wheels: to_mill }, 60) == 60
+}
+
+test "orders wait while the clutch is out, but only twenty seconds' worth" {
+  (idle_seconds, backlog, coins) = each((10, 50, 69), (300, 100, 79))
+  plan = Plan { wheels: to_mill }
+  var workshop = Workshop()
+  expect workshop.run(plan.after(:couple(:mill, :clutch(false))), idle_seconds) == 0
+  expect workshop.backlog(:mill) == backlog
+
+  // The millstone starts too fast, as he's been walking free, and that loses part of a coin.
+  expect workshop.run(plan, 60) == coins
+  expect workshop.backlog(:mill) == 0
+}
+
+test "the beats come round in order, once a lap" {
+  var workshop = Workshop(), beats: List<Int> = [0]
+  for _ in 0..110 {
+    _ = workshop.tick(Works.bare())
+    if beats.last() != workshop.beat() { beats.push(workshop.beat()) }
+  }
+
+  expect beats == [0, 1, 2, 3, 4, 5, 0]
+}
