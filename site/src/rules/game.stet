@@ -45,3 +45,11 @@ pub fn Game.advance_to(edit self, now: Moment) {
   for _ in 0..ticks { @purse += @workshop.tick(@works) }
   @time = @time + Duration.from_ms(ticks * tick_ms)
 }
+
+pub fn Game.is_up_to(self, now: Moment) -> Bool { 0 <= (now - @time).ms() < tick_ms }
+
+// The laps that he's walked, for drawing. It plays the latest stride out between ticks.
+pub fn Game.laps_at(self, now: Moment) -> F64 {
+  still_to_play = 1.0 - F64((now - @time).ms()) / F64(tick_ms)
+  (F64(@workshop.drive.walked) - still_to_play * F64(@workshop.drive.stride)) / F64(drive.lap)
+}

@@ -1,0 +1,71 @@
+// The parts of the picture that never change: grass, fields, a stream, trees and cottages.
+import ../rules/village
+
+const stream = "M1090-20C1080 70 1175 110 1160 230S1215 330 1220 380"
+
+const lane = "M-20 440C120 430 150 400 260 420S420 440 500 400M700 400C800 400 860 560 980 540S1150 530 1220 560"
+  + "M620 300C640 200 700 120 680-20M640 490C700 580 740 660 725 800"
+
+const trees = [
+  (590, 48), (775, 52), (820, 66), (30, 715), (78, 752), (262, 750), (1172, 745), (790, 760),
+]
+
+const olives = [(1150, 385), (1178, 445), (1140, 490), (1108, 290)]
+
+pub view Scenery() {
+  <defs>
+    <pattern id="meadow" width="190" height="150" patternUnits="userSpaceOnUse">
+      <path
+        d="M20 30l-3-6m3 6v-8m0 8l4-6M130 105l-3-6m3 6v-8m0 8l4-6M70 135l-2-5m2 5l3-6"
+        stroke="#a3ba72"
+      />
+      <path d="M95 40v.1M103 46v.1M170 70v.1M40 95v.1" stroke="#f7f3d9" stroke-width="4"/>
+    </pattern>
+    <pattern
+      id="wheat"
+      width="18"
+      height="24"
+      patternUnits="userSpaceOnUse"
+      patternTransform="rotate(-8)"
+    >
+      <path d="M9 21V6m0 5l-3-4m3 4l3-4m-3 9l-3-4m3 4l3-4" stroke="#c79d3b" stroke-width="1.3"/>
+    </pattern>
+  </defs>
+  <g stroke="none">
+    <rect width={village.width} height={village.height} fill="#b8cd87"/>
+    <ellipse cx="600" cy="390" rx="500" ry="330" fill="#c4d694"/>
+    <rect width={village.width} height={village.height} fill="url(#meadow)"/>
+    <path d="M0 0H240Q225 130 0 215Z" fill="#ecd07a"/>
+    <path d="M0 0H240Q225 130 0 215Z" fill="url(#wheat)"/>
+  </g>
+  <g fill="none">
+    <path d="M244 0Q229 133 0 219" stroke="#7d9b55" stroke-width="13" stroke-dasharray="0 10"/>
+    <path d={lane} stroke="#d9dba2" stroke-width="30"/>
+    <path d={stream} stroke="#dfe3b0" stroke-width="50"/>
+    <path d={stream} stroke="#8cc3d4" stroke-width="38"/>
+    <path d={stream} stroke="#d6eff3" stroke-width="2.5" stroke-dasharray="14 38"/>
+  </g>
+  <Cottage x={52} y={330}/>
+  <Cottage x={88} y={392}/>
+  for index, (x, y) in trees key index { <Tree x={x} y={y} leaves="#6f9a50"/> }
+  for index, (x, y) in olives key index { <Tree x={x} y={y} leaves="#93a877"/> }
+}
+
+view Tree(x: Int, y: Int, leaves: Literal) {
+  <g transform="translate({x} {y})" stroke="#4d6538">
+    <ellipse cy="14" rx="20" ry="5" fill="#0002" stroke="none"/>
+    <path d="M0 13V-6" stroke="#6b4a2b" stroke-width="6"/>
+    <path d="M-14 0a12 12 0 0 1-3-23a17 17 0 0 1 34 0a12 12 0 0 1-3 23z" fill={leaves}/>
+    <path d="M-10-12v.1M3-26v.1M12-10v.1" stroke-width="4"/>
+  </g>
+}
+
+view Cottage(x: Int, y: Int) {
+  <g transform="translate({x} {y})">
+    <ellipse cy="16" rx="36" ry="6" fill="#0002" stroke="none"/>
+    <path d="M-26 16v-28h52v28zM10-30v-10h8v10" fill="#f7ecd4"/>
+    <path d="M-32-10l10-22h44l10 22z" fill="#c9694a"/>
+    <path d="M-16 16V-1h11v17z" fill="#6b4a2b"/>
+    <path d="M6-2h11v9H6z" fill="#8cc3d4"/>
+  </g>
+}
