@@ -36,3 +36,26 @@ body { background: var(--paper); color: var(--ink) }
 
 .green text { stroke: none; text-anchor: middle }
 .beat-number { font: 700 15px var(--font-heading); fill: #a58a4e }
+.belt { stroke: #d9a465; stroke-width: 2.5; stroke-dasharray: 4 8 }
+.sign { fill: var(--gold) }
+.idle .sign { fill: var(--sheet) }
+.sign-words { font: 600 14px var(--font-sans); fill: var(--ink) }
+
+.green .caption {
+  font: 600 15px var(--font-sans);
+  fill: var(--ink);
+  stroke: #e9f0cb;
+  stroke-width: 4;
+  paint-order: stroke;
+}
+
+.takings { fill: var(--gold); stroke: #86600d }
+
+@media (prefers-reduced-motion: no-preference) {
+  .takings { animation: rise 1s ease-out infinite }
+}
+
+@keyframes rise {
+  60% { opacity: 1 }
+  to { translate: 0 -34px; opacity: 0 }
+}

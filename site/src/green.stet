@@ -3,8 +3,9 @@ import ./picture/donkey { Donkey, Track }
 import ./picture/scenery { Scenery }
 import ./picture/teeth { Spin }
 import ./picture/wheels { Cog, Flywheel, GreatCog, move_to }
-import ./rules/village
+import ./rules/village { Machine }
 import ./rules/wheel { great_wheel }
+import ./sites { Footing, House }
 import ./state
 
 pub view Green() {
@@ -16,7 +17,9 @@ pub view Green() {
   >
     <Scenery/>
     <g transform={move_to(great_wheel.at)}><Track beat={state.beat}/></g>
+    for machine in Machine.all { <Footing machine={machine}/> }
     <Gearing/>
+    for machine in Machine.all { <House machine={machine}/> }
     <g transform={move_to(great_wheel.at)}>
       <Donkey laps={state.laps} is_resting={state.is_resting} is_straining={state.is_overloaded}/>
     </g>

@@ -43,7 +43,7 @@ pub fn spins(train: Train) -> List<Spin> {
   List.filled_by(train.wheels.size, index => {
     wheel = train.wheels[index]
     rate = match train.ratio(index) {
-      some(ratio) => F64(ratio.turns * if ratio.is_reversed { -360 } else { 360 }) / F64(ratio.per)
+      some(ratio) => ratio.approximately() * if ratio.is_reversed { -360.0 } else { 360.0 }
       none => 0.0
     }
 

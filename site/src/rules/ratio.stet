@@ -30,6 +30,9 @@ pub fn Ratio.through(self, driver: Teeth, driven: Teeth) -> Ratio? {
 // Multiplies an amount by the ratio, whichever way it turns, and rounds down.
 pub fn Ratio.scale(self, amount: Int) -> Int { amount * @turns / @per }
 
+// This is only for drawing.
+pub fn Ratio.approximately(self) -> F64 { F64(@turns) / F64(@per) }
+
 pub fn Ratio.label(self) -> Text {
   if @per == 1 { "×{@turns}" } else { "×{@turns}/{@per}" }
 }

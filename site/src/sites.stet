@@ -1,0 +1,36 @@
+// Each machine's place on the green: its shaft's footing, its belt, its house and its sign.
+import ./picture/machines { Drawing }
+import ./picture/wheels { move_to }
+import ./rules/village { Machine }
+import ./state
+
+// This goes under the wheels.
+pub view Footing(machine: Machine) {
+  (post, house) = (village.post(machine), village.house(machine))
+  belt = "M{post.x} {post.y}L{house.x} {house.y + 16}"
+
+  <path d={belt} stroke="#6b4a2b" stroke-width="8"/>
+  <path d={belt} class="belt" stroke-dashoffset={state.turns_of(machine).floor_mod(1.0) * -96.0}/>
+  <g transform={move_to(post)}>
+    <circle r="15" fill="#d8d3c6"/>
+    <rect x="-4" y="-4" width="8" height="8" fill="#5d4630"/>
+    if not state.works.plan.has_shaft(post) {
+      <text class="caption" y="34">"shaft {machine.shaft_price.with_commas()}"</text>
+    }
+  </g>
+}
+
+pub view House(machine: Machine) {
+  <g
+    class="house"
+    class.idle={not state.works.drives(machine)}
+    transform={move_to(village.house(machine))}
+  >
+    <Drawing machine={machine} turns={state.turns_of(machine)}/>
+    <rect class="sign" x="-72" y="50" width="144" height="25" rx="6"/>
+    <text class="sign-words" y="68">"{machine.title} · {machine.best_rpm} rpm"</text>
+    if state.speed_of(machine) > 0 {
+      <circle class="takings {machine.name}" cx="42" cy="-66" r="8"/>
+    }
+  </g>
+}
