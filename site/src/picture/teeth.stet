@@ -57,7 +57,7 @@ fn set_angle(wheel: Wheel, angle: F64, wheels: [Wheel], edit starts: Map<Wheel, 
   starts[wheel] = angle
   for next in wheels {
     if not wheel.meshes_with(next) { continue }
-    toward = F64(next.at.y - wheel.at.y).atan2(F64(next.at.x - wheel.at.x)).to_degrees()
+    toward = wheel.at.bearing_of(next.at).to_degrees()
     rolled = ((toward - angle) * F64(wheel.teeth) - 180.0) / F64(next.teeth)
     set_angle(next, toward + 180.0 + rolled, wheels, edit starts)
   }

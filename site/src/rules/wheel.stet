@@ -4,10 +4,24 @@ import ./ratio { Teeth }
 pub type Coordinate = Int where -10_000 <= it <= 10_000
 pub data Point { x: Coordinate, y: Coordinate }
 
-pub fn Point.is_within(self, distance: Int, other: Point) -> Bool {
-  (across, down) = (@x - other.x, @y - other.y)
-  across * across + down * down < distance * distance
+pub fn Point.near(x: F64, y: F64) -> Point {
+  Point {
+    x: x.round().to_int_clamped(-10_000, 10_000),
+    y: y.round().to_int_clamped(-10_000, 10_000),
+  }
 }
+
+pub fn Point.squared_distance(self, other: Point) -> Int {
+  (across, down) = (@x - other.x, @y - other.y)
+  across * across + down * down
+}
+
+pub fn Point.is_within(self, distance: Int, other: Point) -> Bool {
+  @squared_distance(other) < distance * distance
+}
+
+// The direction of another point, in radians.
+pub fn Point.bearing_of(self, other: Point) -> F64 { F64(other.y - @y).atan2(F64(other.x - @x)) }
 
 // Oak wheels lie low and brass ones ride above them, so each meshes only with its own kind.
 pub type Material = oak | brass
