@@ -1,6 +1,8 @@
 // One Donkey Power: an idle workshop that's driven by a single donkey.
+import widgets/toasts
 import ./green { Green }
 import ./state
+import ./tray { Prospect, Tray }
 
 view Page() {
   <div class="page light">
@@ -8,6 +10,9 @@ view Page() {
       <h1>"One Donkey Power"</h1>
       <p class="purse"><strong>{state.coins.with_commas()}</strong>" coins"</p>
     </header>
-    <main class="yard"><Green/></main>
+    <main>
+      <div class="yard"><Green/><Prospect/><Tray/></div>
+    </main>
+    <toasts.ToastList/>
   </div>
 }

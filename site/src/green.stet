@@ -1,10 +1,11 @@
 // The village green, with the works turning on it.
+import ./hand
 import ./picture/donkey { Donkey, Track }
 import ./picture/scenery { Scenery }
 import ./picture/teeth { Spin }
 import ./picture/wheels { Cog, Flywheel, GreatCog, move_to }
 import ./rules/village { Machine }
-import ./rules/wheel { great_wheel }
+import ./rules/wheel { Point, great_wheel }
 import ./sites { Footing, House }
 import ./state
 
@@ -14,6 +15,9 @@ pub view Green() {
     viewBox="0 0 {village.width} {village.height}"
     role="img"
     aria-label="The village green"
+    on.pointermove={hand.aim_at(point_of(event))}
+    on.pointerleave={hand.aim_at(none)}
+    on.click={hand.use_at(point_of(event))}
   >
     <Scenery/>
     <g transform={move_to(great_wheel.at)}><Track beat={state.beat}/></g>
@@ -23,7 +27,49 @@ pub view Green() {
     <g transform={move_to(great_wheel.at)}>
       <Donkey laps={state.laps} is_resting={state.is_resting} is_straining={state.is_overloaded}/>
     </g>
+    if hand.tool != :look { <Guides/> }
+    <Ghost/>
   </svg>
+}
+
+fn point_of(event: PointerEvent) -> Point {
+  scale = F64(village.width) / event.width
+  Point.near(event.x * scale, event.y * scale)
+}
+
+// While a tool is in hand, each shaft shows its ratio, and rings mark the gaps that can be bridged.
+view Guides() {
+  for at in state.works.plan.shafts() key at {
+    ratio = state.works.ratio_at(at) else continue
+    <text class="caption ratio" x={at.x} y={at.y + 5}>{ratio.label()}</text>
+  }
+  for index, at in hand.bridges key index { <circle class="bridge" cx={at.x} cy={at.y} r="10"/> }
+}
+
+// The part that a click would add, or a ring round the one that it would sell.
+view Ghost() {
+  <g class="ghost-part" class.refused={hand.outlook is some(:refused(_))}>
+    match hand.proposal {
+      some(:add_wheel(wheel)) => <g transform={move_to(wheel.at)}>
+        <Cog wheel={wheel}/>
+        <circle class="halo" r={wheel.radius() + 7}/>
+        if hand.outlook is some(:allowed(_, some(ratio))) {
+          <text class="caption" y="5">{ratio.label()}</text>
+        }
+        if hand.outlook == some(:refused(:jammed)) { <text class="caption" y="5">"Jam!"</text> }
+      </g>
+      some(:add_flywheel(at)) => <g transform={move_to(at)}>
+        <Flywheel/><circle class="halo" r="38"/>
+      </g>
+      some(:remove_wheel(wheel)) => <circle
+        class="halo sold"
+        transform={move_to(wheel.at)}
+        r={wheel.radius() + 7}
+      />
+      some(:remove_flywheel(at)) => <circle class="halo sold" transform={move_to(at)} r="38"/>
+      else => {}
+    }
+  </g>
 }
 
 view Gearing() {

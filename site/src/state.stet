@@ -1,6 +1,9 @@
 // The game that's being played, and the clock that moves it.
+import widgets/toasts
 import ./rules/game { Game }
+import ./rules/plan { Change }
 import ./rules/village { Machine }
+import ./wording
 
 var current = Game(Clock.now())
 
@@ -20,6 +23,16 @@ pub live is_overloaded = @workshop.drive.is_overloaded_by(@works.load(@beat))
 pub fn turns_of(machine: Machine) -> F64 { @machine_turns.get(machine) else 0.0 }
 
 pub fn speed_of(machine: Machine) -> Int { @works.speed_of(machine, @beat, @workshop.drive.pace) }
+
+// If the change is refused, this says why and returns false.
+pub fn make(change: Change) -> ignorable Bool {
+  @current.rebuild(@works.plan.after(change)) catch why {
+    toasts.show(wording.refusal(why), kind: :warning)
+    return false
+  }
+
+  true
+}
 
 task keep_time {
   loop {

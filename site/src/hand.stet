@@ -1,0 +1,79 @@
+// What the owner is holding, where it's aimed, and what a click there would do.
+import ./rules/plan { Change }
+import ./rules/ratio { Ratio, Teeth }
+import ./rules/snap
+import ./rules/wheel { Material, Point, Wheel, great_wheel }
+import ./rules/works { Refusal, Works }
+import ./state
+import ./wording
+
+pub type Tool = look | wheel(Teeth) | flywheel | sell
+
+pub const sizes: List<Teeth> = [8, 12, 15, 20, 24, 30, 40, 48]
+
+pub var tool = Tool.look
+pub var material = Material.oak
+pub var aim: Point? = none
+
+pub live proposal: Change? = if @aim is some(at) { change_at(at) } else { none }
+pub live outlook = @proposal.map(change => outlook_for(change))
+
+pub live bridges: List<Point> = match @tool {
+  :wheel(teeth) => snap.bridges(state.works, wheel_of(teeth))
+  else => []
+}
+
+// A change's `ratio` is that of the shaft that it adds a part to, if that would turn.
+pub type Outlook = allowed(cost: Int, ratio: Ratio?) | refused(Refusal)
+
+// Choosing the tool that's already in hand puts it down.
+pub fn choose(chosen: Tool) {
+  @tool = if @tool == chosen { :look } else { chosen }
+}
+
+pub fn choose_material(chosen: Material) { @material = chosen }
+
+pub fn aim_at(at: Point?) { @aim = at }
+
+pub fn use_at(at: Point) {
+  change = change_at(at) else {
+    @aim = at
+    return
+  }
+
+  // With the aim left on a new wheel, the next one would at once be shown as in its way.
+  @aim = if state.make(change) { none } else { at }
+}
+
+pub fn wheel_of(teeth: Teeth, at: Point = great_wheel.at) -> Wheel {
+  Wheel { at, teeth, material: @material }
+}
+
+fn change_at(at: Point) -> Change? {
+  under = snap.wheel_under(state.works.plan.wheels, at)
+  match @tool {
+    :look => none
+    :wheel(teeth) =>
+      :add_wheel(wheel_of(teeth, at: snap.settle(state.works, wheel_of(teeth, at: at))))
+    :flywheel => :add_flywheel(under?.at else at)
+    :sell => {
+      sold = try under
+      if state.works.plan.flywheels.has(sold.at) {
+        :remove_flywheel(sold.at)
+      } else {
+        :remove_wheel(sold)
+      }
+    }
+  }
+}
+
+fn outlook_for(change: Change) -> Outlook {
+  changed = Works(state.works.plan.after(change)) catch why { return :refused(why) }
+  cost = changed.plan.price() - state.works.plan.price()
+  if cost > state.coins { return :refused(:too_dear(cost - state.coins)) }
+  match change {
+    :add_wheel(added) => :allowed(cost, changed.ratio_at(added.at))
+    :add_flywheel(at) => :allowed(cost, changed.ratio_at(at))
+    else => :allowed(cost, none)
+  }
+}

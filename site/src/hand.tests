@@ -1,0 +1,83 @@
+import test_tabs { css, wait }
+import ./playing { build_mill, click_at, open_game, point_at, purse, shown }
+
+with test_tabs
+
+test "two wheels set the millstone earning" {
+  tab = open_game()
+  tab.click("20 teeth")
+  point_at(tab, 385.0, 345.0)
+  expect shown(tab, ".prospect")
+    == "Buy this 20-tooth oak wheel and its shaft for 12 coins. Nothing turns it yet."
+  click_at(tab, 385.0, 345.0)
+  expect purse(tab) == "18" and tab.count(css(".part.still")) == 1
+  expect tab.count(css(".bridge")) == 2
+
+  click_at(tab, 445.0, 400.0)
+  expect purse(tab) == "9" and tab.count(css(".part.still")) == 0
+  expect shown(tab, ".ratio") == "×3 | ×3"
+  wait(10.6s)
+  expect purse(tab) == "19"
+}
+
+test "a wheel that would jam is shown as such, and refused" {
+  tab = open_game()
+  tab.click("20 teeth")
+  click_at(tab, 760.0, 390.0)
+  point_at(tab, 740.0, 460.0)
+  expect tab.is_visible("Jam!")
+  click_at(tab, 740.0, 460.0)
+  expect shown(tab, ".toast").contains("That would jam")
+  expect purse(tab) == "21" and tab.count(css(".part")) == 2
+}
+
+test "a second click on the same spot buys nothing" {
+  tab = open_game()
+  tab.click("8 teeth")
+  for _ in 0..2 { click_at(tab, 736.0, 390.0) }
+  expect purse(tab) == "24" and shown(tab, ".prospect") == "Another wheel is in the way."
+}
+
+test "a part that's too dear says how many coins are missing" {
+  tab = open_game()
+  tab.click("40 teeth")
+  click_at(tab, 850.0, 420.0)
+  expect shown(tab, ".prospect") == "You're 22 coins short." and purse(tab) == "30"
+}
+
+test "a brass wheel shares an oak wheel's shaft, and each sells for what it cost" {
+  tab = open_game()
+  tab.click("20 teeth")
+  click_at(tab, 760.0, 390.0)
+  tab.click("Brass")
+  tab.click("8 teeth")
+  point_at(tab, 765.0, 390.0)
+  expect shown(tab, ".prospect")
+    == "Buy this 8-tooth brass wheel for 18 coins. It turns at ×3 the donkey's pace."
+  click_at(tab, 765.0, 390.0)
+  expect purse(tab) == "3"
+
+  tab.click("Sell")
+  point_at(tab, 795.0, 390.0)
+  expect shown(tab, ".prospect") == "Sell this 20-tooth oak wheel for 7 coins."
+  click_at(tab, 795.0, 390.0)
+  click_at(tab, 760.0, 390.0)
+  expect purse(tab) == "30"
+}
+
+test "the great wheel can't be sold" {
+  tab = open_game()
+  tab.click("Sell")
+  click_at(tab, 600.0, 390.0)
+  expect purse(tab) == "30" and tab.count(css(".part")) == 1
+}
+
+test "with the wheel put down, a click only inspects" {
+  tab = open_game()
+  build_mill(tab)
+  tab.click("20 teeth")
+  click_at(tab, 370.0, 330.0)
+  expect shown(tab, ".prospect")
+    == "This is the 20-tooth oak wheel. It turns at ×3 the donkey's pace."
+  expect tab.count(css(".part")) == 3
+}

@@ -1,0 +1,28 @@
+// Steps that several page tests take.
+import test_tabs { BrowserTab, css, open_tab }
+
+// With few frames, a long wait is quick. The game keeps the same time at any rate.
+pub fn open_game() -> BrowserTab {
+  tab = open_tab("/")
+  tab.resize(1440, 900)
+  tab.set_frame_rate(5)
+  tab
+}
+
+pub fn point_at(tab: BrowserTab, x: F64, y: F64) { tab.point_at(css(".green"), x, y) }
+
+pub fn click_at(tab: BrowserTab, x: F64, y: F64) {
+  point_at(tab, x, y)
+  tab.pointer_down()
+  tab.pointer_up()
+}
+
+pub fn build_mill(tab: BrowserTab) {
+  tab.click("20 teeth")
+  click_at(tab, 378.0, 340.0)
+  click_at(tab, 440.0, 390.0)
+}
+
+pub fn shown(tab: BrowserTab, selector: Str) -> Text { tab.texts(css(selector)).join(" | ") }
+
+pub fn purse(tab: BrowserTab) -> Text { shown(tab, ".purse strong") }

@@ -1,0 +1,36 @@
+// Puts the game's numbers and refusals into words.
+import ./rules/drive
+import ./rules/room { Obstacle }
+import ./rules/wheel { Wheel }
+import ./rules/works { Refusal, top_ratio }
+
+pub fn coins(count: Int) -> Text {
+  if count == 1 { "1 coin" } else { "{count.with_commas()} coins" }
+}
+
+pub fn rpm(speed: Int) -> Text { "{(F64(speed) / F64(drive.one_rpm)).to_fixed(1)} rpm" }
+
+pub fn wheel_name(wheel: Wheel) -> Text { "{wheel.teeth}-tooth {wheel.material.name} wheel" }
+
+pub fn refusal(why: Refusal) -> Text {
+  match why {
+    :no_room(what) => obstacle(what)
+    :jammed => "That would jam: it closes a loop that turns a wheel two ways at once."
+    :too_intricate => "That train has too many stages to keep exact."
+    :too_fast => "A shaft would fly apart at more than ×{top_ratio}."
+    :flywheel_without_shaft => "A flywheel goes on the shaft of one of your wheels."
+    :second_flywheel => "That shaft already has a flywheel."
+    :too_dear(short_by) => "You're {coins(short_by)} short."
+  }
+}
+
+fn obstacle(what: Obstacle) -> Text {
+  match what {
+    :edge => "That's over the edge of the green."
+    :donkey => "That's in the donkey's way."
+    :house(machine) => "The {machine.title.lower_ascii()} is in the way."
+    :post(machine) => "That's too near the {machine.title.lower_ascii()}'s shaft."
+    :wheel => "Another wheel is in the way."
+    :shaft => "That's too near another shaft."
+  }
+}
