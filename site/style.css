@@ -22,6 +22,7 @@ body { background: var(--paper); color: var(--ink) }
 
 .masthead { display: flex; flex-wrap: wrap; align-items: center; gap: 4px 24px; padding: 10px 0 }
 .masthead h1 { font-size: 1.6rem }
+.commands { display: flex; margin-left: auto }
 .purse strong { font: 700 1.5rem var(--font-heading); font-variant-numeric: tabular-nums lining-nums }
 
 /* The picture */

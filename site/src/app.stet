@@ -1,5 +1,8 @@
 // One Donkey Power: an idle workshop that's driven by a single donkey.
+import icons { Icon }
+import widgets/dialog
 import widgets/toasts
+import widgets/tooltips
 import ./green { Green }
 import ./state
 import ./tray { Prospect, Tray }
@@ -9,10 +12,34 @@ view Page() {
     <header class="masthead">
       <h1>"One Donkey Power"</h1>
       <p class="purse"><strong>{state.coins.with_commas()}</strong>" coins"</p>
+      <div class="commands">
+        <button
+          class="ghost icon"
+          aria-label="Start over"
+          data-tip="Start over"
+          on.click={await ask_to_start_over()}
+        >
+          <Icon name={icons.trash_2}/>
+        </button>
+      </div>
     </header>
     <main>
       <div class="yard"><Green/><Prospect/><Tray/></div>
     </main>
+    <dialog.ConfirmDialog/>
     <toasts.ToastList/>
+    <tooltips.Tooltips/>
   </div>
+}
+
+fn ask_to_start_over() {
+  detail = "You'll lose every wheel and coin. You keep the donkey."
+  if await dialog.confirm(
+    "Start over?",
+    detail: detail,
+    accept: "Clear the green",
+    is_destructive: true,
+  ) {
+    state.start_over()
+  }
 }

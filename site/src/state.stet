@@ -1,11 +1,17 @@
-// The game that's being played, and the clock that moves it.
+// The game that's being played, the clock that moves it, and its copy in the browser's storage.
+import storage
 import widgets/toasts
-import ./rules/game { Game }
+import ./rules/game { Game, Saved }
 import ./rules/plan { Change }
 import ./rules/village { Machine }
 import ./wording
 
-var current = Game(Clock.now())
+const saving_interval = 5s
+
+live slot = storage.slot<Saved?>("one-donkey-power", none, on.outside_change: follow_other_tab())
+
+var current = saved_game() else Game(Clock.now())
+var saved_at = Clock.now()
 
 // How far the donkey has walked. Every wheel's angle follows from this one number.
 pub var laps = 0.0
@@ -31,16 +37,47 @@ pub fn make(change: Change) -> ignorable Bool {
     return false
   }
 
+  save()
   true
 }
+
+pub fn start_over() {
+  @current = Game(Clock.now())
+  save()
+}
+
+fn saved_game() -> Game? { (try @slot.value).restore() }
+
+fn save() {
+  @slot.set(@current.saved())
+  @saved_at = @current.time
+}
+
+// Every tab works out the same ticks, so taking over another's game loses nothing.
+fn follow_other_tab() { @current = saved_game() else return }
 
 task keep_time {
   loop {
     _ = await Window.next_frame()
     now = Clock.now()
-    if not @current.is_up_to(now) { @current.advance_to(now) }
+    if not @current.is_up_to(now) { catch_up(now) }
     turn_to(@current.laps_at(now))
   }
+}
+
+fn catch_up(now: Moment) {
+  is_save_due = not (0s <= now - @saved_at < saving_interval)
+
+  // A tab that's been asleep may not have heard yet what another has saved.
+  if is_save_due { @slot.read_again() }
+
+  (was_away, coins_before) = (now - @current.time > 1m, @coins)
+  @current.advance_to(now)
+  if was_away and @coins > coins_before {
+    toasts.show("While you were away, he earned {wording.coins(@coins - coins_before)}.")
+  }
+
+  if is_save_due { save() }
 }
 
 fn turn_to(walked: F64) {

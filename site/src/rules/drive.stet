@@ -2,6 +2,7 @@
 //
 // Everything is in whole numbers, so that no energy can appear through rounding. A pace is in
 // ten-thousandths of a turn a minute. Pulls and loads are as they're felt at the donkey's axle.
+import json { Json }
 
 pub const ticks_a_second = 10
 pub const ticks_a_minute = 60 * ticks_a_second
@@ -136,3 +137,5 @@ pub fn Drive.set_inertia(edit self, inertia: Inertia) {
   if inertia > @inertia { @pace = @pace * @inertia / inertia }
   @inertia = inertia
 }
+
+pub Drive is Json

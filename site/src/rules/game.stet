@@ -1,4 +1,5 @@
 // The whole game: the works, their motion, the owner's purse and the time.
+import json { Json }
 import ./drive { Amount }
 import ./plan { Plan }
 import ./works { Refusal, Works }
@@ -52,4 +53,18 @@ pub fn Game.is_up_to(self, now: Moment) -> Bool { 0 <= (now - @time).ms() < tick
 pub fn Game.laps_at(self, now: Moment) -> F64 {
   still_to_play = 1.0 - F64((now - @time).ms()) / F64(tick_ms)
   (F64(@workshop.drive.walked) - still_to_play * F64(@workshop.drive.stride)) / F64(drive.lap)
+}
+
+// Speeds and loads aren't saved. They're worked out again, so a saved plan meets the same checks as
+// a new one.
+pub data Saved { plan: Plan, workshop: Workshop, purse: Amount, time: Moment }
+pub Saved is Json
+
+pub fn Game.saved(self) -> Saved {
+  Saved { plan: @works.plan, workshop: @workshop, purse: @purse, time: @time }
+}
+
+pub fn Saved.restore(self) -> Game? {
+  works = Works(@plan) catch _ { return none }
+  Game { works, workshop: @workshop, purse: @purse, time: @time }
 }

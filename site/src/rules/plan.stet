@@ -1,4 +1,5 @@
 // A list of what the owner has bought and where it goes. A plan may be one that can't be built.
+import json { Json }
 import ./village { Beat, Machine, beat_count }
 import ./wheel { Point, Wheel }
 
@@ -85,3 +86,6 @@ pub fn Plan.price(self) -> Int {
     + @flywheels.size * flywheel_price
     + @couplings.values().sum(coupling => coupling.price())
 }
+
+pub Coupling is Json
+pub Plan is Json

@@ -1,4 +1,5 @@
 // The village green, and the machines that stand round it.
+import json { Json }
 import ./wheel { Coordinate, Point }
 
 pub const width = 1200
@@ -49,3 +50,5 @@ pub table house(machine: Machine) -> Point {
 }
 
 pub fn machine_at(at: Point) -> Machine? { Machine.all.first_where(machine => post(machine) == at) }
+
+pub Machine is Json

@@ -1,4 +1,5 @@
 // Toothed wheels, and how two of them touch.
+import json { Json }
 import ./ratio { Teeth }
 
 pub type Coordinate = Int where -10_000 <= it <= 10_000
@@ -44,3 +45,7 @@ pub fn Wheel.meshes_with(self, other: Wheel) -> Bool {
     and @at.is_within(reach + play, other.at)
     and not @at.is_within(reach - play, other.at)
 }
+
+pub Point is Json
+pub Material is Json
+pub Wheel is Json

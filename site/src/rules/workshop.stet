@@ -1,4 +1,5 @@
 // The works in motion: the donkey turns the cams and the machines, and the machines fill orders.
+import json { Json }
 import ./drive { Amount, Drive, Load }
 import ./village { Beat, Machine, beat_count }
 import ./works { Works }
@@ -69,3 +70,6 @@ pub fn Workshop.tick(edit self, works: Works) -> Amount {
 pub fn Workshop.turn_orders_away(edit self) {
   for _, edit trade in @trades { trade.orders = 0 }
 }
+
+Trade is Json
+pub Workshop is Json

@@ -1,0 +1,55 @@
+import test_tabs { css, wait }
+import ./playing { build_mill, click_at, open_game, purse, resume, save_key, save_text, shown }
+import ./rules/plan { Plan }
+import ./rules/samples { oak, to_mill }
+
+with test_tabs
+
+test "what's been built survives a reload" {
+  tab = open_game()
+  build_mill(tab)
+  tab.reload()
+  expect purse(tab) == "9" and tab.count(css(".part")) == 3
+}
+
+test "he goes on for up to an hour while the page is closed" {
+  (away, earned) = each((10m, "600"), (9h, "3,600"))
+  tab = resume(Plan { wheels: to_mill }, 0)
+  wait(5.6s)
+  tab.close()
+  wait(away - 0.5s)
+  again = open_game()
+  wait(0.3s)
+  expect shown(again, ".toast").contains("While you were away, he earned {earned} coins.")
+}
+
+test "two tabs share one workshop and one purse" {
+  (first, second) = (open_game(), open_game())
+  first.click("20 teeth")
+  second.click("20 teeth")
+  click_at(first, 378.0, 340.0)
+  click_at(second, 440.0, 390.0)
+  wait(20.6s)
+  expect (purse(first), purse(second)) == ("29", "29")
+}
+
+test "a saved game that's damaged, jams or holds unearned energy isn't used" {
+  sound = save_text(Plan { wheels: to_mill }, 500)
+  jammed = save_text(Plan { wheels: to_mill + [oak(20, 460, 467)] }, 500)
+  text = each(sound, sound[..40], jammed, sound.replace(`"pace":0`, `"pace":9`))
+  tab = open_game()
+  tab.store(:local, save_key, text)
+  tab.reload()
+  expect purse(tab) == if text == sound { "500" } else { "30" }
+}
+
+test "starting over asks first" {
+  tab = resume(Plan { wheels: [to_mill[0]] }, 500)
+  tab.click("Start over")
+  tab.click("Cancel")
+  expect purse(tab) == "500"
+  tab.click("Start over")
+  tab.click("Clear the green")
+  tab.reload()
+  expect purse(tab) == "30" and tab.count(css(".part")) == 1
+}
