@@ -23,12 +23,16 @@ pub live works = @current.works
 pub live workshop = @current.workshop
 pub live coins = @current.coins()
 pub live beat = @workshop.beat()
+pub live cam_beat = @workshop.cam_beat()
+pub live load = @works.load(@cam_beat)
 pub live is_resting = @workshop.drive.is_resting()
-pub live is_overloaded = @workshop.drive.is_overloaded_by(@works.load(@beat))
+pub live is_overloaded = @workshop.drive.is_overloaded_by(@load)
 
 pub fn turns_of(machine: Machine) -> F64 { @machine_turns.get(machine) else 0.0 }
 
-pub fn speed_of(machine: Machine) -> Int { @works.speed_of(machine, @beat, @workshop.drive.pace) }
+pub fn speed_of(machine: Machine) -> Int {
+  @works.speed_of(machine, @cam_beat, @workshop.drive.pace)
+}
 
 // If the change is refused, this says why and returns false.
 pub fn make(change: Change) -> ignorable Bool {

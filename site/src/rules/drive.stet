@@ -73,6 +73,11 @@ pub fn Drive.is_overloaded_by(self, load: Load) -> Bool {
   load.total() > full_pull and @pull() > full_pull
 }
 
+// Whether he's within half a turn a minute of the pace that he'd settle at, or above it.
+pub fn Drive.is_up_to_pace(self, load: Load) -> Bool {
+  @pace >= free_pace - load.total() - one_rpm / 2
+}
+
 pub fn Drive.tick(edit self, load: Load) {
   // Each overloaded tick brings a rest nearer, and nothing else brings one on.
   claim if old @is_overloaded_by(load) {

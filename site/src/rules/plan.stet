@@ -12,11 +12,12 @@ pub const flywheel_price = 600
 // which that's to be in.
 pub type Coupling = fixed | clutch(is_in: Bool) | cam(lobes: [Bool; beat_count])
 
-pub fn Coupling.is_in(self, beat: Beat) -> Bool {
+// There's no beat while the cams are lifted.
+pub fn Coupling.is_in(self, beat: Beat?) -> Bool {
   match self {
     :fixed => true
     :clutch(is_in) => is_in
-    :cam(lobes) => lobes[beat]
+    :cam(lobes) => beat is some(now) and lobes[now]
   }
 }
 

@@ -1,5 +1,7 @@
 // Wheels and layouts that several tests use.
+import ./plan { Coupling, Plan }
 import ./ratio { Teeth }
+import ./village
 import ./wheel { Coordinate, Point, Wheel }
 
 pub fn oak(teeth: Teeth, x: Coordinate, y: Coordinate) -> Wheel {
@@ -15,8 +17,36 @@ pub const to_mill: List<Wheel> = [oak(20, 378, 340), oak(20, 440, 390)]
 pub const to_press: List<Wheel> = [oak(40, 850, 420), oak(20, 755, 348)]
 
 pub const to_saw: List<Wheel> = [
-  oak(20, 690, 258),
-  oak(12, 742, 221),
-  brass(40, 742, 221),
+  oak(20, 707, 271),
+  oak(12, 769, 258),
+  brass(40, 769, 258),
   brass(20, 850, 170),
 ]
+
+// These turn the loom at ×5, the forge at ×15/2, the clock at ×5/24 and the carousel at ×3/5.
+const to_the_rest: List<Wheel> = [
+  oak(40, 630, 588), oak(12, 560, 665),
+  oak(48, 788, 665), oak(8, 900, 655),
+  oak(48, 595, 174), brass(8, 595, 174), brass(48, 500, 115),
+  oak(20, 483, 499), oak(30, 385, 518), brass(12, 385, 518), brass(40, 290, 560),
+]
+
+// The beats are numbered from 1, as they are on the page.
+pub fn cam(beats: [Int]) -> Coupling {
+  var lobes = [false; 6]
+  for beat in beats { lobes[beat - 1] = true }
+  :cam(lobes)
+}
+
+pub fn whole_town() -> Plan {
+  Plan {
+    wheels: to_mill + to_press + to_saw + to_the_rest,
+    flywheels: [village.post(:saw), village.post(:forge)],
+  }
+    .after(:couple(:forge, cam([1])))
+    .after(:couple(:mill, cam([2, 5])))
+    .after(:couple(:press, cam([4])))
+    .after(:couple(:saw, cam([3, 6])))
+    .after(:couple(:loom, cam([2, 4, 6])))
+    .after(:couple(:carousel, cam([3, 5])))
+}

@@ -17,11 +17,11 @@ pub table Machine | title: Str | best_rpm: Int | strain: Int | beats: Int | taki
     | shaft_price: Int {
   mill     | "Millstone" | 15 | 40  | 2 | 60    | 5
   press    | "Oil press" | 7  | 45  | 1 | 150   | 40
-  saw      | "Saw"       | 50 | 40  | 2 | 360   | 250
-  loom     | "Loom"      | 24 | 20  | 3 | 700   | 1_000
+  saw      | "Saw"       | 50 | 35  | 2 | 360   | 250
+  loom     | "Loom"      | 24 | 15  | 3 | 700   | 1_000
   clock    | "Clock"     | 1  | 4   | 6 | 1_200 | 3_000
-  forge    | "Forge"     | 35 | 130 | 1 | 2_500 | 7_500
-  carousel | "Carousel"  | 3  | 30  | 2 | 5_000 | 20_000
+  forge    | "Forge"     | 35 | 110 | 1 | 2_500 | 7_500
+  carousel | "Carousel"  | 3  | 25  | 2 | 5_000 | 20_000
 }
 
 fn point(x: Coordinate, y: Coordinate) -> Point { Point { x, y } }

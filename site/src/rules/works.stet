@@ -87,7 +87,7 @@ pub fn Works.load_of(self, machine: Machine) -> Int {
   ratio.scale(drive.full_pull * machine.strain / 100 * usual_rpm) / machine.best_rpm
 }
 
-pub fn Works.load(self, beat: Beat) -> Load {
+pub fn Works.load(self, beat: Beat?) -> Load {
   machines = Machine.all.sum(machine => {
     if @plan.coupling(machine).is_in(beat) { @load_of(machine) } else { 0 }
   })
@@ -96,7 +96,7 @@ pub fn Works.load(self, beat: Beat) -> Load {
 }
 
 // A machine's speed, in the same units as the pace.
-pub fn Works.speed_of(self, machine: Machine, beat: Beat, pace: drive.Pace) -> Amount {
+pub fn Works.speed_of(self, machine: Machine, beat: Beat?, pace: drive.Pace) -> Amount {
   ratio = @ratio_of(machine) else return 0
   if @plan.coupling(machine).is_in(beat) { ratio.scale(pace) } else { 0 }
 }

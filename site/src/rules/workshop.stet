@@ -38,11 +38,21 @@ fn Trade.tick(edit self, machine: Machine, speed: Amount) -> Amount {
   pay
 }
 
-pub type Workshop { pub readonly drive: Drive = Drive(), trades: Map<Machine, Trade> = Map() }
+pub type Workshop {
+  pub readonly drive: Drive = Drive(),
+  trades: Map<Machine, Trade> = Map(),
+  is_under_way: Bool = false,
+}
 
 pub fn Workshop.new() -> Workshop { Workshop {} }
 
 pub fn Workshop.beat(self) -> Beat { @drive.walked % drive.lap * beat_count / drive.lap }
+
+// After a stop, the cams are lifted until he's back up to pace. Without that running start, he
+// could be stuck for good on a heavy beat that a spinning flywheel would carry him through.
+pub fn Workshop.cam_beat(self) -> Beat? {
+  if @is_under_way { @beat() } else { none }
+}
 
 pub fn Workshop.earned_by(self, machine: Machine) -> Int { @trades.get(machine)?.earned else 0 }
 
@@ -53,9 +63,11 @@ pub fn Workshop.backlog(self, machine: Machine) -> Int {
 
 // Runs the works for one tick, and returns what they earned.
 pub fn Workshop.tick(edit self, works: Works) -> Amount {
-  beat = @beat()
+  beat = @cam_beat()
+  load = works.load(beat)
   @drive.set_inertia(works.inertia)
-  @drive.tick(works.load(beat))
+  @drive.tick(load)
+  @is_under_way = not @drive.is_resting() and (@is_under_way or @drive.is_up_to_pace(load))
 
   var pay: Amount = 0
   for machine in Machine.all {

@@ -39,3 +39,12 @@ test "the beats come round in order, once a lap" {
 
   expect beats == [0, 1, 2, 3, 4, 5, 0]
 }
+
+test "a beat that he can't pull at all doesn't trap him" {
+  plan = samples.whole_town()
+    .after(:couple(:press, samples.cam([1])))
+    .after(:couple(:saw, samples.cam([1])))
+  var workshop = Workshop()
+  _ = workshop.run(plan, 120)
+  expect workshop.drive.walked > 3 * drive.lap
+}
