@@ -18,12 +18,26 @@ body { background: var(--paper); color: var(--ink) }
 
 .page { min-height: 100dvh; padding: 0 16px 12px; background: var(--paper); color: var(--ink) }
 
-.yard { border: 2px solid var(--ink); border-radius: 14px; background: var(--sheet); overflow: hidden }
+main, .desk { display: flex; flex-direction: column; gap: 10px }
 
-.masthead { display: flex; flex-wrap: wrap; align-items: center; gap: 4px 24px; padding: 10px 0 }
+.yard { border: 2px solid var(--ink); border-radius: 14px; background: var(--sheet); overflow: hidden }
+.desk > * { padding: 10px 14px; border: 1px solid var(--rule); border-radius: 12px; background: var(--sheet) }
+.desk { font-variant-numeric: tabular-nums }
+.desk small { color: var(--faded-ink); font-size: .78rem }
+.desk h2 { font-size: 1.1rem }
+
+/* On a wide screen, the green is as large as the window's height allows, with the desk beside it. */
+@media (min-width: 1000px) {
+  .page { display: grid; grid-template-columns: minmax(0, max(1020px, (100dvh - 206px) * 1200 / 780 + 394px)); place-content: start center }
+  main { display: grid; grid-template-columns: minmax(0, 1fr) 380px; gap: 14px }
+  .desk { contain: size }
+  .books { flex: 1; overflow-y: auto }
+}
+
+.masthead { display: flex; flex-wrap: wrap; align-items: baseline; gap: 4px 28px; padding: 10px 0 }
 .masthead h1 { font-size: 1.6rem }
-.commands { display: flex; margin-left: auto }
-.purse strong { font: 700 1.5rem var(--font-heading); font-variant-numeric: tabular-nums lining-nums }
+.commands { display: flex; align-self: center; margin-left: auto }
+.masthead strong { color: var(--ink); font: 700 1.5rem var(--font-heading); font-variant-numeric: tabular-nums lining-nums }
 
 /* The picture */
 
@@ -96,3 +110,46 @@ body { background: var(--paper); color: var(--ink) }
   border-radius: 50%;
   background: var(--gold);
 }
+
+/* The gauges. Their scale ends at 150%, so the donkey's limit is two thirds of the way along. */
+
+.donkey-gauge { display: grid; grid-template-columns: 1fr auto; align-items: baseline; gap: 4px }
+.strain-bar, .strain { grid-column: 1 / -1 }
+.strain-bar, .column { position: relative; display: flex; overflow: hidden; border-radius: 4px; background: var(--paper) }
+.strain-bar { height: 14px }
+.column { flex-direction: column-reverse; height: 42px }
+.strain-bar::after, .column::after { content: ""; position: absolute; background: var(--ink) }
+.strain-bar::after { inset: 0 auto 0 66.7%; width: 2px }
+.column::after { inset: auto 0 66.7%; height: 1.5px }
+.by-friction, .by-machines { flex: none; transition: width .3s, height .3s }
+.by-friction { background: #a39b8d }
+.by-machines { background: #7da653 }
+.over .by-machines { background: #d8553d }
+
+.beat-chart, .machine { display: grid; grid-template-columns: minmax(0, 1fr) 200px; align-items: center; gap: 2px 12px }
+.beat-chart { padding-bottom: 8px }
+.beats { display: grid; grid-template-columns: repeat(6, minmax(0, 1fr)); gap: 3px; margin: 0; padding: 0; list-style: none }
+.beat-load { display: block; font-size: .72rem; text-align: center }
+.beats .over { color: var(--bad); font-weight: 600 }
+.now > .column { box-shadow: 0 0 0 2px var(--ink) }
+
+/* The machines */
+
+.machines { margin: 0; padding: 0; list-style: none }
+.machine { margin: 0; padding: 6px 0; border-top: 1px solid var(--rule); line-height: 1.3 }
+.machine h3 { font-size: 1.05rem; overflow-wrap: anywhere }
+.unconnected { color: var(--faded-ink) }
+.income { color: var(--faded-ink); font-size: .82rem; text-align: right }
+.income strong { color: var(--ink) }
+.wants { grid-column: 1 / -1 }
+
+.dial {
+  position: relative;
+  height: 8px;
+  margin: 10px 0 11px;
+  border-radius: 4px;
+  background: linear-gradient(90deg, #e3a08e, #efd98a 33%, #5d9a3c 46% 54%, #efd98a 67%, #e3a08e);
+}
+
+.speed small { display: block; white-space: nowrap }
+.needle { position: absolute; top: -4px; width: 4px; height: 16px; margin-left: -2px; border-radius: 2px; background: var(--ink); transition: left .1s linear }

@@ -3,7 +3,9 @@ import icons { Icon }
 import widgets/dialog
 import widgets/toasts
 import widgets/tooltips
+import ./gauges { DonkeyGauge }
 import ./green { Green }
+import ./machine_list { MachineList }
 import ./state
 import ./tray { Prospect, Tray }
 
@@ -11,7 +13,8 @@ view Page() {
   <div class="page light">
     <header class="masthead">
       <h1>"One Donkey Power"</h1>
-      <p class="purse"><strong>{state.coins.with_commas()}</strong>" coins"</p>
+      <p class="purse"><strong class="price">{state.coins.with_commas()}</strong>" in the purse"</p>
+      <p class="rate"><strong>"+{state.forecast.income().with_commas()}"</strong>" a minute"</p>
       <div class="commands">
         <button
           class="ghost icon"
@@ -25,6 +28,10 @@ view Page() {
     </header>
     <main>
       <div class="yard"><Green/><Prospect/><Tray/></div>
+      <aside class="desk">
+        <DonkeyGauge/>
+        <div class="books"><MachineList/></div>
+      </aside>
     </main>
     <dialog.ConfirmDialog/>
     <toasts.ToastList/>

@@ -1,0 +1,52 @@
+// A row for each machine, with its speed and its takings.
+import ./gauges { BeatChart }
+import ./rules/drive
+import ./rules/village { Machine }
+import ./rules/works { usual_rpm }
+import ./rules/workshop
+import ./state
+import ./wording
+
+pub view MachineList() {
+  <BeatChart/>
+  <ul class="machines">
+    for machine in Machine.all { <MachineRow machine={machine}/> }
+  </ul>
+}
+
+view MachineRow(machine: Machine) {
+  <li class="machine {machine.name}">
+    if state.works.ratio_of(machine) is some(ratio) {
+      <h3>{machine.title}" "<small>{ratio.label()}</small></h3>
+      <p class="income">
+        <strong>{state.forecast.income_of(machine).with_commas()}</strong>
+        " of {machine.takings.with_commas()} a minute"
+      </p>
+      <SpeedDial machine={machine} speed={ratio.scale(state.workshop.drive.pace)}/>
+    } else {
+      <h3 class="unconnected">{machine.title}</h3>
+      <p class="income">"up to {machine.takings.with_commas()} a minute"</p>
+      <small class="wants">
+        "Best at {machine.best_rpm} rpm, or about ×{F64(machine.best_rpm) / F64(usual_rpm)}. "
+        "Takes {machine.strain}% of his pull."
+      </small>
+    }
+  </li>
+}
+
+view SpeedDial(machine: Machine, speed: Int) {
+  // The dial runs from half the best speed to double it.
+  live share = (F64(speed) / F64(machine.best_rpm * drive.one_rpm)).clamp(0.5, 2.0)
+
+  <div class="speed">
+    <div class="dial"><div class="needle" style.left="{50.0 + 50.0 * @share.log2()}%"></div></div>
+    <small>"{wording.rpm(speed)}, {verdict(machine, speed)}"</small>
+  </div>
+}
+
+fn verdict(machine: Machine, speed: Int) -> Text {
+  if speed == 0 { return "stopped" }
+  quality = workshop.quality(machine, speed)
+  way = if speed < machine.best_rpm * drive.one_rpm { "slow" } else { "fast" }
+  if quality >= 90 { "just right" } else if quality >= 65 { "a bit {way}" } else { "too {way}" }
+}

@@ -1,0 +1,44 @@
+import test_tabs { css, wait }
+import ./playing { purse, resume, shown }
+import ./rules/plan { Plan }
+import ./rules/samples { oak, to_mill, to_press, to_saw }
+
+with test_tabs
+
+test "the gauges show the load, the pace and each machine's speed" {
+  tab = resume(Plan { wheels: to_mill + to_press }, 0)
+  wait(3s)
+
+  // The machines take 40% and 48.2%, and four wheels 2.25%. That slows him by 1.81 rpm, from 6.
+  expect shown(tab, ".strain") == "Load 91% of his pull, with 3% on friction"
+  expect (shown(tab, ".mood"), shown(tab, ".pace")) == ("Working hard", "4.2 rpm")
+  expect shown(tab, ".speed") == "12.6 rpm, a bit slow | 6.3 rpm, just right"
+
+  // At those speeds, their work fetches 80% and 92% of its full price.
+  expect shown(tab, ".mill .income") == "48 of 60 a minute"
+  expect shown(tab, ".press .income") == "138 of 150 a minute"
+  expect shown(tab, ".rate") == "+186 a minute"
+  expect shown(tab, ".saw .wants") == "Best at 50 rpm, or about ×10. Takes 35% of his pull."
+}
+
+test "a millstone that's geared too high is harder to pull, and earns less" {
+  tab = resume(Plan { wheels: [oak(12, 378, 340), oak(24, 432, 388)] }, 0)
+  wait(3s)
+  expect shown(tab, ".speed") == "23.2 rpm, too fast" and shown(tab, ".rate") == "+24 a minute"
+  expect shown(tab, ".strain").starts_with("Load 69%")
+}
+
+test "an overloaded donkey lies down, and nothing turns or earns until he's up" {
+  tab = resume(Plan { wheels: to_mill + to_press + to_saw }, 0)
+  wait(1s)
+  expect shown(tab, ".mood") == "Overloaded!"
+  wait(1.5s)
+  expect shown(tab, ".mood") == "Resting for 6 s" and tab.count(css(".donkey.resting")) == 1
+
+  (place, coins) = (tab.attribute(css(".donkey"), "transform"), purse(tab))
+  wait(5s)
+  expect tab.attribute(css(".donkey"), "transform") == place and purse(tab) == coins
+  expect shown(tab, ".saw .speed") == "0.0 rpm, stopped"
+  wait(1.5s)
+  expect tab.attribute(css(".donkey"), "transform") != place
+}
