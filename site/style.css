@@ -153,3 +153,11 @@ main, .desk { display: flex; flex-direction: column; gap: 10px }
 
 .speed small { display: block; white-space: nowrap }
 .needle { position: absolute; top: -4px; width: 4px; height: 16px; margin-left: -2px; border-radius: 2px; background: var(--ink); transition: left .1s linear }
+
+.coupling { display: flex; flex-wrap: wrap; grid-column: 2; align-items: center; justify-content: end; gap: 2px 10px; outline: none }
+.coupling > small { display: flex; justify-content: space-between; width: 100% }
+.coupling .link { font-size: inherit }
+.coupling .beats { width: 100% }
+.lobe { display: block; height: 27px; border: 1px solid var(--rule); border-radius: 13px 13px 4px 4px; color: var(--faded-ink); font-size: .8rem; text-align: center }
+.lobe[aria-pressed=true] { border-color: #86600d; background: var(--gold); color: var(--ink); font-weight: 700 }
+.lobe.now { box-shadow: 0 0 0 1.5px var(--ink) }

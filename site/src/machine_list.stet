@@ -1,4 +1,5 @@
-// A row for each machine, with its speed and its takings.
+// A row for each machine, with its speed, its takings and its coupling.
+import ./couplings { CouplingControls }
 import ./gauges { BeatChart }
 import ./rules/drive
 import ./rules/village { Machine }
@@ -30,6 +31,10 @@ view MachineRow(machine: Machine) {
         "Best at {machine.best_rpm} rpm, or about ×{F64(machine.best_rpm) / F64(usual_rpm)}. "
         "Takes {machine.strain}% of his pull."
       </small>
+    }
+    // A clutch stays on a machine that's been disconnected, and can still be sold.
+    if state.works.drives(machine) or state.works.plan.coupling(machine) != :fixed {
+      <CouplingControls machine={machine}/>
     }
   </li>
 }

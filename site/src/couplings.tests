@@ -1,0 +1,58 @@
+import test_tabs { css, wait }
+import ./playing { click_at, purse, resume, shown }
+import ./rules/plan { Plan }
+import ./rules/samples { cam, to_mill, to_press, to_saw }
+
+with test_tabs
+
+test "a clutch takes a machine off him, and its orders pile up" {
+  tab = resume(Plan { wheels: to_mill }, 100)
+  tab.click("Fit a clutch to the millstone")
+  tab.click("Millstone clutch")
+  wait(30s)
+  expect purse(tab) == "60" and shown(tab, ".mood") == "Strolling"
+  expect shown(tab, ".backlog") == "Order book 100% full" and shown(tab, ".rate") == "+0 a minute"
+
+  tab.click("Sell clutch of the millstone")
+  expect purse(tab) == "100" and shown(tab, ".rate") == "+60 a minute"
+}
+
+test "a clutch isn't fitted without the coins" {
+  tab = resume(Plan { wheels: to_mill }, 39)
+  tab.click("Fit a clutch to the millstone")
+  expect purse(tab) == "39" and shown(tab, ".toast").contains("You're 1 coin short.")
+}
+
+test "a cam works its machine on just the beats that are chosen" {
+  tab = resume(Plan { wheels: to_mill + to_press }, 120)
+  tab.click("Fit a clutch to the oil press")
+  tab.click("Fit a cam to the oil press")
+  expect purse(tab) == "0" and shown(tab, ".needs") == "Needs 1 beat a lap"
+  for beat in [1, 3, 4, 5, 6] { tab.click("Oil press, beat {beat}") }
+  expect shown(tab, ".beat-load") == "43% | 91% | 43% | 43% | 43% | 43%"
+
+  for (pause, beat, load, working) in [(1s, "1", 43, 1), (2.5s, "2", 91, 2), (2s, "3", 43, 1)] {
+    wait(pause)
+    expect shown(tab, ".lobe.now") == beat and shown(tab, ".strain").starts_with("Load {load}%")
+    expect tab.count(css(".takings")) == working
+  }
+}
+
+test "a cam on a disconnected machine can still be sold" {
+  tab = resume(Plan {}.after(:couple(:saw, cam([1]))), 0)
+  tab.click("Sell cam of the saw")
+  tab.click("Sell clutch of the saw")
+  expect purse(tab) == "120"
+}
+
+test "a flywheel goes on a shaft, and is sold before the wheel under it" {
+  tab = resume(Plan { wheels: to_saw[..1] }, 600)
+  tab.click("Flywheel")
+  click_at(tab, 700.0, 600.0)
+  expect shown(tab, ".prospect") == "A flywheel goes on the shaft of one of your wheels."
+  click_at(tab, 720.0, 260.0)
+  expect purse(tab) == "0" and tab.count(css(".part .flywheel")) == 1
+  tab.click("Sell")
+  click_at(tab, 720.0, 260.0)
+  expect purse(tab) == "600" and tab.count(css(".part")) == 2
+}
