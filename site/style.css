@@ -24,11 +24,12 @@ main, .desk { display: flex; flex-direction: column; gap: 10px }
 .desk > * { padding: 10px 14px; border: 1px solid var(--rule); border-radius: 12px; background: var(--sheet) }
 .desk { font-variant-numeric: tabular-nums }
 .desk small { color: var(--faded-ink); font-size: .78rem }
-.desk h2 { font-size: 1.1rem }
+.desk :is(h2, h3) { font-family: var(--font-heading) }
+.desk h2 { font-size: 1.2rem }
 
 /* On a wide screen, the green is as large as the window's height allows, with the desk beside it. */
 @media (min-width: 1000px) {
-  .page { display: grid; grid-template-columns: minmax(0, max(1020px, (100dvh - 206px) * 1200 / 780 + 394px)); place-content: start center }
+  .page { display: grid; grid-template-columns: minmax(0, max(1020px, (100dvh - 262px) * 1200 / 780 + 394px)); place-content: start center }
   main { display: grid; grid-template-columns: minmax(0, 1fr) 380px; gap: 14px }
   .desk { contain: size }
   .books { flex: 1; overflow-y: auto }
@@ -127,7 +128,7 @@ main, .desk { display: flex; flex-direction: column; gap: 10px }
 .over .by-machines { background: #d8553d }
 
 .beat-chart, .machine { display: grid; grid-template-columns: minmax(0, 1fr) 200px; align-items: center; gap: 2px 12px }
-.beat-chart { padding-bottom: 8px }
+.beat-chart { position: sticky; top: -10px; z-index: 1; padding: 6px 0 8px; background: var(--sheet) }
 .beats { display: grid; grid-template-columns: repeat(6, minmax(0, 1fr)); gap: 3px; margin: 0; padding: 0; list-style: none }
 .beat-load { display: block; font-size: .72rem; text-align: center }
 .beats .over { color: var(--bad); font-weight: 600 }
@@ -161,3 +162,18 @@ main, .desk { display: flex; flex-direction: column; gap: 10px }
 .lobe { display: block; height: 27px; border: 1px solid var(--rule); border-radius: 13px 13px 4px 4px; color: var(--faded-ink); font-size: .8rem; text-align: center }
 .lobe[aria-pressed=true] { border-color: #86600d; background: var(--gold); color: var(--ink); font-weight: 700 }
 .lobe.now { box-shadow: 0 0 0 1.5px var(--ink) }
+
+/* The millwright. His line keeps its height, so that the green doesn't move under the pointer. */
+
+.millwright { display: flex; align-items: center; gap: 12px; min-height: 58px; padding: 4px 14px; border-bottom: 1px solid var(--rule); font-size: .95rem; line-height: 1.35 }
+.millwright svg { flex: none; width: 44px; height: 44px; border-radius: 50%; background: #c4d694; stroke: var(--ink); stroke-linecap: round; stroke-linejoin: round }
+.festive { background: #fbe7a6 }
+.beacon { fill: none; stroke: #1f6fa8; stroke-width: 4 }
+
+@media (prefers-reduced-motion: no-preference) {
+  .beacon, .bridge { animation: beckon .7s ease-in-out infinite alternate }
+  .green:has(.bunting) .villager { animation: hop .3s ease-out infinite alternate }
+}
+
+@keyframes beckon { to { stroke-width: 8 } }
+@keyframes hop { to { translate: 0 -6px } }

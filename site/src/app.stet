@@ -6,6 +6,7 @@ import widgets/tooltips
 import ./gauges { DonkeyGauge }
 import ./green { Green }
 import ./machine_list { MachineList }
+import ./millwright { Millwright }
 import ./state
 import ./tray { Prospect, Tray }
 
@@ -27,7 +28,7 @@ view Page() {
       </div>
     </header>
     <main>
-      <div class="yard"><Green/><Prospect/><Tray/></div>
+      <div class="yard"><Millwright/><Green/><Prospect/><Tray/></div>
       <aside class="desk">
         <DonkeyGauge/>
         <div class="books"><MachineList/></div>

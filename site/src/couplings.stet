@@ -4,7 +4,7 @@ import ./rules/village { Beat, Machine, beat_count }
 import ./state
 
 pub view CouplingControls(machine: Machine) {
-  live name = machine.title.lower_ascii()
+  live name = machine.noun()
 
   fn fit(coupling: Coupling) { state.make(:couple(machine, coupling)) }
 

@@ -3,6 +3,7 @@ import ./hand
 import ./picture/donkey { Donkey, Track }
 import ./picture/scenery { Scenery }
 import ./picture/teeth { Spin }
+import ./picture/villagers { Bunting }
 import ./picture/wheels { Cog, Flywheel, GreatCog, move_to }
 import ./rules/village { Machine }
 import ./rules/wheel { Point, great_wheel }
@@ -27,6 +28,7 @@ pub view Green() {
     <g transform={move_to(great_wheel.at)}>
       <Donkey laps={state.laps} is_resting={state.is_resting} is_straining={state.is_overloaded}/>
     </g>
+    if state.next_step == :celebrate { <Bunting/> }
     if hand.tool != :look { <Guides/> }
     <Ghost/>
   </svg>

@@ -1,5 +1,6 @@
 // Each machine's place on the green: its shaft's footing, its belt, its house and its sign.
 import ./picture/machines { Drawing }
+import ./picture/villagers { Villager }
 import ./picture/wheels { move_to }
 import ./rules/village { Machine }
 import ./state
@@ -14,8 +15,9 @@ pub view Footing(machine: Machine) {
   <g transform={move_to(post)}>
     <circle r="15" fill="#d8d3c6"/>
     <rect x="-4" y="-4" width="8" height="8" fill="#5d4630"/>
+    if machine == :mill and state.next_step == :begin { <circle class="beacon" r="19"/> }
     if not state.works.plan.has_shaft(post) {
-      <text class="caption" y="34">"shaft {machine.shaft_price.with_commas()}"</text>
+      <text class="caption" y="38">"shaft {machine.shaft_price.with_commas()}"</text>
     }
   </g>
 }
@@ -27,10 +29,24 @@ pub view House(machine: Machine) {
     transform={move_to(village.house(machine))}
   >
     <Drawing machine={machine} turns={state.turns_of(machine)}/>
+    if state.works.drives(machine) { <Queue machine={machine}/> }
     <rect class="sign" x="-72" y="50" width="144" height="25" rx="6"/>
     <text class="sign-words" y="68">"{machine.title} · {machine.best_rpm} rpm"</text>
     if state.speed_of(machine) > 0 {
       <circle class="takings {machine.name}" cx="42" cy="-66" r="8"/>
     }
   </g>
+}
+
+// Customers line up on the side away from the wheels, and more come as the orders pile up.
+view Queue(machine: Machine) {
+  live length = 1 + state.workshop.backlog(machine) / 40
+
+  side = if village.post(machine).x < village.house(machine).x { 1 } else { -1 }
+
+  for place in 0..@length {
+    <g transform="translate({side * (78 + place * 16)} {42 + place * 7})">
+      <Villager kind={Int(machine) * 3 + place}/>
+    </g>
+  }
 }

@@ -1,6 +1,7 @@
 // The game that's being played, the clock that moves it, and its copy in the browser's storage.
 import storage
 import widgets/toasts
+import ./rules/advice
 import ./rules/forecast { Forecast }
 import ./rules/game { Game, Saved }
 import ./rules/plan { Change }
@@ -22,6 +23,7 @@ var machine_turns = Map<Machine, F64>()
 
 pub live works = @current.works
 pub live forecast = Forecast(@works)
+pub live next_step = advice.for_works(@works, @forecast)
 pub live workshop = @current.workshop
 pub live coins = @current.coins()
 pub live beat = @workshop.beat()

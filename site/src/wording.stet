@@ -30,9 +30,9 @@ pub fn refusal(why: Refusal) -> Text {
 fn obstacle(what: Obstacle) -> Text {
   match what {
     :edge => "That's over the edge of the green."
-    :donkey => "That's in the donkey's way."
-    :house(machine) => "The {machine.title.lower_ascii()} is in the way."
-    :post(machine) => "That's too near the {machine.title.lower_ascii()}'s shaft."
+    :donkey => "That's in the donkey's way. Build further out."
+    :house(machine) => "The {machine.noun()} is in the way."
+    :post(machine) => "That's too near the {machine.noun()}'s shaft."
     :wheel => "Another wheel is in the way."
     :shaft => "That's too near another shaft."
   }

@@ -24,6 +24,9 @@ pub table Machine | title: Str | best_rpm: Int | strain: Int | beats: Int | taki
   carousel | "Carousel"  | 3  | 25  | 2 | 5_000 | 20_000
 }
 
+// Its name in the middle of a sentence.
+pub fn Machine.noun(self) -> Text { @title.lower_ascii() }
+
 fn point(x: Coordinate, y: Coordinate) -> Point { Point { x, y } }
 
 // Where a machine's shaft goes. A wheel that's put there drives the machine.

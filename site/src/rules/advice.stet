@@ -1,0 +1,46 @@
+// What most needs the owner's attention. It's worked out afresh, so it suits any order of building.
+import ./forecast { Forecast }
+import ./village { Machine, beat_count }
+import ./works { Works }
+
+pub type Advice =
+  | begin
+  | bridge(Machine)
+  | fit_cams
+  | fit_flywheel
+  | lighten
+  | give_beats(Machine)
+  | regear(Machine)
+  | connect(Machine)
+  | celebrate
+
+pub fn for_works(works: Works, forecast: Forecast) -> Advice {
+  (running, idle) =
+    (Machine.all.filter(it => works.drives(it)), Machine.all.filter(it => not works.drives(it)))
+  if forecast.has_rests { return for_overload(works, running) }
+  if idle.first_where(it => works.plan.has_shaft(village.post(it))) is some(machine) {
+    return :bridge(machine)
+  }
+
+  if running.is_empty() { return :begin }
+
+  // Until the town is complete, a new machine is worth more than fine tuning.
+  good_percent = if idle.is_empty() { 75 } else { 50 }
+  for machine in running {
+    if forecast.income_of(machine) * 100 >= machine.takings * good_percent { continue }
+    return if is_short_of_beats(works, machine) { :give_beats(machine) } else { :regear(machine) }
+  }
+
+  if idle.first() is some(machine) { :connect(machine) } else { :celebrate }
+}
+
+fn for_overload(works: Works, running: [Machine]) -> Advice {
+  has_cams = running.any(machine => works.plan.coupling(machine) is :cam(_))
+  if running.size > 1 and not has_cams { return :fit_cams }
+  if works.drives(:forge) and works.plan.flywheels.is_empty() { :fit_flywheel } else { :lighten }
+}
+
+fn is_short_of_beats(works: Works, machine: Machine) -> Bool {
+  beats = List.filled_by(beat_count, beat => works.plan.coupling(machine).is_in(beat))
+  beats.count(is_in => is_in) < machine.beats
+}
