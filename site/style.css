@@ -177,3 +177,15 @@ main, .desk { display: flex; flex-direction: column; gap: 10px }
 
 @keyframes beckon { to { stroke-width: 8 } }
 @keyframes hop { to { translate: 0 -6px } }
+
+/* The ledger */
+
+.books [role=tablist] { margin-top: -8px }
+.books [role=tabpanel] { margin: 0; padding: 0 }
+.ledger { font-size: .85rem; --background: var(--sheet); --card: var(--sheet) }
+.ledger h2 { margin: 14px 0 6px }
+.ledger :is(th, td) { padding-inline: 4px; font-size: .8rem }
+.energy { display: block }
+.energy div { display: flex; justify-content: space-between; padding: 3px 0 }
+.energy div:last-child { border-top: 3px double var(--ink); font-weight: 700 }
+.energy dt { color: inherit; font-weight: inherit }

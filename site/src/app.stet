@@ -1,10 +1,12 @@
 // One Donkey Power: an idle workshop that's driven by a single donkey.
 import icons { Icon }
 import widgets/dialog
+import widgets/tabs
 import widgets/toasts
 import widgets/tooltips
 import ./gauges { DonkeyGauge }
 import ./green { Green }
+import ./ledger { Ledger }
 import ./machine_list { MachineList }
 import ./millwright { Millwright }
 import ./state
@@ -29,15 +31,36 @@ view Page() {
     </header>
     <main>
       <div class="yard"><Millwright/><Green/><Prospect/><Tray/></div>
-      <aside class="desk">
-        <DonkeyGauge/>
-        <div class="books"><MachineList/></div>
-      </aside>
+      <Desk/>
     </main>
     <dialog.ConfirmDialog/>
     <toasts.ToastList/>
     <tooltips.Tooltips/>
   </div>
+}
+
+table Book | title: Str {
+  machines | "Machines"
+  ledger   | "Ledger"
+}
+
+view Desk() {
+  var open = Book.machines
+
+  <aside class="desk">
+    <DonkeyGauge/>
+    <div class="books">
+      <tabs.Tabs id="books" aria-label="Books" items={Book.all} selected={@open} on.select={@open = value}>
+        view label(book) { {book.title} }
+      </tabs.Tabs>
+      <tabs.Panel id="books">
+        match @open {
+          :machines => <MachineList/>
+          :ledger => <Ledger/>
+        }
+      </tabs.Panel>
+    </div>
+  </aside>
 }
 
 fn ask_to_start_over() {

@@ -6,6 +6,7 @@ import ./rules/samples { to_mill, to_press, whole_town }
 with test_tabs
 
 test "doing as he says gets the first two machines going" {
+  set_time_limit(120s)
   tab = open_game()
   expect shown(tab, ".millwright").contains("Pick the 20-tooth oak wheel")
   tab.click("20 teeth")

@@ -33,7 +33,7 @@ pub view House(machine: Machine) {
     <rect class="sign" x="-72" y="50" width="144" height="25" rx="6"/>
     <text class="sign-words" y="68">"{machine.title} · {machine.best_rpm} rpm"</text>
     if state.speed_of(machine) > 0 {
-      <circle class="takings {machine.name}" cx="42" cy="-66" r="8"/>
+      <circle class="takings" cx="42" cy="-66" r="8"/>
     }
   </g>
 }

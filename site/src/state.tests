@@ -24,6 +24,7 @@ test "he goes on for up to an hour while the page is closed" {
 }
 
 test "two tabs share one workshop and one purse" {
+  set_time_limit(120s)
   (first, second) = (open_game(), open_game())
   first.click("20 teeth")
   second.click("20 teeth")

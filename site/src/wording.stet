@@ -10,8 +10,7 @@ pub fn coins(count: Int) -> Text {
 
 pub fn rpm(speed: Int) -> Text { "{(F64(speed) / F64(drive.one_rpm)).to_fixed(1)} rpm" }
 
-// This rounds up, so that a load which shows as 100% is one that he can pull.
-pub fn strain(load: Int) -> Text { "{(load * 100).ceil_div(drive.full_pull)}%" }
+pub fn strain(load: Int) -> Text { "{drive.percent_of_pull(load)}%" }
 
 pub fn wheel_name(wheel: Wheel) -> Text { "{wheel.teeth}-tooth {wheel.material.name} wheel" }
 

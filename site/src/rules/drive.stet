@@ -36,6 +36,9 @@ pub data Load { machines: Amount = 0, friction: Amount = 0 }
 
 pub fn Load.total(self) -> Int { @machines + @friction }
 
+// This rounds up, so that a load which shows as 100% is one that he can pull.
+pub fn percent_of_pull(load: Int) -> Int { (load * 100).ceil_div(full_pull) }
+
 pub type Drive {
   pub readonly pace: Pace = 0,
   pub readonly inertia: Inertia = bare_inertia,
