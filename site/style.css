@@ -189,3 +189,12 @@ main, .desk { display: flex; flex-direction: column; gap: 10px }
 .energy div { display: flex; justify-content: space-between; padding: 3px 0 }
 .energy div:last-child { border-top: 3px double var(--ink); font-weight: 700 }
 .energy dt { color: inherit; font-weight: inherit }
+
+/* The handbook */
+
+dialog.help { width: min(52rem, 100vw - 2rem); max-width: none; background: var(--sheet); color: var(--ink) }
+.help :is(h2, h3) { font-family: var(--font-heading); outline: none }
+.help h2 { font-size: 1.5rem }
+.help h3 { font-size: 1.1rem }
+.topics { display: grid; grid-template-columns: repeat(auto-fit, minmax(14rem, 1fr)); gap: 14px 28px }
+.help .shortcuts { display: block; columns: 13rem; column-gap: 28px }

@@ -14,11 +14,16 @@ pub view Green() {
   <svg
     class="green"
     viewBox="0 0 {village.width} {village.height}"
-    role="img"
+    role="application"
+    tabindex="0"
     aria-label="The village green"
     on.pointermove={hand.aim_at(point_of(event))}
-    on.pointerleave={hand.aim_at(none)}
-    on.click={hand.use_at(point_of(event))}
+    on.pointerleave={hand.stop_aiming()}
+    on.click={
+      hand.aim_at(point_of(event))
+      hand.use_tool()
+    }
+    on.keydown={steer(event)}
   >
     <Scenery/>
     <g transform={move_to(great_wheel.at)}><Track beat={state.beat}/></g>
@@ -37,6 +42,20 @@ pub view Green() {
 fn point_of(event: PointerEvent) -> Point {
   scale = F64(village.width) / event.width
   Point.near(event.x * scale, event.y * scale)
+}
+
+fn steer(event: KeyEvent) {
+  step = if event.shift { 4 } else { 20 }
+  match event.key {
+    "ArrowLeft" => hand.move_aim(-step, 0)
+    "ArrowRight" => hand.move_aim(step, 0)
+    "ArrowUp" => hand.move_aim(0, -step)
+    "ArrowDown" => hand.move_aim(0, step)
+    "Enter" | " " => hand.use_tool()
+    else => return
+  }
+
+  event.prevent_default()
 }
 
 // While a tool is in hand, each shaft shows its ratio, and rings mark the gaps that can be bridged.
@@ -69,7 +88,7 @@ view Ghost() {
         r={wheel.radius() + 7}
       />
       some(:remove_flywheel(at)) => <circle class="halo sold" transform={move_to(at)} r="38"/>
-      else => {}
+      else => if hand.aim is some(at) { <circle class="halo" transform={move_to(at)} r="10"/> }
     }
   </g>
 }

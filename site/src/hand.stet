@@ -2,6 +2,7 @@
 import ./rules/plan { Change }
 import ./rules/ratio { Ratio, Teeth }
 import ./rules/snap
+import ./rules/village
 import ./rules/wheel { Material, Point, Wheel, great_wheel }
 import ./rules/works { Refusal, Works }
 import ./state
@@ -14,6 +15,9 @@ pub const sizes: List<Teeth> = [8, 12, 15, 20, 24, 30, 40, 48]
 pub var tool = Tool.look
 pub var material = Material.oak
 pub var aim: Point? = none
+
+// The arrow keys go on from here, even while no aim is shown.
+var last_aim = great_wheel.at
 
 pub live proposal: Change? = if @aim is some(at) { change_at(at) } else { none }
 pub live outlook = @proposal.map(change => outlook_for(change))
@@ -33,16 +37,25 @@ pub fn choose(chosen: Tool) {
 
 pub fn choose_material(chosen: Material) { @material = chosen }
 
-pub fn aim_at(at: Point?) { @aim = at }
+pub fn aim_at(at: Point) {
+  @aim = at
+  @last_aim = at
+}
 
-pub fn use_at(at: Point) {
-  change = change_at(at) else {
-    @aim = at
-    return
-  }
+pub fn stop_aiming() { @aim = none }
+
+pub fn move_aim(across: Int, down: Int) {
+  aim_at(Point {
+    x: (@last_aim.x + across).clamp(0, village.width),
+    y: (@last_aim.y + down).clamp(0, village.height),
+  })
+}
+
+pub fn use_tool() {
+  change = @proposal else return
 
   // With the aim left on a new wheel, the next one would at once be shown as in its way.
-  @aim = if state.make(change) { none } else { at }
+  if state.make(change) { stop_aiming() }
 }
 
 pub fn wheel_of(teeth: Teeth, at: Point = great_wheel.at) -> Wheel {

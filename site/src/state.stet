@@ -1,10 +1,11 @@
 // The game that's being played, the clock that moves it, and its copy in the browser's storage.
 import storage
+import extra/undo
 import widgets/toasts
 import ./rules/advice
 import ./rules/forecast { Forecast }
 import ./rules/game { Game, Saved }
-import ./rules/plan { Change }
+import ./rules/plan { Change, Plan }
 import ./rules/village { Machine }
 import ./wording
 
@@ -14,6 +15,7 @@ live slot = storage.slot<Saved?>("one-donkey-power", none, on.outside_change: fo
 
 var current = saved_game() else Game(Clock.now())
 var saved_at = Clock.now()
+var history = undo.History<Plan>.new()
 
 // How far the donkey has walked. Every wheel's angle follows from this one number.
 pub var laps = 0.0
@@ -21,6 +23,8 @@ pub var laps = 0.0
 // A machine stands still while its clutch is out, so each keeps its own count of turns.
 var machine_turns = Map<Machine, F64>()
 
+pub live can_undo = @history.can_undo()
+pub live can_redo = @history.can_redo()
 pub live works = @current.works
 pub live forecast = Forecast(@works)
 pub live next_step = advice.for_works(@works, @forecast)
@@ -40,7 +44,25 @@ pub fn speed_of(machine: Machine) -> Int {
 
 // If the change is refused, this says why and returns false.
 pub fn make(change: Change) -> ignorable Bool {
-  @current.rebuild(@works.plan.after(change)) catch why {
+  before = @works.plan
+  if not build(before.after(change)) { return false }
+  @history.record(before)
+  true
+}
+
+// Parts sell for what they cost, so an earlier or a later plan can always be afforded again.
+pub fn step_back() {
+  var wanted = copy @works.plan
+  if @history.undo(edit wanted) { build(wanted) }
+}
+
+pub fn step_forward() {
+  var wanted = copy @works.plan
+  if @history.redo(edit wanted) { build(wanted) }
+}
+
+fn build(wanted: Plan) -> ignorable Bool {
+  @current.rebuild(wanted) catch why {
     toasts.show(wording.refusal(why), kind: :warning)
     return false
   }
@@ -51,6 +73,7 @@ pub fn make(change: Change) -> ignorable Bool {
 
 pub fn start_over() {
   @current = Game(Clock.now())
+  @history.clear()
   save()
 }
 
@@ -62,7 +85,11 @@ fn save() {
 }
 
 // Every tab works out the same ticks, so taking over another's game loses nothing.
-fn follow_other_tab() { @current = saved_game() else return }
+fn follow_other_tab() {
+  theirs = saved_game() else return
+  if theirs.works.plan != @works.plan { @history.clear() }
+  @current = theirs
+}
 
 task keep_time {
   loop {

@@ -1,0 +1,60 @@
+import test_tabs { css }
+import ./playing { build_mill, open_game, purse, resume, save_key, save_text, shown }
+import ./rules/plan { Plan }
+import ./rules/samples { cam }
+
+with test_tabs
+
+test "the millstone can be connected with the keyboard alone" {
+  tab = open_game()
+  tab.focus("The village green")
+  tab.press("4")
+  for (key, times) in [
+    ("left", 11), ("up", 2), ("enter", 2), ("right", 3), ("down", 2), ("enter", 1),
+  ] {
+    for _ in 0..times { tab.press(key) }
+  }
+
+  expect shown(tab, ".mill h3") == "Millstone ×3" and purse(tab) == "9"
+}
+
+test "keys choose the material and the tool, and Escape puts it down" {
+  tab = open_game()
+  tab.press("b")
+  tab.press("8")
+  expect shown(tab, ".tray [aria-pressed=true] .price") == "58"
+  tab.press("escape")
+  expect shown(tab, ".tray [aria-pressed=true]") == "Brass"
+}
+
+test "Undo gives the coins back, and Redo spends them again" {
+  tab = open_game()
+  build_mill(tab)
+  tab.click("Undo")
+  tab.press("ctrl+z")
+  expect purse(tab) == "30" and tab.is_disabled("Undo")
+  tab.click("Redo")
+  expect purse(tab) == "18" and tab.count(css(".part")) == 2
+}
+
+test "Undo doesn't reach back past a fresh start, or another tab's work" {
+  tab = resume(Plan {}.after(:couple(:saw, cam([1]))), 0)
+  tab.click("Sell cam of the saw")
+  expect tab.is_enabled("Undo")
+  if each(true, false) {
+    tab.click("Start over")
+    tab.click("Clear the green")
+  } else {
+    tab.store(:local, save_key, save_text(Plan {}, 120))
+  }
+
+  expect tab.is_disabled("Undo")
+}
+
+test "the handbook opens and closes" {
+  tab = open_game()
+  tab.click("How it works")
+  expect tab.is_visible("Clutches and cams")
+  tab.click("Back to work")
+  expect not tab.is_visible("Clutches and cams")
+}

@@ -1,0 +1,45 @@
+// The millwright's handbook.
+import widgets/dialog
+import widgets/shortcuts
+import ./commands
+
+pub view Help(on.close) {
+  <dialog.Dialog class="help" aria-label="The millwright's handbook" on.close={on.close()}>
+    <h2 tabindex="-1" autofocus>"The millwright's handbook"</h2>
+    <div class="topics">
+      <Topic title="Wheels">
+        "A wheel with half as many teeth turns twice as fast. In a row of wheels, only the first and "
+        "the last set the speed. A loop that would jam is refused."
+      </Topic>
+      <Topic title="Oak and brass">
+        "Each meshes only with its own kind, and one of each can share a shaft. Pass the drive from "
+        "a small one to a large one to gear up further, or the other way to gear down."
+      </Topic>
+      <Topic title="The donkey">
+        "He walks at 6 rpm with nothing to pull, and at 4 with a full load. Every turning wheel adds "
+        "friction. After two seconds of overload, he rests for six."
+      </Topic>
+      <Topic title="Machines">
+        "Each earns most at its own speed, and is heavier the faster it's geared. Its orders wait for "
+        "up to 20 seconds, so most needn't run all the time."
+      </Topic>
+      <Topic title="Clutches and cams">
+        "A clutch takes a machine off his back. A cam works the clutch for you, on the beats of his "
+        "lap that you choose. After a stop, the cams wait until he's up to pace."
+      </Topic>
+      <Topic title="Flywheels">
+        "One stores his spare pull on light beats, and gives it back on heavy ones. On a shaft that's "
+        "twice as fast, it holds four times as much."
+      </Topic>
+    </div>
+    <Topic title="Keys">
+      "When the green has the focus, the arrow keys aim, finely with Shift, and Enter uses what's in your hand."
+    </Topic>
+    <shortcuts.Sheet commands={commands.all}/>
+    <footer><button class="primary" on.click={on.close()}>"Back to work"</button></footer>
+  </dialog.Dialog>
+}
+
+view Topic(title: Str, children: view()) {
+  <section><h3>{title}</h3><p>children()</p></section>
+}
