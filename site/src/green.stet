@@ -1,4 +1,5 @@
 // The village green, with the works turning on it.
+import extra/zoomable { Zoom, Zoomable }
 import ./hand
 import ./picture/donkey { Donkey, Track }
 import ./picture/scenery { Scenery }
@@ -11,32 +12,40 @@ import ./sites { Footing, House }
 import ./state
 
 pub view Green() {
-  <svg
-    class="green"
-    viewBox="0 0 {village.width} {village.height}"
-    role="application"
-    tabindex="0"
-    aria-label="The village green"
-    on.pointermove={hand.aim_at(point_of(event))}
-    on.pointerleave={hand.stop_aiming()}
-    on.click={
-      hand.aim_at(point_of(event))
-      hand.use_tool()
-    }
-    on.keydown={steer(event)}
-  >
-    <Scenery/>
-    <g transform={move_to(great_wheel.at)}><Track beat={state.beat}/></g>
-    for machine in Machine.all { <Footing machine={machine}/> }
-    <Gearing/>
-    for machine in Machine.all { <House machine={machine}/> }
-    <g transform={move_to(great_wheel.at)}>
-      <Donkey laps={state.laps} is_resting={state.is_resting} is_straining={state.is_overloaded}/>
-    </g>
-    if state.next_step == :celebrate { <Bunting/> }
-    if hand.tool != :look { <Guides/> }
-    <Ghost/>
-  </svg>
+  var zoom = Zoom()
+  var zoom_at_press = Zoom()
+
+  <Zoomable label="Map" most={4.0} zoom={edit @zoom}>
+    <svg
+      class="green"
+      viewBox="0 0 {village.width} {village.height}"
+      role="application"
+      tabindex="0"
+      aria-label="The village green"
+      on.pointermove={hand.aim_at(point_of(event))}
+      on.pointerleave={hand.stop_aiming()}
+      on.pointerdown={@zoom_at_press = @zoom}
+      on.click={
+        // Two quick clicks with a tool in hand aren't a request to zoom.
+        if hand.tool != :look { @zoom = @zoom_at_press }
+        hand.aim_at(point_of(event))
+        hand.use_tool()
+      }
+      on.keydown={steer(event)}
+    >
+      <Scenery/>
+      <g transform={move_to(great_wheel.at)}><Track beat={state.beat}/></g>
+      for machine in Machine.all { <Footing machine={machine}/> }
+      <Gearing/>
+      for machine in Machine.all { <House machine={machine}/> }
+      <g transform={move_to(great_wheel.at)}>
+        <Donkey laps={state.laps} is_resting={state.is_resting} is_straining={state.is_overloaded}/>
+      </g>
+      if state.next_step == :celebrate { <Bunting/> }
+      if hand.tool != :look { <Guides/> }
+      <Ghost/>
+    </svg>
+  </Zoomable>
 }
 
 fn point_of(event: PointerEvent) -> Point {
