@@ -18,6 +18,8 @@ body { background: var(--paper); color: var(--ink) }
 
 .page { min-height: 100dvh; padding: 0 16px 12px; background: var(--paper); color: var(--ink) }
 
+:is(.masthead, main) :is(h1, h2, h3, p, dd) { margin-block: 0 }
+
 main, .desk { display: flex; flex-direction: column; gap: 10px }
 
 .yard { border: 2px solid var(--ink); border-radius: 14px; background: var(--sheet); overflow: hidden }
@@ -26,14 +28,6 @@ main, .desk { display: flex; flex-direction: column; gap: 10px }
 .desk small { color: var(--faded-ink); font-size: .78rem }
 .desk :is(h2, h3) { font-family: var(--font-heading) }
 .desk h2 { font-size: 1.2rem }
-
-/* On a wide screen, the green is as large as the window's height allows, with the desk beside it. */
-@media (min-width: 1000px) {
-  .page { display: grid; grid-template-columns: minmax(0, max(1020px, (100dvh - 262px) * 1200 / 780 + 394px)); place-content: start center }
-  main { display: grid; grid-template-columns: minmax(0, 1fr) 380px; gap: 14px }
-  .desk { contain: size }
-  .books { flex: 1; overflow-y: auto }
-}
 
 .masthead { display: flex; flex-wrap: wrap; align-items: baseline; gap: 4px 28px; padding: 10px 0 }
 .masthead h1 { font-size: 1.6rem }
@@ -52,12 +46,19 @@ main, .desk { display: flex; flex-direction: column; gap: 10px }
   user-select: none;
 }
 
+.yard .zoomable-buttons { inset: 8px auto auto 8px }
+
+/* The boxes that Zoomable puts round the picture would otherwise shrink to fit it. */
+.yard :has(.green) { width: 100% }
+
+[role=application]:focus-visible { outline: 3px solid #1f6fa8; outline-offset: -3px }
+
 .green text { stroke: none; text-anchor: middle }
 .beat-number { font: 700 15px var(--font-heading); fill: #a58a4e }
 .belt { stroke: #d9a465; stroke-width: 2.5; stroke-dasharray: 4 8 }
 .sign { fill: var(--gold) }
 .idle .sign { fill: var(--sheet) }
-.sign-words { font: 600 14px var(--font-sans); fill: var(--ink) }
+.sign-words { font: 600 15px var(--font-sans); fill: var(--ink) }
 
 .green .caption {
   font: 600 15px var(--font-sans);
@@ -95,7 +96,7 @@ main, .desk { display: flex; flex-direction: column; gap: 10px }
 .materials { display: grid; gap: 4px }
 .materials button { display: block; background: var(--paper); font-weight: 600 }
 .materials .oak[aria-pressed=true] { background: #e3b584 }
-.slot { display: grid; justify-items: center; gap: 0; padding: 3px 0; line-height: 1.25; white-space: nowrap }
+.slot { display: grid; align-content: center; justify-items: center; gap: 0; padding: 3px 0; line-height: 1.25; white-space: nowrap }
 .slot svg { width: 44px; height: 44px; stroke-width: 1.2 }
 
 .price { color: var(--faded-ink); font-weight: 600; white-space: nowrap }
@@ -182,8 +183,9 @@ main, .desk { display: flex; flex-direction: column; gap: 10px }
 
 .books [role=tablist] { margin-top: -8px }
 .books [role=tabpanel] { margin: 0; padding: 0 }
-.ledger { font-size: .85rem; --background: var(--sheet); --card: var(--sheet) }
-.ledger h2 { margin: 14px 0 6px }
+.ledger { font-size: .85rem }
+.ledger tr { --row-background: var(--sheet) }
+.desk .ledger h2 { margin: 14px 0 6px }
 .ledger :is(th, td) { padding-inline: 4px; font-size: .8rem }
 .energy { display: block }
 .energy div { display: flex; justify-content: space-between; padding: 3px 0 }
@@ -198,3 +200,38 @@ dialog.help { width: min(52rem, 100vw - 2rem); max-width: none; background: var(
 .help h3 { font-size: 1.1rem }
 .topics { display: grid; grid-template-columns: repeat(auto-fit, minmax(14rem, 1fr)); gap: 14px 28px }
 .help .shortcuts { display: block; columns: 13rem; column-gap: 28px }
+
+/* On a wide screen, the green is as large as the window's height allows, with the desk beside it. */
+@media (min-width: 1000px) {
+  .page {
+    --above-and-below: 254px;
+    --beside: 394px;
+    display: grid;
+    grid-template-columns: minmax(0, max(1080px, (100dvh - var(--above-and-below)) * 1200 / 780 + var(--beside)));
+    place-content: start center;
+  }
+
+  main { display: grid; grid-template-columns: minmax(0, 1fr) 380px; gap: 14px }
+  .desk { contain: size }
+  .books { flex: 1; overflow-y: auto }
+}
+
+/* On a short one, the tray stands beside the green too. */
+@media (min-width: 1200px) and (min-aspect-ratio: 7 / 4) {
+  .page { --above-and-below: 160px; --beside: 544px }
+  .yard { display: grid; grid-template-columns: 150px minmax(0, 1fr) }
+  .millwright { grid-column: 1 / -1 }
+  .tray { grid-row: 2 / 4; border-right: 1px solid var(--rule) }
+  .materials { grid-column: 1 / -1; grid-auto-flow: column; min-height: 32px }
+}
+
+@media (max-width: 700px) {
+  .page { padding-inline: 8px }
+  .masthead { gap: 0 14px }
+  .masthead h1 { font-size: 1.2rem }
+  .masthead p { order: 1 }
+  .commands { margin-left: -14px; flex: 1; justify-content: end }
+  .millwright { min-height: 92px; padding-inline: 8px; font-size: .85rem }
+  .prospect { min-height: 3.3rem }
+  .yard .zoomable-buttons { inset: 2px auto auto 2px; scale: .8; transform-origin: 0 0 }
+}

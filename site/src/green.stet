@@ -15,37 +15,42 @@ pub view Green() {
   var zoom = Zoom()
   var zoom_at_press = Zoom()
 
+  fn click(event: PointerEvent) {
+    // Two quick clicks with a tool in hand aren't a request to zoom.
+    if hand.tool != :look { @zoom = @zoom_at_press }
+    hand.aim_at(point_of(event))
+    hand.use_tool()
+  }
+
   <Zoomable label="Map" most={4.0} zoom={edit @zoom}>
-    <svg
-      class="green"
-      viewBox="0 0 {village.width} {village.height}"
-      role="application"
-      tabindex="0"
-      aria-label="The village green"
-      on.pointermove={hand.aim_at(point_of(event))}
-      on.pointerleave={hand.stop_aiming()}
-      on.pointerdown={@zoom_at_press = @zoom}
-      on.click={
-        // Two quick clicks with a tool in hand aren't a request to zoom.
-        if hand.tool != :look { @zoom = @zoom_at_press }
-        hand.aim_at(point_of(event))
-        hand.use_tool()
-      }
-      on.keydown={steer(event)}
-    >
-      <Scenery/>
-      <g transform={move_to(great_wheel.at)}><Track beat={state.beat}/></g>
-      for machine in Machine.all { <Footing machine={machine}/> }
-      <Gearing/>
-      for machine in Machine.all { <House machine={machine}/> }
-      <g transform={move_to(great_wheel.at)}>
-        <Donkey laps={state.laps} is_resting={state.is_resting} is_straining={state.is_overloaded}/>
-      </g>
-      if state.next_step == :celebrate { <Bunting/> }
-      if hand.tool != :look { <Guides/> }
-      <Ghost/>
-    </svg>
+    <div role="application" aria-label="The village green" tabindex="0" on.keydown={steer(event)}>
+      <svg
+        class="green"
+        viewBox="0 0 {village.width} {village.height}"
+        role="presentation"
+        on.pointermove={hand.aim_at(point_of(event))}
+        on.pointerleave={hand.stop_aiming()}
+        on.pointerdown={@zoom_at_press = @zoom}
+        on.click={click(event)}
+      >
+        <Layers/>
+      </svg>
+    </div>
   </Zoomable>
+}
+
+view Layers() {
+  <Scenery/>
+  <g transform={move_to(great_wheel.at)}><Track beat={state.beat}/></g>
+  for machine in Machine.all { <Footing machine={machine}/> }
+  <Gearing/>
+  for machine in Machine.all { <House machine={machine}/> }
+  <g transform={move_to(great_wheel.at)}>
+    <Donkey laps={state.laps} is_resting={state.is_resting} is_straining={state.is_overloaded}/>
+  </g>
+  if state.next_step == :celebrate { <Bunting/> }
+  if hand.tool != :look { <Guides/> }
+  <Ghost/>
 }
 
 fn point_of(event: PointerEvent) -> Point {

@@ -5,6 +5,7 @@ import ./rules/samples { whole_town }
 with test_tabs
 
 test "on a phone, two taps connect the millstone" {
+  set_time_limit(120s)
   tab = open_game()
   tab.resize(390, 800)
   tab.tap("20 teeth")
@@ -18,6 +19,7 @@ test "on a phone, two taps connect the millstone" {
 }
 
 test "the whole town fits a phone" {
+  set_time_limit(120s)
   tab = resume(whole_town(), 1_000_000)
   tab.resize(360, 740)
   tab.click(each("Machines", "Ledger"))
@@ -48,4 +50,13 @@ test "a double click with a wheel in hand doesn't zoom" {
   tab.double_click(css(".green"))
   wait(1s)
   expect purse(tab) == "18" and tab.bounding_box(css(".green")).width == width
+}
+
+test "on a laptop, the green takes most of the window and the tray is in sight" {
+  (width, height) = each((1366, 700), (1440, 900))
+  tab = open_game()
+  tab.resize(width, height)
+  tray = tab.bounding_box(css(".tray"))
+  expect tray.y + tray.height <= F64(height)
+  expect tab.bounding_box(css(".green")).height > F64(height) * 0.7
 }

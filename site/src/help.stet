@@ -12,8 +12,8 @@ pub view Help(on.close) {
         "the last set the speed. A loop that would jam is refused."
       </Topic>
       <Topic title="Oak and brass">
-        "Each meshes only with its own kind, and one of each can share a shaft. Pass the drive from "
-        "a small one to a large one to gear up further, or the other way to gear down."
+        "Each meshes only with its own kind, and one of each can share a shaft. A large brass on "
+        "a small oak's shaft gears the drive up further, and a small one on a large oak's gears it down."
       </Topic>
       <Topic title="The donkey">
         "He walks at 6 rpm with nothing to pull, and at 4 with a full load. Every turning wheel adds "

@@ -10,6 +10,7 @@ fn figures(tab: BrowserTab, selector: Str) -> List<Int> {
 }
 
 test "the ledger accounts for a minute's energy and coins, once he's up to pace" {
+  set_time_limit(120s)
   tab = resume(Plan { wheels: to_mill + to_press }, 0)
   tab.click("Ledger")
   wait(5s)

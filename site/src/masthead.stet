@@ -1,6 +1,7 @@
 // The top of the page: the purse, the takings and the buttons that act on the whole game.
 import icons { Icon }
 import widgets/dialog
+import ./clatter
 import ./help { Help }
 import ./state
 
@@ -17,6 +18,9 @@ pub view Masthead() {
       </IconButton>
       <IconButton label="Redo" disabled={not state.can_redo} on.click={state.step_forward()}>
         <Icon name={icons.redo_2}/>
+      </IconButton>
+      <IconButton label="Sound" aria-pressed={clatter.is_on} on.click={clatter.toggle()}>
+        <Icon name={if clatter.is_on { icons.volume_2 } else { icons.volume_x }}/>
       </IconButton>
       <IconButton label="How it works" on.click={@shows_help = true}>
         <Icon name={icons.book_open}/>

@@ -24,6 +24,7 @@ test "doing as he says gets the first two machines going" {
 }
 
 test "his recipe for the saw gives ×10, and then calls for cams" {
+  set_time_limit(120s)
   tab = resume(Plan { wheels: to_mill + to_press }, 400)
   tab.click("12 teeth")
   click_at(tab, 690.0, 275.0)

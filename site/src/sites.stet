@@ -4,6 +4,7 @@ import ./picture/villagers { Villager }
 import ./picture/wheels { move_to }
 import ./rules/village { Machine }
 import ./state
+import ./wording
 
 // This goes under the wheels.
 pub view Footing(machine: Machine) {
@@ -17,7 +18,7 @@ pub view Footing(machine: Machine) {
     <rect x="-4" y="-4" width="8" height="8" fill="#5d4630"/>
     if machine == :mill and state.next_step == :begin { <circle class="beacon" r="19"/> }
     if not state.works.plan.has_shaft(post) {
-      <text class="caption" y="38">"shaft {machine.shaft_price.with_commas()}"</text>
+      <text class="caption" y="38">"Shaft, {wording.coins(machine.shaft_price)}"</text>
     }
   </g>
 }
@@ -30,7 +31,7 @@ pub view House(machine: Machine) {
   >
     <Drawing machine={machine} turns={state.turns_of(machine)}/>
     if state.works.drives(machine) { <Queue machine={machine}/> }
-    <rect class="sign" x="-72" y="50" width="144" height="25" rx="6"/>
+    <rect class="sign" x="-76" y="50" width="152" height="25" rx="6"/>
     <text class="sign-words" y="68">"{machine.title} · {machine.best_rpm} rpm"</text>
     if state.speed_of(machine) > 0 {
       <circle class="takings" cx="42" cy="-66" r="8"/>

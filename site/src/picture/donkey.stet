@@ -52,11 +52,21 @@ pub view Donkey(laps: F64, is_resting: Bool, is_straining: Bool) {
       <path d="M-12-13h19v15q-9 4-19 0z" fill="#c8452f"/>
       <path d="M-10-2q7 3 15 0" fill="none" stroke="#f6c945"/>
       <g transform="translate(15 -3) rotate({@nod})"><Head is_asleep={is_resting}/></g>
-      if is_resting { <path d="M-19 11h14v6h-14zM9 11h17v6H9z"/> }
+      if is_resting { <path d="M-19 11h14v6h-14zM9 11h17v6H9z"/><Dream/> }
       if is_straining {
         <path d="M8-34q-7 10 0 11q7-1 0-11z" fill="#8fd0ee" stroke-width="1"/>
       }
     </g>
+  </g>
+}
+
+// He dreams of a carrot.
+view Dream() {
+  <g fill="#fffaec">
+    <circle cx="12" cy="-32" r="3"/>
+    <ellipse cx="-8" cy="-50" rx="23" ry="16"/>
+    <path d="M-1-54l9-4M-1-54l3-7" stroke="#5d9a3c" stroke-width="3"/>
+    <path d="M-22-42l16-15q8 0 6 8z" fill="#f08a2c"/>
   </g>
 }
 
