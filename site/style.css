@@ -217,7 +217,7 @@ dialog.help { width: min(52rem, 100vw - 2rem); max-width: none; background: var(
 }
 
 /* On a short one, the tray stands beside the green too. */
-@media (min-width: 1200px) and (min-aspect-ratio: 7 / 4) {
+@media (min-width: 1200px) and (max-height: 820px) {
   .page { --above-and-below: 160px; --beside: 544px }
   .yard { display: grid; grid-template-columns: 150px minmax(0, 1fr) }
   .millwright { grid-column: 1 / -1 }

@@ -21,7 +21,8 @@ fn speech_for(advice: Advice) -> (Text, Text) {
     )
     :bridge(machine) => (
       "Now bridge the gap to the {machine.noun()}.",
-      "Blue rings show where the wheel in your hand would do it. If there are none, try a larger wheel, or two in a row.",
+      // These need stacked wheels, so their recipe stays in sight.
+      if machine is :saw | :clock | :carousel { tip(machine) } else { bridging_tip },
     )
     :fit_cams => (
       "That's more than he can pull at once.",
@@ -50,6 +51,8 @@ fn speech_for(advice: Advice) -> (Text, Text) {
     )
   }
 }
+
+const bridging_tip = "Blue rings show where the wheel in your hand would do it. If there are none, try a larger wheel, or two in a row."
 
 table tip(machine: Machine) -> Str {
   :mill     => "The great wheel has 60 teeth, so a wheel of 20 turns three times as fast."

@@ -41,6 +41,7 @@ test "his recipe for the saw gives ×10, and then calls for cams" {
   click_at(tab, 720.0, 238.0)
   tab.click("20 teeth")
   click_at(tab, 850.0, 170.0)
+  expect shown(tab, ".millwright").contains("Now bridge the gap to the saw. For ×10, stack")
   click_at(tab, 840.0, 250.0)
   expect shown(tab, ".saw h3") == "Saw ×10"
   expect shown(tab, ".millwright strong") == "That's more than he can pull at once."

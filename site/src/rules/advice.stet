@@ -14,6 +14,9 @@ pub type Advice =
   | connect(Machine)
   | celebrate
 
+// It takes about this much to carry the forge through a beat. A flywheel on a slow shaft has less.
+const hammer_inertia = 25
+
 pub fn for_works(works: Works, forecast: Forecast) -> Advice {
   (running, idle) =
     (Machine.all.filter(it => works.drives(it)), Machine.all.filter(it => not works.drives(it)))
@@ -37,7 +40,7 @@ pub fn for_works(works: Works, forecast: Forecast) -> Advice {
 fn for_overload(works: Works, running: [Machine]) -> Advice {
   has_cams = running.any(machine => works.plan.coupling(machine) is :cam(_))
   if running.size > 1 and not has_cams { return :fit_cams }
-  if works.drives(:forge) and works.plan.flywheels.is_empty() { :fit_flywheel } else { :lighten }
+  if works.drives(:forge) and works.inertia < hammer_inertia { :fit_flywheel } else { :lighten }
 }
 
 fn is_short_of_beats(works: Works, machine: Machine) -> Bool {

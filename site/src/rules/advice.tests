@@ -10,6 +10,7 @@ expect advice(Plan { wheels: to_press }) == :connect(:mill)
 expect advice(Plan { wheels: [oak(12, 378, 340), oak(24, 432, 388)] }) == :regear(:mill)
 expect advice(Plan { wheels: to_mill + to_press + to_saw }) == :fit_cams
 expect advice(Plan { ..whole_town(), flywheels: [] }) == :fit_flywheel
+expect advice(Plan { ..whole_town(), flywheels: [village.post(:mill)] }) == :fit_flywheel
 expect advice(whole_town().after(:couple(:forge, cam([1, 2, 3])))) == :lighten
 expect advice(whole_town().after(:couple(:loom, cam([2, 4])))) == :give_beats(:loom)
 
