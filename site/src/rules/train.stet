@@ -22,10 +22,16 @@ pub type Train { pub readonly wheels: List<Wheel>, motions: List<Motion> }
     every j, b in @wheels {
       if a.meshes_with(b) {
         @motions[i].leader == @motions[j].leader
-          and roll_together(@motions[i].ratio, a.teeth, @motions[j].ratio, b.teeth)
+          and teeth_passed(a, @motions[i].ratio) * @motions[j].ratio.per
+            == -teeth_passed(b, @motions[j].ratio) * @motions[i].ratio.per
       }
     }
   }
+
+// How many of a wheel's teeth go by, forward or back, in `ratio.per` turns of its leader.
+spec fn teeth_passed(wheel: Wheel, ratio: Ratio) -> Int {
+  if ratio.is_reversed { -ratio.turns * wheel.teeth } else { ratio.turns * wheel.teeth }
+}
 
 // The first of the wheels is the one that drives.
 pub fn Train.new(wheels: [Wheel]) -> Train {

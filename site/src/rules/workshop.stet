@@ -63,6 +63,11 @@ pub fn Workshop.backlog(self, machine: Machine) -> Int {
 
 // Runs the works for one tick, and returns what they earned.
 pub fn Workshop.tick(edit self, works: Works) -> Amount {
+  // Nothing is earned while he stands still, and he feels every machine that's in.
+  claim if @drive.pace == 0 { result == 0 }
+  claim @drive.to_machines
+    == old @drive.to_machines + works.load(old @cam_beat()).machines * @drive.stride
+
   beat = @cam_beat()
   load = works.load(beat)
   @drive.set_inertia(works.inertia)
