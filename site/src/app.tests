@@ -1,4 +1,7 @@
-import test_tabs { css, open_tab, wait }
+import test_tabs { BrowserTab, css, open_tab, wait }
+import ./playing { resume }
+import ./rules/plan { Plan }
+import ./rules/samples { oak, to_mill, whole_town }
 
 with test_tabs
 
@@ -15,4 +18,33 @@ test "each machine's sign gives its best speed" {
     "Millstone · 15 rpm", "Oil press · 7 rpm", "Saw · 50 rpm", "Loom · 24 rpm", "Clock · 1 rpm",
     "Forge · 35 rpm", "Carousel · 3 rpm",
   ]
+}
+
+// The angle that each wheel is drawn at, in the order that they were built.
+fn angles(tab: BrowserTab) -> List<F64> {
+  List.filled_by(tab.count(css(".part")), index => {
+    transform = tab.attribute(css(":nth-child({index + 1} of .part)"), "transform") else ""
+    transform.cut_last('(').1?.replace(")", "").to_float() else panic("every wheel has an angle")
+  })
+}
+
+test "the wheels are drawn turning at their ratios" {
+  tab = resume(Plan { wheels: to_mill + [oak(8, 700, 700)] }, 0)
+  tab.set_frame_rate(10)
+  wait(5s)
+  before = angles(tab)
+  wait(1s)
+  after = angles(tab)
+  turned = List.filled_by(
+    4,
+    index => ((after[index] - before[index] + 180.0).floor_mod(360.0) - 180.0).round(),
+  )
+
+  // He walks at 5.18 rpm, which is 31 degrees a second.
+  expect turned == [31.0, 93.0, -93.0, 0.0]
+}
+
+test "the whole town stands up to clicking at random" {
+  set_time_limit(120s)
+  resume(whole_town(), 500).run_random_steps(60)
 }

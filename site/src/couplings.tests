@@ -9,7 +9,9 @@ test "a clutch takes a machine off him, and its orders pile up" {
   tab = resume(Plan { wheels: to_mill }, 100)
   tab.click("Fit a clutch to the millstone")
   tab.click("Millstone clutch")
+  expect tab.count(css(".house .villager")) == 1
   wait(30s)
+  expect tab.count(css(".house .villager")) == 3
   expect purse(tab) == "60" and shown(tab, ".mood") == "Strolling"
   expect shown(tab, ".backlog") == "Order book 100% full" and shown(tab, ".rate") == "+0 a minute"
 

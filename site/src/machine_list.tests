@@ -14,6 +14,11 @@ test "the gauges show the load, the pace and each machine's speed" {
   expect (shown(tab, ".mood"), shown(tab, ".pace")) == ("Working hard", "4.2 rpm")
   expect shown(tab, ".speed") == "12.6 rpm, a bit slow | 6.3 rpm, just right"
 
+  // The bar ends at 150%, and a dial's ends are at half and double the best speed.
+  expect tab.attribute(css(".strain-bar .by-machines"), "style") == "width: 58%;"
+  expect tab.attribute(css(".now .by-machines"), "style") == "height: 58%;"
+  expect tab.attribute(css(".mill .needle"), "style")?.starts_with("left: 37.") == true
+
   // At those speeds, their work fetches 80% and 92% of its full price.
   expect shown(tab, ".mill .income") == "48 of 60 a minute"
   expect shown(tab, ".press .income") == "138 of 150 a minute"

@@ -54,3 +54,11 @@ test "starting over asks first" {
   tab.reload()
   expect purse(tab) == "30" and tab.count(css(".part")) == 1
 }
+
+test "the game goes on when the browser has no room to save it" {
+  tab = resume(Plan { wheels: to_mill }, 40)
+  tab.set_storage_full(true)
+  tab.click("Fit a clutch to the millstone")
+  wait(20.6s)
+  expect tab.is_visible("Millstone clutch") and purse(tab) == "20"
+}
