@@ -31,6 +31,7 @@ test "a cam works its machine on just the beats that are chosen" {
   tab.click("Fit a cam to the oil press")
   expect purse(tab) == "0" and shown(tab, ".needs") == "Needs 1 beat a lap"
   for beat in [1, 3, 4, 5, 6] { tab.click("Oil press, beat {beat}") }
+  expect shown(tab, ".lobe[aria-pressed=true]") == "2"
   expect shown(tab, ".beat-load") == "43% | 91% | 43% | 43% | 43% | 43%"
 
   for (pause, beat, load, working) in [(1s, "1", 43, 1), (2.5s, "2", 91, 2), (2s, "3", 43, 1)] {
@@ -38,6 +39,17 @@ test "a cam works its machine on just the beats that are chosen" {
     expect shown(tab, ".lobe.now") == beat and shown(tab, ".strain").starts_with("Load {load}%")
     expect tab.count(css(".takings")) == working
   }
+
+  expect tab.attribute(css(".lit-beat"), "transform") == "rotate(120)"
+}
+
+test "the millstone is drawn turning only while its clutch is in" {
+  is_in = each(true, false)
+  tab = resume(Plan { wheels: to_mill }.after(:couple(:mill, :clutch(is_in))), 0)
+  furrows = css(".house:not(.idle) > path[transform]")
+  start = tab.attribute(furrows, "transform")
+  wait(2s)
+  expect (tab.attribute(furrows, "transform") != start) == is_in
 }
 
 test "a cam on a disconnected machine can still be sold" {

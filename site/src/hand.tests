@@ -1,5 +1,6 @@
 import test_tabs { css, wait }
-import ./playing { build_mill, click_at, open_game, point_at, purse, shown }
+import ./playing { build_mill, click_at, open_game, point_at, purse, resume, shown }
+import ./rules/plan { Plan }
 
 with test_tabs
 
@@ -43,6 +44,14 @@ test "a part that's too dear says how many coins are missing" {
   tab.click("40 teeth")
   click_at(tab, 850.0, 420.0)
   expect shown(tab, ".prospect") == "You're 22 coins short." and purse(tab) == "30"
+}
+
+test "a part that takes the very last coin is on offer" {
+  tab = resume(Plan {}, 52)
+  tab.click("40 teeth")
+  point_at(tab, 850.0, 420.0)
+  expect shown(tab, ".prospect")
+    .starts_with("Buy this 40-tooth oak wheel and its shaft for 52 coins.")
 }
 
 test "a brass wheel shares an oak wheel's shaft, and each sells for what it cost" {

@@ -9,7 +9,12 @@ const steps_a_lap = 11.0
 pub view Track(beat: Beat) {
   <g stroke="none">
     <circle r="112" fill="#ecd9a6"/>
-    <path d="M0 0V-108A108 108 0 0 1 93.5 -54Z" fill="#f9eec9" transform="rotate({beat * 60})"/>
+    <path
+      class="lit-beat"
+      d="M0 0V-108A108 108 0 0 1 93.5 -54Z"
+      fill="#f9eec9"
+      transform="rotate({beat * 60})"
+    />
     <path d={teeth.spokes(beat_count, 108)} stroke="#d6bd82" transform="rotate(30)"/>
     <circle r="70" fill="none" stroke="#d6bd82" stroke-width="4" stroke-dasharray="1 13"/>
     for number in 1..=beat_count {
