@@ -82,14 +82,17 @@ pub fn Drive.is_up_to_pace(self, load: Load) -> Bool {
 }
 
 pub fn Drive.tick(edit self, load: Load) {
-  // Each overloaded tick brings a rest nearer, and nothing else brings one on.
-  claim if old @is_overloaded_by(load) {
-    @rest_left == rest_ticks or @fatigue == old @fatigue + 1
+  // Each overloaded tick brings a rest nearer, and each light one makes up for just one of those.
+  // Nothing else brings on a rest, and nothing changes during one.
+  claim if old @is_resting() {
+    identical(self, Drive { ..old self, rest_left: old @rest_left - 1, stride: 0 })
+  } else if not old @is_overloaded_by(load) {
+    @fatigue == max(old @fatigue - 1, 0) and @rest_left == 0
+  } else if old @fatigue + 1 < patience {
+    @fatigue == old @fatigue + 1 and @rest_left == 0
   } else {
-    @rest_left == max(old @rest_left - 1, 0)
+    @fatigue == 0 and @rest_left == rest_ticks
   }
-
-  claim if old @is_resting() { @stride == 0 and @supplied == old @supplied }
 
   // He's credited with just the work that he does, and the machines are charged for all of theirs.
   claim @supplied == old @supplied + old @pull() * @stride
@@ -113,6 +116,25 @@ pub fn Drive.tick(edit self, load: Load) {
     @fatigue = 0
     @rest_left = rest_ticks
   }
+}
+
+// However the light ticks are spread, he can't be worked through a spell in which the overloaded
+// ones outnumber them by two seconds' worth. He stops dead by then, for six seconds. This is only
+// here to be proved.
+pub fn overwork_ends_in_a_rest(start: Drive, loads: [Load]) -> Bool {
+  require not start.is_resting()
+  claim result
+
+  var drive = start, excess = 0
+  for load in loads {
+    excess += if drive.is_overloaded_by(load) { 1 } else { -1 }
+    drive.tick(load)
+    if drive.rest_left > 0 {
+      return drive.pace == 0 and drive.rest_left == 6 * ticks_a_second
+    }
+  }
+
+  excess < 2 * ticks_a_second
 }
 
 fn Drive.walk(edit self, load: Load) {

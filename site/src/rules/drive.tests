@@ -38,6 +38,16 @@ test "overloaded, he stops after two seconds and rests for six" {
   expect drive.walked > walked
 }
 
+test "a light tick makes up for just one overloaded tick" {
+  var drive = Drive()
+  drive.run(19, percent(120))
+  drive.tick(percent(90))
+  drive.tick(percent(120))
+  expect not drive.is_resting()
+  drive.tick(percent(120))
+  expect drive.is_resting()
+}
+
 test "a flywheel carries him through a heavy spell that would have stopped him" {
   inertia = each(bare_inertia, 60)
   var drive = Drive()
