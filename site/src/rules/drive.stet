@@ -66,12 +66,16 @@ pub fn Drive.is_resting(self) -> Bool { @rest_left > 0 }
 pub fn Drive.stored(self) -> Int { @inertia * @pace * @pace }
 
 pub fn Drive.pull(self) -> Int {
+  // There's only one donkey. He never pulls more than half as much again as he can keep up.
+  claim 0 <= 2 * result <= 3 * full_pull
+
   if @is_resting() { 0 } else { min(free_pace - @pace, hardest_heave) }
 }
 
 // A heavy load doesn't overload him for as long as a flywheel keeps his pace up.
 pub fn Drive.is_overloaded_by(self, load: Load) -> Bool {
-  claim result == (not @is_resting() and load.total() > full_pull and @pace < 4 * one_rpm)
+  claim result
+    == (@rest_left == 0 and load.machines + load.friction > full_pull and @pace < 4 * one_rpm)
 
   load.total() > full_pull and @pull() > full_pull
 }
@@ -94,10 +98,21 @@ pub fn Drive.tick(edit self, load: Load) {
     @fatigue == 0 and @rest_left == rest_ticks
   }
 
-  // He's credited with just the work that he does, and the machines are charged for all of theirs.
+  // He's credited with just the work that he does, and the machines and friction are charged for
+  // all of theirs.
   claim @supplied == old @supplied + old @pull() * @stride
   claim @to_machines == old @to_machines + load.machines * @stride
+  claim @to_friction == old @to_friction + load.friction * @stride
   claim @walked == old @walked + @stride
+
+  // The axle can't turn without a stride to charge for. It gains the pace that his spare pull pays
+  // for, rounded down.
+  claim if @pace > 0 {
+    spare = old @pull() - load.machines - load.friction
+    @stride == old @pace + @pace and 0 <= spare - @inertia * (@pace - old @pace) < @inertia
+  }
+
+  claim @inertia == old @inertia
 
   if @is_resting() {
     @rest_left -= 1
@@ -137,6 +152,18 @@ pub fn overwork_ends_in_a_rest(start: Drive, loads: [Load]) -> Bool {
   excess < 2 * ticks_a_second
 }
 
+// He slows under strain, whether it's from machines or friction. This too is only here to be
+// proved.
+pub fn more_load_is_never_faster(start: Drive, light: Load, heavy: Load) -> Bool {
+  require light.machines + light.friction <= heavy.machines + heavy.friction
+  claim result
+
+  var eased = start, strained = start
+  eased.tick(light)
+  strained.tick(heavy)
+  strained.pace <= eased.pace
+}
+
 fn Drive.walk(edit self, load: Load) {
   pull = @pull()
 
@@ -162,7 +189,12 @@ proof fn speeding_up_is_paid_for(from: Int, to: Int, inertia: Int, spare_pull: I
 // A new flywheel has to be brought up to speed, so it slows the axle. One that's taken off takes
 // its energy with it.
 pub fn Drive.set_inertia(edit self, inertia: Inertia) {
-  claim @supplied == old @supplied and @rest_left == old @rest_left and @fatigue == old @fatigue
+  claim identical(self, Drive { ..old self, inertia, pace: @pace })
+  claim if inertia > old @inertia {
+    inertia * @pace <= old @inertia * old @pace
+  } else {
+    @pace == old @pace
+  }
 
   if inertia > @inertia { @pace = @pace * @inertia / inertia }
   @inertia = inertia

@@ -68,6 +68,10 @@ pub fn Workshop.tick(edit self, works: Works) -> Amount {
   claim @drive.to_machines
     == old @drive.to_machines + works.load(old @cam_beat()).machines * @drive.stride
 
+  // The wheels rub whether or not the clutches are in, and he has every flywheel to turn.
+  claim @drive.to_friction == old @drive.to_friction + works.friction * @drive.stride
+  claim @drive.inertia == works.inertia
+
   beat = @cam_beat()
   load = works.load(beat)
   @drive.set_inertia(works.inertia)
