@@ -34,6 +34,18 @@ pub type Works {
 }
   // The train's rules cover every wheel that's been bought.
   claim @train.wheels == [great_wheel] + @plan.wheels
+  claim @machine_ratios.size == Machine.all.size
+  claim every machine: Machine {
+    is_ratio_at(@train, village.post(machine), @machine_ratios[Int(machine)])
+  }
+
+// A shaft has the ratio of each wheel that's on it. Where there's no wheel, nothing turns.
+spec fn is_ratio_at(train: Train, at: Point, ratio: Ratio?) -> Bool {
+  (ratio is none or train.wheels.any(wheel => wheel.at == at))
+    and every index, wheel in train.wheels {
+      if wheel.at == at { ratio == train.ratio(index) }
+    }
+}
 
 pub fn Works.new(plan: Plan) -> Works {
   claim if succeeds { identical(result.plan, plan) }
@@ -66,6 +78,8 @@ pub fn Works.bare() -> Works {
 }
 
 fn shaft_ratio(train: Train, at: Point) -> Ratio? {
+  claim is_ratio_at(train, at, result)
+
   train.ratio(try train.wheels.find_where(wheel => wheel.at == at))
 }
 
@@ -75,19 +89,51 @@ fn flywheel_inertia(ratio: Ratio) -> Int {
 }
 
 // These two are none for a shaft that the donkey doesn't turn.
-pub fn Works.ratio_at(self, at: Point) -> Ratio? { shaft_ratio(@train, at) }
-pub fn Works.ratio_of(self, machine: Machine) -> Ratio? { @machine_ratios[Int(machine)] }
+pub fn Works.ratio_at(self, at: Point) -> Ratio? {
+  claim is_ratio_at(@train, at, result)
+
+  shaft_ratio(@train, at)
+}
+
+pub fn Works.ratio_of(self, machine: Machine) -> Ratio? {
+  claim is_ratio_at(@train, village.post(machine), result)
+
+  @machine_ratios[Int(machine)]
+}
 
 pub fn Works.drives(self, machine: Machine) -> Bool { @ratio_of(machine) is not none }
+
+// An amount after it's been geared by the shaft on a machine's own post, rounded down.
+pub spec fn Works.geared(self, machine: Machine, amount: Int) -> Int {
+  if @ratio_of(machine) is some(ratio) { amount * ratio.turns / ratio.per } else { 0 }
+}
+
+// Whether a machine is joined to its shaft on this beat.
+pub spec fn Works.engages(self, machine: Machine, beat: Beat?) -> Bool {
+  match @plan.couplings.get(machine) {
+    none | some(:fixed) => true
+    some(:clutch(is_in)) => is_in
+    some(:cam(lobes)) => beat is some(now) and lobes[now]
+  }
+}
+
+pub spec fn Works.weight(self, machine: Machine) -> Int {
+  @geared(machine, machine.strain * (drive.full_pull / 100) * usual_rpm) / machine.best_rpm
+}
 
 // What a machine adds to the load while its clutch is in. Gearing it up to twice the speed makes it
 // twice as hard to pull.
 pub fn Works.load_of(self, machine: Machine) -> Int {
+  claim result == @weight(machine)
+
   ratio = @ratio_of(machine) else return 0
   ratio.scale(drive.full_pull * machine.strain / 100 * usual_rpm) / machine.best_rpm
 }
 
 pub fn Works.load(self, beat: Beat?) -> Load {
+  claim result.machines == Machine.all.sum(it => if @engages(it, beat) { @weight(it) } else { 0 })
+  claim result.friction == @friction
+
   machines = Machine.all.sum(machine => {
     if @plan.coupling(machine).is_in(beat) { @load_of(machine) } else { 0 }
   })
@@ -97,6 +143,8 @@ pub fn Works.load(self, beat: Beat?) -> Load {
 
 // A machine's speed, in the same units as the pace.
 pub fn Works.speed_of(self, machine: Machine, beat: Beat?, pace: drive.Pace) -> Amount {
+  claim result == if @engages(machine, beat) { @geared(machine, pace) } else { 0 }
+
   ratio = @ratio_of(machine) else return 0
   if @plan.coupling(machine).is_in(beat) { ratio.scale(pace) } else { 0 }
 }

@@ -7,6 +7,14 @@ test "each machine turns at the ratio of its wheels" {
   expect works.speed_of(:saw, 0, 45_000) == 450_000
 }
 
+test "every machine of the town has the speed and load of its own shaft" {
+  works = Works(Plan { wheels: samples.whole_town().wheels })
+  expect Machine.all.map(machine => works.speed_of(machine, 0, 48_000))
+    == [144_000, 72_000, 480_000, 240_000, 10_000, 360_000, 28_800]
+  expect Machine.all.map(machine => works.load_of(machine))
+    == [8_000, 9_642, 7_000, 3_125, 833, 23_571, 5_000]
+}
+
 test "the millstone takes two fifths of his pull, and each wheel adds friction" {
   expect Works(Plan { wheels: to_mill }).load(0) == Load { machines: 8_000, friction: 240 }
   expect Works(Plan { wheels: to_mill + [oak(12, 744, 390)] }).friction == 240 + 160
