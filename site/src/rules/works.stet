@@ -39,6 +39,27 @@ pub type Works {
     is_ratio_at(@train, village.post(machine), @machine_ratios[Int(machine)])
   }
 
+  // Every wheel and flywheel that he turns brings friction, and nothing else does.
+  claim @friction == @turning_wheels().sum(drag) + @turning_flywheels().sum(drag)
+  claim @inertia == drive.bare_inertia + @turning_flywheels().sum(flywheel_inertia)
+  claim every ratio in @turning_wheels() { ratio.turns <= 40 * ratio.per }
+
+spec fn Works.turning_wheels(self) -> [Ratio] {
+  @plan.wheels.filter_map(wheel => shaft_ratio(@train, wheel.at))
+}
+
+spec fn Works.turning_flywheels(self) -> [Ratio] {
+  @plan.flywheels.filter_map(at => shaft_ratio(@train, at))
+}
+
+spec fn drag(ratio: Ratio) -> Int { bearing_drag + speed_drag * ratio.turns / ratio.per }
+
+// However slowly a part is geared, it takes at least 0.3% of his full pull.
+pub proof fn nothing_turns_for_free(works: Works) {
+  spec parts = works.turning_wheels().size + works.turning_flywheels().size
+  claim 1000 * works.friction >= 3 * drive.full_pull * parts
+}
+
 // A shaft has the ratio of each wheel that's on it. Where there's no wheel, nothing turns.
 spec fn is_ratio_at(train: Train, at: Point, ratio: Ratio?) -> Bool {
   (ratio is none or train.wheels.any(wheel => wheel.at == at))
@@ -85,6 +106,8 @@ fn shaft_ratio(train: Train, at: Point) -> Ratio? {
 
 // A flywheel that spins twice as fast holds four times the energy.
 fn flywheel_inertia(ratio: Ratio) -> Int {
+  claim result >= 1
+
   (ratio.turns * ratio.turns).ceil_div(2 * ratio.per * ratio.per)
 }
 

@@ -20,6 +20,11 @@ test "the millstone takes two fifths of his pull, and each wheel adds friction" 
   expect Works(Plan { wheels: to_mill + [oak(12, 744, 390)] }).friction == 240 + 160
 }
 
+test "a flywheel rubs as much as a wheel on its shaft" {
+  expect Works(Plan { wheels: to_saw }).friction == 120 + 160 + 160 + 260
+  expect Works(Plan { wheels: to_saw, flywheels: [to_saw[3].at] }).friction == 700 + 260
+}
+
 test "wheels that he doesn't turn cost him nothing" {
   plan = Plan { wheels: [to_mill[0]], flywheels: [to_mill[0].at] }
   expect Works(plan).load(0) == Load {} and Works(plan).inertia == 3
