@@ -141,16 +141,17 @@ pub spec fn Works.engages(self, machine: Machine, beat: Beat?) -> Bool {
 }
 
 pub spec fn Works.weight(self, machine: Machine) -> Int {
-  @geared(machine, machine.strain * (drive.full_pull / 100) * usual_rpm) / machine.best_rpm
+  pull = @geared(machine, machine.strain * (drive.full_pull / 100) * usual_rpm) / machine.best_rpm
+  if pull == 0 and @ratio_of(machine) is not none { 1 } else { pull }
 }
 
 // What a machine adds to the load while its clutch is in. Gearing it up to twice the speed makes it
-// twice as hard to pull.
+// twice as hard to pull. It never rounds down to nothing, or a slow machine would earn for free.
 pub fn Works.load_of(self, machine: Machine) -> Int {
   claim result == @weight(machine)
 
   ratio = @ratio_of(machine) else return 0
-  ratio.scale(drive.full_pull * machine.strain / 100 * usual_rpm) / machine.best_rpm
+  max(ratio.scale(drive.full_pull * machine.strain / 100 * usual_rpm) / machine.best_rpm, 1)
 }
 
 pub fn Works.load(self, beat: Beat?) -> Load {

@@ -24,9 +24,17 @@ pub fn quality(machine: Machine, speed: Amount) -> Int {
 
 data Trade { orders: Amount = 0, earned: Amount = 0 }
 
+// What one tick's work fetches, if this many orders were waiting before it.
+spec fn price_of_work(machine: Machine, waiting: Int, speed: Amount) -> Int {
+  filled = min(waiting + machine.beats, beat_count)
+  filled * machine.takings * beat_count / machine.beats * quality(machine, speed)
+}
+
 // Takes one tick's orders, fills what it can, and returns the pay.
 fn Trade.tick(edit self, machine: Machine, speed: Amount) -> Amount {
   claim if speed == 0 { result == 0 }
+  claim result == price_of_work(machine, old @orders, speed)
+  claim @earned == old @earned + result
 
   @orders = min(@orders + machine.beats, machine.beats * queue_ticks)
   if speed == 0 { return 0 }
@@ -58,7 +66,13 @@ pub fn Workshop.earned_by(self, machine: Machine) -> Int { @trades.get(machine)?
 
 // How full a machine's queue is, in percent.
 pub fn Workshop.backlog(self, machine: Machine) -> Int {
-  100 * (@trades.get(machine)?.orders else 0) / (machine.beats * queue_ticks)
+  100 * @orders_at(machine) / (machine.beats * queue_ticks)
+}
+
+fn Workshop.orders_at(self, machine: Machine) -> Int { @trades.get(machine)?.orders else 0 }
+
+pub spec fn Workshop.gain(self, machine: Machine, since: Workshop) -> Int {
+  @earned_by(machine) - since.earned_by(machine)
 }
 
 // Runs the works for one tick, and returns what they earned.
@@ -72,6 +86,21 @@ pub fn Workshop.tick(edit self, works: Works) -> Amount {
   claim @drive.to_friction == old @drive.to_friction + works.friction * @drive.stride
   claim @drive.inertia == works.inertia
 
+  // Each machine is paid for its speed on the beat that he was charged for, and that's all the pay.
+  claim every machine: Machine {
+    speed = works.speed_of(machine, old @cam_beat(), @drive.pace)
+    @gain(machine, old self) == price_of_work(machine, old @orders_at(machine), speed)
+  }
+
+  claim result == Machine.all.sum(machine => @gain(machine, old self))
+
+  // No machine ever earns without using some of his energy.
+  claim every machine: Machine {
+    if @gain(machine, old self) > 0 {
+      works.engages(machine, old @cam_beat()) and works.weight(machine) * @drive.stride > 0
+    }
+  }
+
   beat = @cam_beat()
   load = works.load(beat)
   @drive.set_inertia(works.inertia)
@@ -79,7 +108,18 @@ pub fn Workshop.tick(edit self, works: Works) -> Amount {
   @is_under_way = not @drive.is_resting() and (@is_under_way or @drive.is_up_to_pace(load))
 
   var pay: Amount = 0
-  for machine in Machine.all {
+  for done, machine in Machine.all {
+    invariant every it: Machine {
+      if Int(it) < done {
+        @gain(it, old self)
+          == price_of_work(it, old @orders_at(it), works.speed_of(it, beat, @drive.pace))
+      } else {
+        @trades.get(it) == old @trades.get(it)
+      }
+    }
+
+    invariant pay == Machine.all.sum(it => @gain(it, old self))
+
     if not works.drives(machine) { continue }
     speed = works.speed_of(machine, beat, @drive.pace)
     pay += @trades.get_or_insert(machine, Trade {}).tick(machine, speed)

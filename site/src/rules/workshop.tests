@@ -1,5 +1,5 @@
 import ./plan { Plan }
-import ./samples { to_mill }
+import ./samples { brass, oak, to_mill }
 
 expect [0, 7, 14, 15, 18, 30].map(rpm => quality(:mill, rpm * 10_000)) == [0, 18, 97, 100, 79, 20]
 expect quality(:mill, 75_000) == quality(:mill, 300_000)
@@ -47,4 +47,21 @@ test "a beat that he can't pull at all doesn't trap him" {
   var workshop = Workshop()
   _ = workshop.run(plan, 120)
   expect workshop.drive.walked > 3 * drive.lap
+}
+
+test "a machine is charged for its work, however far it's geared down" {
+  works = Works(Plan {
+    wheels: [
+      oak(20, 691, 258), oak(48, 827, 250),
+      brass(8, 827, 250), brass(12, 864, 266), brass(48, 824, 379),
+      oak(8, 824, 379), oak(12, 787, 394), oak(48, 798, 514),
+      brass(8, 798, 514), brass(12, 759, 507), brass(48, 680, 597),
+      oak(8, 680, 597), oak(12, 644, 580), oak(48, 560, 665),
+    ],
+  })
+
+  var workshop = Workshop()
+  expect works.ratio_of(:loom)?.label() == "×5/5184"
+  expect workshop.tick(works) > 0
+  expect workshop.drive.to_machines > 0
 }
