@@ -2,6 +2,7 @@
 import json { Json }
 import ./drive { Amount }
 import ./plan { Plan }
+import ./village { Machine }
 import ./works { Refusal, Works }
 import ./workshop { Workshop, coin }
 
@@ -26,7 +27,12 @@ pub fn Game.coins(self) -> Int { @purse / coin }
 pub fn Game.rebuild(edit self, plan: Plan) {
   claim if fails { identical(self, old self) } else { identical(@works.plan, plan) }
   claim @purse + @works.plan.price() * coin == old @purse + old @works.plan.price() * coin
-  claim identical(@workshop, old @workshop)
+  claim identical(@workshop, old @workshop) and @time == old @time
+
+  // A plan that can be built is refused only if the purse and the old parts won't pay for it.
+  claim if Works(plan) returns _ {
+    succeeds == (plan.price() * coin <= old @purse + old @works.plan.price() * coin)
+  }
 
   works = Works(plan)
   cost = plan.price() - @works.plan.price()
@@ -35,8 +41,35 @@ pub fn Game.rebuild(edit self, plan: Plan) {
   @works = works
 }
 
+// Ten ticks fall due in each second, for up to an hour. None does if the clock has gone back.
+spec fn ticks_due(from: Moment, to: Moment) -> Int {
+  min(max(to.micros() - from.micros(), 0) / 100_000, 36_000)
+}
+
+// A claim can't make a call that edits, so this makes it on a copy.
+fn ticked(workshop: Workshop, works: Works) -> Workshop? {
+  var next = workshop
+  _ = next.tick(works)
+  next
+}
+
+spec fn after_ticks(workshop: Workshop, works: Works, ticks: Int) -> Workshop? {
+  if ticks <= 0 { return workshop }
+  ticked(try after_ticks(workshop, works, ticks - 1), works)
+}
+
 pub fn Game.advance_to(edit self, now: Moment) {
   claim @purse >= old @purse
+
+  // The works run for just the ticks that are due, and the purse gets just what the machines earn.
+  spec due = ticks_due(old @time, now)
+  claim identical(after_ticks(old @workshop, @works, due), some(@workshop))
+  claim @purse == old @purse + Machine.all.sum(machine => @workshop.gain(machine, old @workshop))
+  claim identical(@works, old @works)
+
+  // No tick is paid twice, and the odd part of one is kept for next time.
+  claim @time <= now and ticks_due(@time, now) == 0
+  claim if 0s <= now - old @time <= 1h { @time.micros() == old @time.micros() + due * 100_000 }
 
   // If the clock has been set back, the game carries on from the new time.
   if now < @time { @time = now }
