@@ -44,6 +44,18 @@ test "a saved game that's damaged, jams or holds unearned energy isn't used" {
   expect purse(tab) == if text == sound { "500" } else { "30" }
 }
 
+test "a saved game runs on with huge totals, unless they're about to overflow" {
+  (total, expected) = each((7_000_000_000_000_000_000, "505"), (9_223_372_036_854_775_000, "30"))
+  field = each(`"supplied":`, `"walked":`)
+  text = save_text(Plan { wheels: to_mill }, 500).replace("{field}0", "{field}{total}")
+  tab = open_game()
+  tab.store(:local, save_key, text)
+  tab.reload()
+  tab.click("Ledger")
+  wait(5.6s)
+  expect purse(tab) == expected
+}
+
 test "starting over asks first" {
   tab = resume(Plan { wheels: [to_mill[0]] }, 500)
   tab.click("Start over")

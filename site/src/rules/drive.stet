@@ -54,6 +54,7 @@ pub type Drive {
   claim @to_machines + @to_friction + @inertia * @pace * @pace <= @supplied
   claim if @rest_left > 0 { @pace == 0 }
   claim @fatigue < patience and @rest_left <= rest_ticks
+  claim @stride <= 2 * free_pace
 
 pub proof fn machines_never_use_more_than_was_supplied(drive: Drive) {
   claim drive.to_machines <= drive.supplied

@@ -4,7 +4,7 @@ import ./drive { Amount }
 import ./plan { Plan }
 import ./village { Machine }
 import ./works { Refusal, Works }
-import ./workshop { Workshop, coin }
+import ./workshop { Workshop, coin, most_in_a_tick }
 
 const starting_coins = 30
 pub const tick_ms = 1000 / drive.ticks_a_second
@@ -97,7 +97,33 @@ pub fn Game.saved(self) -> Saved {
   Saved { plan: @works.plan, workshop: @workshop, purse: @purse, time: @time }
 }
 
+// A saved total above this is too near to overflowing. He'd have to work for 13 years to reach it.
+const largest_total = 7_500_000_000_000_000_000
+
+fn Saved.has_totals_within(self, limit: Int) -> Bool {
+  @purse <= limit and @workshop.has_totals_within(limit)
+}
+
 pub fn Saved.restore(self) -> Game? {
+  claim (result is not none) == (@has_totals_within(largest_total) and Works(@plan) returns _)
+  claim if result is some(game) { identical(game.saved(), self) }
+
+  if not @has_totals_within(largest_total) { return none }
   works = Works(@plan) catch _ { return none }
   Game { works, workshop: @workshop, purse: @purse, time: @time }
+}
+
+// A game that's been loaded can tick for a whole year, and no total comes near to overflowing. This
+// is only here to be proved.
+pub fn totals_fit_for_a_year(saved: Saved) -> Bool {
+  claim result
+
+  var game = saved.restore() else return true
+  for done in 0..365 * 24 * 60 * drive.ticks_a_minute {
+    invariant game.saved().has_totals_within(largest_total + done * most_in_a_tick)
+
+    game.purse += game.workshop.tick(game.works)
+  }
+
+  game.saved().has_totals_within(9_000_000_000_000_000_000)
 }

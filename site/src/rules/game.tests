@@ -1,3 +1,4 @@
+import json
 import ./samples { oak, to_mill, to_press }
 
 fn milling(start: Moment) -> Game {
@@ -55,4 +56,51 @@ test "setting the clock back doesn't stop the game" {
   game.advance_to(start - 24h)
   game.advance_to(start - 24h + 10s)
   expect game.coins() == before + 10
+}
+
+// Saves a game that's under way, puts another number in one field, and loads it again.
+fn load_with(field: Str, number: Int) -> Game? {
+  var game = milling(Clock.now())
+  game.advance_to(game.time + 5s)
+  (before, some(rest)) =
+    json.encode(game.saved()).cut_text("\"{field}\":") else panic("there's no such field")
+  text = "{before}\"{field}\":{number}{rest[rest.bytes.skip(0, digits)..]}"
+  (try json.try_decode<Saved>(text)).restore()
+}
+
+const digits = ascii_set("0123456789")
+
+const saved_numbers: List<Text> = [
+  "pace", "inertia", "stride", "walked", "fatigue", "rest_left", "supplied", "to_machines",
+  "to_friction", "orders", "earned", "purse", "teeth", "x", "y",
+]
+
+test "a saved game is refused if any of its numbers is negative or about to overflow" {
+  number = each(-1, 9_223_372_036_854_775_000, Int.max_value())
+  expect saved_numbers.filter(field => load_with(field, number) is not none) == []
+}
+
+test "a saved game with the largest totals that are allowed runs on" {
+  field = each("walked", "supplied", "earned", "purse")
+  expect load_with(field, largest_total + 1) is none
+  var game = load_with(field, largest_total) else panic("that's within the limit")
+  before = game.coins()
+  game.advance_to(game.time + 1h)
+  expect game.coins() == before + 3600
+}
+
+test "any saved game that's accepted can be played" (field: u8, number: u16, shift: u8) {
+  var game = load_with(saved_numbers[Int(field) % saved_numbers.size], Int(number) << (shift % 48))
+    else return
+  expect game.workshop.backlog(:mill) <= 100
+  before = game.purse
+  game.advance_to(game.time + 10s)
+  expect game.purse >= before
+}
+
+test "a game comes back from its save just as it was" (ticks: u8) {
+  var game = Game { time: Clock.now(), purse: 50_000 * coin }
+  game.rebuild(Plan { ..samples.whole_town(), flywheels: [] })
+  game.advance_to(game.time + 300ms * Int(ticks))
+  expect json.decode<Saved>(json.encode(game.saved())).restore() == game
 }

@@ -10,6 +10,9 @@ pub const coin = drive.ticks_a_minute * beat_count * 100
 // Orders pile up at an idle machine for this long. After that, people take them elsewhere.
 const queue_ticks = 20 * drive.ticks_a_second
 
+// No total of energy, distance or money grows by more than this in one tick.
+pub const most_in_a_tick = 4_000_000_000
+
 // The percent of the full price that work fetches when it's done at this speed. Half the best speed
 // is as bad as double.
 pub fn quality(machine: Machine, speed: Amount) -> Int {
@@ -26,6 +29,8 @@ data Trade { orders: Amount = 0, earned: Amount = 0 }
 
 // What one tick's work fetches, if this many orders were waiting before it.
 spec fn price_of_work(machine: Machine, waiting: Int, speed: Amount) -> Int {
+  claim result <= most_in_a_tick / Machine.all.size
+
   filled = min(waiting + machine.beats, beat_count)
   filled * machine.takings * beat_count / machine.beats * quality(machine, speed)
 }
@@ -35,6 +40,10 @@ fn Trade.tick(edit self, machine: Machine, speed: Amount) -> Amount {
   claim if speed == 0 { result == 0 }
   claim result == price_of_work(machine, old @orders, speed)
   claim @earned == old @earned + result
+
+  // Over time it can't beat its takings, since anything above them comes out of the queue.
+  claim result * machine.beats
+    <= (old @orders + machine.beats - @orders) * machine.takings * (coin / drive.ticks_a_minute)
 
   @orders = min(@orders + machine.beats, machine.beats * queue_ticks)
   if speed == 0 { return 0 }
@@ -51,6 +60,7 @@ pub type Workshop {
   trades: Map<Machine, Trade> = Map(),
   is_under_way: Bool = false,
 }
+  claim every machine, trade in @trades { trade.orders <= machine.beats * queue_ticks }
 
 pub fn Workshop.new() -> Workshop { Workshop {} }
 
@@ -70,6 +80,13 @@ pub fn Workshop.backlog(self, machine: Machine) -> Int {
 }
 
 fn Workshop.orders_at(self, machine: Machine) -> Int { @trades.get(machine)?.orders else 0 }
+
+// These are the totals that only ever grow. The other accounts of energy are less than `supplied`.
+pub fn Workshop.has_totals_within(self, limit: Int) -> Bool {
+  @drive.supplied <= limit
+    and @drive.walked <= limit
+    and Machine.all.all(machine => @earned_by(machine) <= limit)
+}
 
 pub spec fn Workshop.gain(self, machine: Machine, since: Workshop) -> Int {
   @earned_by(machine) - since.earned_by(machine)
@@ -100,6 +117,9 @@ pub fn Workshop.tick(edit self, works: Works) -> Amount {
       works.engages(machine, old @cam_beat()) and works.weight(machine) * @drive.stride > 0
     }
   }
+
+  claim @drive.supplied - old @drive.supplied <= most_in_a_tick and result <= most_in_a_tick
+  claim @drive.walked == old @drive.walked + @drive.stride
 
   beat = @cam_beat()
   load = works.load(beat)
