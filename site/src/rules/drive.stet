@@ -81,9 +81,16 @@ pub fn Drive.is_overloaded_by(self, load: Load) -> Bool {
   load.total() > full_pull and @pull() > full_pull
 }
 
-// Whether he's within half a turn a minute of the pace that he'd settle at, or above it.
+// Whether he's within half a turn a minute of the pace that he'd settle at, or above it. Very
+// heavy flywheels need a wider margin, since his last gains in pace round down to nothing.
 pub fn Drive.is_up_to_pace(self, load: Load) -> Bool {
-  @pace >= free_pace - load.total() - one_rpm / 2
+  // If he can pull the load, he's never left waiting for a pace that he can't reach. That
+  // leaves out flywheels so many that their own friction would overload him.
+  claim if not result and @rest_left == 0 and load.total() <= full_pull and @inertia <= one_rpm {
+    @pull() - load.total() >= @inertia
+  }
+
+  @pace >= free_pace - load.total() - max(one_rpm / 2, @inertia)
 }
 
 pub fn Drive.tick(edit self, load: Load) {

@@ -65,3 +65,17 @@ test "a machine is charged for its work, however far it's geared down" {
   expect workshop.tick(works) > 0
   expect workshop.drive.to_machines > 0
 }
+
+test "the cams come down in the end, however heavy the flywheels are" {
+  fast = [
+    brass(8, 673, 101), brass(8, 658, 73), brass(8, 631, 56), brass(8, 649, 30),
+    brass(8, 680, 37), brass(8, 711, 43), brass(8, 742, 52), brass(8, 774, 49),
+  ]
+  plan = Plan {
+    wheels: to_mill + [oak(30, 557, 215), oak(8, 627, 185), brass(40, 627, 185)] + fast,
+    flywheels: fast.map(wheel => wheel.at),
+  }
+
+  var workshop = Workshop()
+  expect workshop.run(plan.after(:couple(:mill, samples.cam([1]))), 3600) > 0
+}
