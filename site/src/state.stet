@@ -17,6 +17,9 @@ var current = saved_game() else Game(Clock.now())
 var saved_at = Clock.now()
 var history = undo.History<Plan>.new()
 
+// How the works were moving when they were last changed or loaded. The forecast goes on from there.
+var forecast_start = @current.workshop
+
 // How far the donkey has walked. Every wheel's angle follows from this one number.
 pub var laps = 0.0
 
@@ -26,7 +29,7 @@ var machine_turns = Map<Machine, F64>()
 pub live can_undo = @history.can_undo()
 pub live can_redo = @history.can_redo()
 pub live works = @current.works
-pub live forecast = Forecast(@works)
+pub live forecast = Forecast(@works, @forecast_start)
 pub live next_step = advice.for_works(@works, @forecast)
 pub live workshop = @current.workshop
 pub live coins = @current.coins()
@@ -67,12 +70,14 @@ fn build(wanted: Plan) -> ignorable Bool {
     return false
   }
 
+  @forecast_start = @current.workshop
   save()
   true
 }
 
 pub fn start_over() {
   @current = Game(Clock.now())
+  @forecast_start = @current.workshop
   @history.clear()
   save()
 }
@@ -87,7 +92,11 @@ fn save() {
 // Every tab works out the same ticks, so taking over another's game loses nothing.
 fn follow_other_tab() {
   theirs = saved_game() else return
-  if theirs.works.plan != @works.plan { @history.clear() }
+  if theirs.works.plan != @works.plan {
+    @forecast_start = theirs.workshop
+    @history.clear()
+  }
+
   @current = theirs
 }
 

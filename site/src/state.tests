@@ -1,7 +1,7 @@
 import test_tabs { css, wait }
 import ./playing { build_mill, click_at, open_game, purse, resume, save_key, save_text, shown }
 import ./rules/plan { Plan }
-import ./rules/samples { oak, to_mill }
+import ./rules/samples { oak, to_mill, whole_town }
 
 with test_tabs
 
@@ -21,6 +21,30 @@ test "he goes on for up to an hour while the page is closed" {
   again = open_game()
   wait(0.3s)
   expect shown(again, ".toast").contains("While you were away, he earned {earned} coins.")
+}
+
+fn number_in(text: Str) -> Int {
+  text.replace(",", "").words().list().filter_map(word => word.to_int())[0]
+}
+
+test "the forecast after a change is what the next hour brings, in either tab" {
+  set_time_limit(120s)
+  resume(whole_town(), 0).close()
+  wait(10m)
+  (tab, other) = (open_game(), open_game())
+  wait(0.3s)
+
+  // From a standing start, these works would earn nearly a quarter more than they do from here.
+  for number in [2, 4, 6] { tab.click("Forge, beat {number}") }
+  rate = number_in(shown(tab, ".rate"))
+  expect shown(other, ".rate") == shown(tab, ".rate")
+
+  tab.close()
+  other.close()
+  wait(1h)
+  again = open_game()
+  wait(0.3s)
+  expect (number_in(shown(again, ".toast")) / 60 - rate).abs() <= rate / 50
 }
 
 test "two tabs share one workshop and one purse" {

@@ -50,3 +50,16 @@ pub fn whole_town() -> Plan {
     .after(:couple(:loom, cam([2, 4, 6])))
     .after(:couple(:carousel, cam([3, 5])))
 }
+
+// The town's only flywheel is on a shaft at ×25, so it takes minutes to run down.
+pub fn town_with_fast_flywheel() -> Plan {
+  fast = brass(8, 865, 258)
+  Plan { ..whole_town().after(:add_wheel(fast)), flywheels: [fast.at] }
+}
+
+// This runs well for ten laps, and then he has to rest.
+pub fn slowly_tiring_town() -> Plan {
+  town_with_fast_flywheel()
+    .after(:couple(:mill, cam([1, 2, 5])))
+    .after(:couple(:press, cam([2, 4])))
+}
