@@ -13,6 +13,9 @@ import ./millwright { Millwright }
 import ./state
 import ./tray { Prospect, Tray }
 
+// No handler clears the green without asking.
+claim before state.start_over() { dialog.confirm returned true }
+
 view Page() {
   <div class="page light" on.keydown={commands.press(event)}>
     <Masthead/>

@@ -18,6 +18,12 @@ pub type Game {
   pub readonly purse: Amount = starting_coins * coin,
   pub readonly time: Moment,
 }
+  // Whatever is done to a game, coins come only from the machines, and go only into parts.
+  claim every method { @unearned_wealth() == old @unearned_wealth() }
+
+spec fn Game.unearned_wealth(self) -> Int {
+  @purse + @works.plan.price() * coin - Machine.all.sum(machine => @workshop.earned_by(machine))
+}
 
 pub fn Game.new(now: Moment) -> Game { Game { time: now } }
 
@@ -76,7 +82,13 @@ pub fn Game.advance_to(edit self, now: Moment) {
   if now - @time > longest_absence { @time = now - longest_absence }
 
   ticks = (now - @time).ms() / tick_ms
-  for _ in 0..ticks { @purse += @workshop.tick(@works) }
+  for done in 0..ticks {
+    // Without this, the proof is found only by a long search.
+    invariant identical(after_ticks(old @workshop, @works, done), some(@workshop)) and ticks == due
+
+    @purse += @workshop.tick(@works)
+  }
+
   @time = @time + Duration.from_ms(ticks * tick_ms)
 }
 

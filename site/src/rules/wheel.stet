@@ -40,6 +40,13 @@ const play = 2
 pub fn Wheel.radius(self) -> Int { @teeth * 2 }
 
 pub fn Wheel.meshes_with(self, other: Wheel) -> Bool {
+  // The train's claims and its slow model both rely on this, so it's stated again from the teeth.
+  spec fit = 2 * (@teeth + other.teeth)
+  spec across = @at.x - other.at.x
+  spec down = @at.y - other.at.y
+  spec do_rims_meet = (fit - 2) * (fit - 2) <= across * across + down * down < (fit + 2) * (fit + 2)
+  claim result == (@material == other.material and do_rims_meet)
+
   reach = @radius() + other.radius()
   @material == other.material
     and @at.is_within(reach + play, other.at)

@@ -118,6 +118,10 @@ pub fn Workshop.tick(edit self, works: Works) -> Amount {
     }
   }
 
+  // The cams lift for a rest, and for nothing else.
+  claim if old @cam_beat() is not none { (@cam_beat() is none) == (@drive.rest_left > 0) }
+
+  // This is what lets a saved game be checked once, as it's loaded.
   claim @drive.supplied - old @drive.supplied <= most_in_a_tick and result <= most_in_a_tick
   claim @drive.walked == old @drive.walked + @drive.stride
 
