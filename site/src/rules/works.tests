@@ -1,4 +1,7 @@
+import random
+import ./plan { Change }
 import ./samples { brass, oak, to_mill, to_press, to_saw }
+import ./wheel { Material, Wheel }
 
 test "each machine turns at the ratio of its wheels" {
   works = Works(Plan { wheels: to_mill + to_press + to_saw })
@@ -56,4 +59,53 @@ test "a shaft may turn 40 times as fast as the donkey, and no faster" {
   lead = [oak(40, 800, 390), oak(8, 800, 486), brass(48, 800, 486)]
   expect Works(Plan { wheels: lead + [brass(9, 800, 600)] }).friction > 0
   expect Works(Plan { wheels: lead + [brass(8, 800, 598)] }) fails Refusal.too_fast
+}
+
+// A flywheel, a stacked wheel or a meshing one, on a wheel that's already there.
+fn some_addition(works: Works, edit rng: random.Rng) -> (Change, Point) {
+  mate = works.train.wheels[rng.below(works.train.wheels.size)]
+  teeth = [8, 12, 15, 20, 24, 30, 40, 48][rng.below(8)]
+  if rng.below(5) == 0 { return (:add_flywheel(mate.at), mate.at) }
+  if rng.below(3) == 0 {
+    material: Material = if mate.material == :oak { :brass } else { :oak }
+    return (:add_wheel(Wheel { at: mate.at, teeth, material }), mate.at)
+  }
+
+  (angle, reach) = (F64(rng.below(360)).to_radians(), F64(2 * (mate.teeth + teeth)))
+  at = Point.near(F64(mate.at.x) + reach * angle.cos(), F64(mate.at.y) + reach * angle.sin())
+  (:add_wheel(Wheel { ..mate, at, teeth }), at)
+}
+
+// The wheels that some chain of shafts and rims joins to the great wheel.
+fn connected(wheels: [Wheel]) -> List<Wheel> {
+  var found: List<Wheel> = [great_wheel]
+  loop {
+    next = wheels.first_where(wheel => {
+      not found.has(wheel) and found.any(it => it.at == wheel.at or it.meshes_with(wheel))
+    })
+
+    found.push(next else return found)
+  }
+}
+
+test "every addition that turns brings friction, and changes no other speed" (seed: u32) {
+  var rng = random.new(seed)
+  var works = Works(Plan { wheels: samples.whole_town().wheels.filter(_ => rng.below(3) > 0) })
+  for _ in 0..30 {
+    (change, at) = some_addition(works, edit rng)
+    grown = Works(works.plan.after(change)) catch _ { continue }
+    driven = connected(grown.plan.wheels)
+    for wheel in grown.train.wheels {
+      expect (grown.ratio_at(wheel.at) is not none) == driven.has(wheel)
+      if works.ratio_at(wheel.at) is some(ratio) { expect grown.ratio_at(wheel.at) == ratio }
+    }
+
+    if driven.any(wheel => wheel.at == at) {
+      expect grown.friction >= works.friction + 60
+    } else {
+      expect grown.friction == works.friction
+    }
+
+    works = grown
+  }
 }
