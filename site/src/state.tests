@@ -29,14 +29,16 @@ fn number_in(text: Str) -> Int {
 
 test "the forecast after a change is what the next hour brings, in either tab" {
   set_time_limit(120s)
+
+  // These works have two rhythms, and where he is in his lap decides which they fall into.
+  (away, is_poorer) = each((606s, false), (613s, true))
   resume(whole_town(), 0).close()
-  wait(10m)
+  wait(away)
   (tab, other) = (open_game(), open_game())
   wait(0.3s)
-
-  // From a standing start, these works would earn nearly a quarter more than they do from here.
   for number in [2, 4, 6] { tab.click("Forge, beat {number}") }
   rate = number_in(shown(tab, ".rate"))
+  expect (rate < 3_750) == is_poorer
   expect shown(other, ".rate") == shown(tab, ".rate")
 
   tab.close()

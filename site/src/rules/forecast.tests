@@ -57,6 +57,15 @@ test "the forecast sees rests that are minutes apart" {
   expect comes_true(plan, running(plan, each(0, 700, 1400)), 4)
 }
 
+test "the forecast waits for flywheels that take many laps to run down" {
+  var plan = town_with_fast_flywheel()
+  for fast in [samples.brass(8, 897, 258), samples.brass(8, 929, 258)] {
+    plan = plan.after(:add_wheel(fast)).after(:add_flywheel(fast.at))
+  }
+
+  expect comes_true(plan, Workshop(), 12)
+}
+
 test "works that have two rhythms are forecast in the one that they'll fall into" {
   plan = whole_town().after(:couple(:forge, cam([1, 2, 4, 6])))
   moving = running(whole_town(), 6000)

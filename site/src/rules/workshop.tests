@@ -49,6 +49,18 @@ test "a beat that he can't pull at all doesn't trap him" {
   expect workshop.drive.walked > 3 * drive.lap
 }
 
+test "a cam's machine earns on just the ticks that he's charged for it" {
+  works = Works(Plan { wheels: to_mill }.after(:couple(:mill, samples.cam([2, 5]))))
+  var workshop = Workshop()
+  for _ in 0..300 {
+    before = workshop.drive.to_machines
+    pay = workshop.tick(works)
+    expect (pay > 0) == (workshop.drive.to_machines > before)
+  }
+
+  expect workshop.earned_by(:mill) > 0
+}
+
 test "a machine is charged for its work, however far it's geared down" {
   works = Works(Plan {
     wheels: [
