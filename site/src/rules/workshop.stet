@@ -92,8 +92,19 @@ pub spec fn Workshop.gain(self, machine: Machine, since: Workshop) -> Int {
   @earned_by(machine) - since.earned_by(machine)
 }
 
+// A claim can't make calls that edit, so this makes them on a copy.
+fn after_pulling(start: Drive, works: Works, beat: Beat?) -> Drive? {
+  var next = start
+  next.set_inertia(works.inertia)
+  next.tick(works.load(beat))
+  next
+}
+
 // Runs the works for one tick, and returns what they earned.
 pub fn Workshop.tick(edit self, works: Works) -> Amount {
+  // It's just one of the donkey's ticks, so his rules on tiring and resting hold for the works too.
+  claim identical(some(@drive), after_pulling(old @drive, works, old @cam_beat()))
+
   // Nothing is earned while he stands still, and he feels every machine that's in.
   claim if @drive.pace == 0 { result == 0 }
   claim @drive.to_machines
