@@ -25,38 +25,78 @@ The millwright says what to try next, and the book button opens his handbook, wh
 - The flags go up once all seven machines earn three quarters of their best, with no rests.
 
 The game is saved in the browser, and he works on for up to an hour while you're away. A saved game
-that can't be read, or that breaks the rules, gives way to a new one. The takings "a minute" are a
-forecast of what the works earn once they've settled.
+that can't be read, that breaks the rules, or that has a total too near to overflowing, gives way to
+a new one. He'd have to work for 13 years without a break to reach such a total.
+
+The takings "a minute" are a forecast of what the works earn once they've settled. It comes from a
+trial run, which starts from how they were moving when they were last changed or loaded. That
+matters for works that make him rest, since some can fall into more than one rhythm.
 
 ## The rules that it keeps
 
-The rules are in site/src/rules, which has no vars or views.
+The rules are in site/src/rules, which has no vars or views. The proofs cover calls that return, so
+that the page never panics is only tested.
 
 **Shaft speeds follow exact ratios of whole tooth counts, and a loop that would jam is refused.**
-Speeds are fractions of whole numbers. Every change, and every saved game, is checked: wheels on one
-shaft must turn as one, and wheels that mesh must turn opposite ways, tooth for tooth, even in a
-loop that nothing drives yet. It's proved that works which break this can't get past the check, and
-that the check covers every wheel bought. Which wheels touch, which of them the donkey drives, and
-that a loop which could turn isn't called a jam, are only tested. A shaft is also refused above 40
-times the donkey's speed, or if its fraction needs a term over 100,000,000.
+- Checked on every change and every saved game: wheels on one shaft turn as one, and wheels that
+  mesh turn opposite ways, tooth for tooth, even in a loop that nothing drives yet. No shaft is
+  above 40 times the donkey's speed, or needs a term over 100,000,000 in its fraction.
+- Proved: works that break this can't get past the check, which covers every wheel bought. Wheels
+  mesh just when they're of one kind and their rims meet. The great wheel turns at his pace, and a
+  turning wheel turns all that it meshes with. A machine's speed and load come from the ratio of the
+  shaft on its own post, and are nothing while its clutch is out.
+- Only tested: that a loop which could turn isn't called a jam, that wheels which aren't connected
+  to him stand still, and where there's room for a wheel.
 
-**The machines never use more energy than the donkey has supplied.** It's proved that what the
-machines have used, what friction has taken and what's still spinning never add up to more than he
-has supplied, even as flywheels are fitted and sold. It's proved too that each tick credits him with
-just his pull times his stride, that it charges the machines for their load over the same stride,
-and that nothing is earned while he stands still. How heavy each machine and wheel is, is only
-tested.
+**Every addition brings friction, and the donkey slows under strain.**
+- Proved: each wheel and flywheel that's been bought, and that he turns, takes at least 0.3% of his
+  full pull. A part that stands still takes nothing, and nor do clutches and cams. Each tick charges
+  all of that friction over his stride. From the same start, a tick with more load never leaves him
+  faster.
+- Only tested: the figures for how heavy each machine, wheel and flywheel is.
+
+**The machines never use more energy than the donkey has supplied.**
+- Proved: what the machines have used, what friction has taken and what's still spinning never add
+  up to more than he has supplied, even as flywheels are fitted and sold. Each tick credits him with
+  just his pull times his stride, and charges the machines for their load over the same stride.
+- Only tested: how hard he pulls at each pace, though it's proved never to pass 150% of his full
+  pull.
+
+**A machine earns only while he's pulling it.**
+- Proved: a machine that earns on a tick had its clutch in, and used some of his energy, on that
+  tick. It's paid for the orders that it fills, at the speed of its shaft. The works run ten ticks
+  for each second that passes, for up to an hour at once, and the purse gets just what they earn.
+- Only tested: the figures for the takings, how the pay falls away from the best speed, and which
+  beat of the lap it is.
 
 **An overloaded donkey stops and rests.** He's overloaded when the load is more than his full pull,
-and no momentum is keeping him at 4 rpm. It's proved that each overloaded tick brings a rest nearer,
-so that two seconds of them stop him, that nothing else brings on a rest, and that he neither moves
-nor supplies anything during its six seconds.
+and no momentum is keeping him at 4 rpm.
+- Proved: each overloaded tick tires him by one, and each light tick makes up for just one. He stops
+  as soon as he's two seconds' worth behind, however the light ticks were spread, and nothing else
+  brings on a rest. He neither moves nor supplies anything during its six seconds, and then starts
+  fresh. Once the cams are down, they lift for a rest and for nothing else.
+- Only tested: that they come down again.
 
-**Building neither makes nor loses coins.** It's proved that a change costs the difference in the
-parts' prices, and that a refused one changes nothing. The prices and the takings are only tested.
+**Building neither makes nor loses coins.**
+- Proved: a change costs the difference in the parts' prices, a refused one changes nothing, and one
+  that can be built and paid for is accepted. Within a game, coins come only from the machines.
+  Starting over asks first, though proofs about a page's handlers are experimental.
+- Only tested: the prices, and undo.
 
-The forecast, the advice, the snapping of wheels, saving, and all that the page shows are only
-tested. The sound is tested to play without a fault, but nobody has listened to it.
+**A saved game meets the same rules as one that's being played.**
+- Checked as it's loaded: its plan, its energy, his tiredness, the queues and the size of its totals.
+- Proved: once it's been read, it's refused only for its plan or its totals, and otherwise comes back
+  unchanged. Its totals then have room for a year of ticks.
+- Only tested: writing and reading the text, and sharing it between tabs.
+
+**The forecast is what the works earn once they've settled.** This is only tested, against runs of
+several hours. For at least 98 in 100 variations of the whole town, it's within 2% and right about
+whether he rests. It can miss by much more when works change their rhythm late, or need a rest less
+often than about once an hour, since the trial has ended by then. The millwright's advice and the
+flags go by the forecast, so they share its misses.
+
+The advice, the snapping of wheels and all that the page shows are only tested. The sound is tested
+to play without a fault, but nobody has listened to it.
 
 ## Stet's parts
 
