@@ -23,6 +23,17 @@ test "he goes on for up to an hour while the page is closed" {
   expect shown(again, ".toast").contains("While you were away, he earned {earned} coins.")
 }
 
+test "what he earned while you were away is kept after a short visit" {
+  resume(Plan { wheels: to_mill }, 0).close()
+  for expected in ["3,600", "7,200"] {
+    wait(2h)
+    tab = open_game()
+    wait(0.9s)
+    expect purse(tab) == expected
+    tab.close()
+  }
+}
+
 fn number_in(text: Str) -> Int {
   text.replace(",", "").words().list().filter_map(word => word.to_int())[0]
 }
