@@ -1,5 +1,7 @@
-import test_tabs { css, wait }
+import json
+import test_tabs { BrowserTab, css, wait }
 import ./playing { build_mill, click_at, open_game, purse, resume, save_key, save_text, shown }
+import ./rules/game { Saved }
 import ./rules/plan { Plan }
 import ./rules/samples { oak, to_mill, whole_town }
 
@@ -31,6 +33,26 @@ test "what he earned while you were away is kept after a short visit" {
     wait(0.9s)
     expect purse(tab) == expected
     tab.close()
+  }
+}
+
+type Leaving = close | hide | reload
+
+fn unsaved_time(tab: BrowserTab) -> Duration {
+  Clock.now() - json.decode<Saved>(tab.stored(:local, save_key) else "").time
+}
+
+test "however you come back, under five seconds of his work is ever unsaved" {
+  (leaving, away) = (each(Leaving.close, :hide, :reload), each(3s, 30s, 9h))
+  var tab = resume(Plan { wheels: to_mill }, 0)
+  if leaving == :close { tab.close() } else { tab.hide() }
+  wait(away)
+  if leaving == :close { tab = open_game() } else { tab.show() }
+  if leaving == :reload { tab.reload() }
+
+  for _ in 0..30 {
+    wait(0.2s)
+    expect unsaved_time(tab) < 5s + 0.2s  // A save waits for the next frame.
   }
 }
 
