@@ -14,8 +14,10 @@ const saving_interval = 5s
 live slot = storage.slot<Saved?>("one-donkey-power", none, on.outside_change: follow_other_tab())
 
 var current = saved_game() else Game(Clock.now())
-var saved_at = Clock.now()
 var history = undo.History<Plan>.new()
+
+// This goes by the game's own time, so one that's loaded hours later is saved as it catches up.
+var saved_at = @current.time
 
 // How the works were moving when they were last changed or loaded. The forecast goes on from there.
 var forecast_start = @current.workshop
