@@ -103,6 +103,15 @@ test "a saved game that's damaged, jams or holds unearned energy isn't used" {
   expect purse(tab) == if text == sound { "500" } else { "30" }
 }
 
+test "a saved town that's refused for one wheel isn't destroyed" {
+  text = save_text(whole_town().after(:add_wheel(oak(20, 39, 390))), 50_000)
+  tab = open_game()
+  tab.store(:local, save_key, text)
+  tab.reload()
+  wait(5.6s)
+  expect tab.stored(:local, "{save_key}.unread") == text
+}
+
 test "a saved game runs on with huge totals, unless they're about to overflow" {
   (total, expected) = each((7_000_000_000_000_000_000, "505"), (9_223_372_036_854_775_000, "30"))
   field = each(`"supplied":`, `"walked":`)
