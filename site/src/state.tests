@@ -112,6 +112,21 @@ test "a saved town that's refused for one wheel isn't destroyed" {
   expect tab.stored(:local, "{save_key}.unread") == text
 }
 
+test "whatever is wrong with a save, it's either played, or set aside with a warning" {
+  set_time_limit(120s)
+  field = each(`"x":378`, `"teeth":20`, `"pace":0`, `"walked":0`)
+  damaged = "{field.cut(':').0}:{each("9", "-1", "9000000000000000000", "?")}"
+  text = save_text(Plan { wheels: to_mill }, 500).replace(field, damaged)
+  tab = open_game()
+  tab.store(:local, save_key, text)
+  tab.reload()
+  is_played = purse(tab) == "500"
+
+  wait(5.6s)
+  expect (tab.stored(:local, "{save_key}.unread") == text) == not is_played
+  expect shown(tab, ".toast").contains("couldn't be loaded") == not is_played
+}
+
 test "a saved game runs on with huge totals, unless they're about to overflow" {
   (total, expected) = each((7_000_000_000_000_000_000, "505"), (9_223_372_036_854_775_000, "30"))
   field = each(`"supplied":`, `"walked":`)
