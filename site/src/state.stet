@@ -1,4 +1,5 @@
 // The game that's being played, the clock that moves it, and its copy in the browser's storage.
+import json
 import storage
 import extra/undo
 import widgets/toasts
@@ -11,7 +12,12 @@ import ./wording
 
 const saving_interval = 5s
 
-live slot = storage.slot<Saved?>("one-donkey-power", none, on.outside_change: follow_other_tab())
+live slot = storage.slot<Saved?>(
+  "one-donkey-power",
+  none,
+  from_text: read_save,
+  on.outside_change: follow_other_tab(),
+)
 
 var current = saved_game() else Game(Clock.now())
 var history = undo.History<Plan>.new()
@@ -82,6 +88,22 @@ pub fn start_over() {
   @forecast_start = @current.workshop
   @history.clear()
   save()
+}
+
+// A refused game counts as unreadable, so that the slot sets its text aside before the next save.
+fn read_save(text: Str) -> Saved?? {
+  saved = try json.try_decode<Saved?>(text)
+  if saved?.restore() is none { none } else { some(saved) }
+}
+
+task warn_of_unreadable_save {
+  run while @slot.is_unreadable
+
+  toasts.show(
+    "Your saved game couldn't be loaded. It's been set aside in this browser's storage.",
+    kind: :error,
+    duration: 0s,
+  )
 }
 
 fn saved_game() -> Game? { (try @slot.value).restore() }

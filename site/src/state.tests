@@ -127,6 +127,19 @@ test "whatever is wrong with a save, it's either played, or set aside with a war
   expect shown(tab, ".toast").contains("couldn't be loaded") == not is_played
 }
 
+test "a save from an earlier version is played, and so is one with a later version's field" {
+  text = `{"plan":{"wheels":[{"at":{"x":378,"y":340},"teeth":20,"material":"oak"},`
+    + `{"at":{"x":440,"y":390},"teeth":20,"material":"oak"}],"flywheels":[],"couplings":[]},`
+    + `"workshop":{"drive":{"pace":0,"inertia":3,"stride":0,"walked":0,"fatigue":0,"rest_left":0,`
+    + `"supplied":0,"to_machines":0,"to_friction":0},"trades":[],"is_under_way":false},`
+    + each("", `"weather":"fair",`)
+    + `"purse":180000000,"time":"2027-03-01T09:00:00.000252Z"}`
+  tab = open_game()
+  tab.store(:local, save_key, text)
+  tab.reload()
+  expect purse(tab) == "500" and shown(tab, ".mill h3") == "Millstone ×3"
+}
+
 test "a saved game runs on with huge totals, unless they're about to overflow" {
   (total, expected) = each((7_000_000_000_000_000_000, "505"), (9_223_372_036_854_775_000, "30"))
   field = each(`"supplied":`, `"walked":`)

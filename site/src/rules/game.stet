@@ -103,7 +103,7 @@ pub fn Game.laps_at(self, now: Moment) -> F64 {
 // Speeds and loads aren't saved. They're worked out again, so a saved plan meets the same checks as
 // a new one.
 pub data Saved { plan: Plan, workshop: Workshop, purse: Amount, time: Moment }
-pub Saved is Json
+pub Saved is Json { is_saved = true }
 
 pub fn Game.saved(self) -> Saved {
   Saved { plan: @works.plan, workshop: @workshop, purse: @purse, time: @time }
