@@ -1,6 +1,7 @@
 import test_tabs { css, wait }
 import ./playing { build_mill, click_at, open_game, point_at, purse, resume, shown }
 import ./rules/plan { Plan }
+import ./rules/samples { whole_town }
 
 with test_tabs
 
@@ -72,6 +73,21 @@ test "a brass wheel shares an oak wheel's shaft, and each sells for what it cost
   click_at(tab, 795.0, 390.0)
   click_at(tab, 760.0, 390.0)
   expect purse(tab) == "30"
+}
+
+test "Sell takes the part that's pointed at, and not a larger one round it" {
+  set_time_limit(120s)
+  tab = resume(whole_town(), 0)
+  tab.click("Sell")
+
+  // This is the tire of the forge's flywheel, which overhangs the next wheel.
+  point_at(tab, 873.0, 655.0)
+  at_tire = shown(tab, ".prospect")
+
+  // This wheel shows through the spokes of a large brass one.
+  point_at(tab, 785.0, 258.0)
+  expect (at_tire, shown(tab, ".prospect"))
+    == ("Sell this flywheel for 600 coins.", "Sell this 12-tooth oak wheel for 5 coins.")
 }
 
 test "the great wheel can't be sold" {
