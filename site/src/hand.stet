@@ -63,20 +63,12 @@ pub fn wheel_of(teeth: Teeth, at: Point = great_wheel.at) -> Wheel {
 }
 
 fn change_at(at: Point) -> Change? {
-  under = snap.wheel_under(state.works.plan.wheels, at)
   match @tool {
     :look => none
     :wheel(teeth) =>
       :add_wheel(wheel_of(teeth, at: snap.settle(state.works, wheel_of(teeth, at: at))))
-    :flywheel => :add_flywheel(under?.at else at)
-    :sell => {
-      sold = try under
-      if state.works.plan.flywheels.has(sold.at) {
-        :remove_flywheel(sold.at)
-      } else {
-        :remove_wheel(sold)
-      }
-    }
+    :flywheel => :add_flywheel(snap.wheel_under(state.works.plan.wheels, at)?.at else at)
+    :sell => snap.sale_at(state.works.plan, at)
   }
 }
 

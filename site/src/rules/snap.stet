@@ -1,4 +1,5 @@
 // Finds what someone means by pointing at a spot. These only propose, and `Works` decides.
+import ./plan { Change, Plan }
 import ./room
 import ./village { Machine }
 import ./wheel { Point, Wheel }
@@ -31,6 +32,11 @@ pub fn bridges(works: Works, held: Wheel) -> List<Point> {
 pub fn wheel_under(wheels: [Wheel], pointer: Point) -> Wheel? {
   under = wheels.filter(wheel => wheel.at.is_within(wheel.radius() + 6, pointer))
   under.min_by(wheel => (wheel.at.squared_distance(pointer), wheel.material != :brass))
+}
+
+pub fn sale_at(plan: Plan, pointer: Point) -> Change? {
+  sold = try wheel_under(plan.wheels, pointer)
+  if plan.flywheels.has(sold.at) { :remove_flywheel(sold.at) } else { :remove_wheel(sold) }
 }
 
 fn nearest(points: [Point], pointer: Point, reach: Int) -> Point? {

@@ -1,5 +1,5 @@
-import ./plan { Plan }
-import ./samples { brass, oak, to_mill }
+import ./ratio { Teeth }
+import ./samples { brass, oak, to_mill, whole_town }
 import ./wheel { great_wheel }
 
 expect settle(Works.bare(), oak(20, 390, 350)) == village.post(:mill)
@@ -27,4 +27,25 @@ test "each of two wheels on a shaft can be pointed at" {
   expect wheel_under(wheels, Point { x: 5, y: 0 }) == wheels[1]
   expect wheel_under(wheels, Point { x: 60, y: 0 }) == wheels[0]
   expect wheel_under(wheels, Point { x: 90, y: 0 }) is none
+}
+
+test "either of two stacked wheels is sold by its own teeth" (lower: Teeth, upper: Teeth) {
+  plan = Plan { wheels: [oak(lower, 0, 0), brass(upper, 0, 0)] }
+  for wheel in plan.wheels {
+    // An oak wheel is hidden by a brass one of just the same size.
+    seen = if lower == upper { plan.wheels[1] } else { wheel }
+    expect sale_at(plan, Point { x: wheel.radius() + 4, y: 0 }) == some(:remove_wheel(seen))
+  }
+}
+
+test "a flywheel is sold by any point of its tire, on any shaft of the town" {
+  for at in whole_town().shafts() {
+    plan = Plan { ..whole_town(), flywheels: [at] }
+    for degrees in 0..360 by 5 {
+      for radius in [21.0, 27.0, 33.0] {
+        pointer = step(at, F64(degrees).to_radians(), radius)
+        expect sale_at(plan, pointer) == some(:remove_flywheel(at))
+      }
+    }
+  }
 }
