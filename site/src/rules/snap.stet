@@ -9,6 +9,9 @@ import ./works { Works }
 const shaft_reach = 24
 const mesh_reach = 36
 
+// This takes in a flywheel's tire, which is wider than the smallest wheels.
+const flywheel_reach = 35
+
 // Where to put a wheel that's held at `held.at`. A shaft comes first, and then a gap to bridge.
 pub fn settle(works: Works, held: Wheel) -> Point {
   shafts = works.plan.shafts() + Machine.all.map(village.post)
@@ -28,13 +31,15 @@ pub fn bridges(works: Works, held: Wheel) -> List<Point> {
   })
 }
 
-// Where wheels overlap, this is the one whose hub is nearest, or the upper one on a shared shaft.
+// Where wheels overlap, this is the one whose hub is nearest, or the smaller on a shared shaft.
 pub fn wheel_under(wheels: [Wheel], pointer: Point) -> Wheel? {
   under = wheels.filter(wheel => wheel.at.is_within(wheel.radius() + 6, pointer))
-  under.min_by(wheel => (wheel.at.squared_distance(pointer), wheel.material != :brass))
+  under.min_by(wheel => (wheel.at.squared_distance(pointer), wheel.teeth, wheel.material != :brass))
 }
 
+// Flywheels lie above the wheels, and each is sold before the wheels of its shaft.
 pub fn sale_at(plan: Plan, pointer: Point) -> Change? {
+  if nearest(plan.flywheels, pointer, flywheel_reach) is some(at) { return :remove_flywheel(at) }
   sold = try wheel_under(plan.wheels, pointer)
   if plan.flywheels.has(sold.at) { :remove_flywheel(sold.at) } else { :remove_wheel(sold) }
 }
