@@ -1,5 +1,5 @@
 import test_tabs { css }
-import ./playing { build_mill, open_game, purse, resume, save_key, save_text, shown }
+import ./playing { build_mill, click_at, open_game, purse, resume, save_key, save_text, shown }
 import ./rules/plan { Plan }
 import ./rules/samples { cam }
 
@@ -49,6 +49,21 @@ test "Undo doesn't reach back past a fresh start, or another tab's work" {
   }
 
   expect tab.is_disabled("Undo")
+}
+
+test "a Redo that can't be afforded after another tab starts over isn't used up" {
+  set_time_limit(120s)
+  tab = resume(Plan {}, 500)
+  tab.click("40 teeth")
+  click_at(tab, 850.0, 420.0)
+  tab.click("Undo")
+  other = open_game()
+  other.click("Start over")
+  other.click("Clear the green")
+
+  tab.click("Redo")
+  expect shown(tab, ".toast").contains("You're 22 coins short.")
+  expect tab.is_enabled("Redo") and tab.is_disabled("Undo")
 }
 
 test "the handbook opens and closes" {
