@@ -66,6 +66,22 @@ test "a Redo that can't be afforded after another tab starts over isn't used up"
   expect tab.is_enabled("Redo") and tab.is_disabled("Undo")
 }
 
+test "a refused step leaves the history alone, and can be taken once there are the coins" {
+  (command, opposite) = each(("Undo", "Redo"), ("Redo", "Undo"))
+  clutched = Plan {}.after(:couple(:saw, :clutch(true)))
+  tab = resume(clutched, 80)
+  tab.click("Fit a cam to the saw")
+  tab.click(if command == "Undo" { "Sell cam of the saw" } else { "Undo" })
+
+  tab.store(:local, save_key, save_text(clutched, 79))
+  tab.click(command)
+  expect purse(tab) == "79" and tab.is_disabled(opposite)
+
+  tab.store(:local, save_key, save_text(clutched, 80))
+  tab.click(command)
+  expect purse(tab) == "0" and tab.is_visible("Sell cam of the saw")
+}
+
 test "the handbook opens and closes" {
   tab = open_game()
   tab.click("How it works")
