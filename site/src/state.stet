@@ -61,18 +61,18 @@ pub fn make(change: Change) -> ignorable Bool {
   true
 }
 
-// Parts sell for what they cost, so an earlier or a later plan can always be afforded again.
+// A step can be too dear after another tab has started over. It then goes back into the history.
 pub fn step_back() {
   var wanted = copy @works.plan
-  if @history.undo(edit wanted) { build(wanted) }
+  if @history.undo(edit wanted) and not build(wanted) { @history.redo(edit wanted) }
 }
 
 pub fn step_forward() {
   var wanted = copy @works.plan
-  if @history.redo(edit wanted) { build(wanted) }
+  if @history.redo(edit wanted) and not build(wanted) { @history.undo(edit wanted) }
 }
 
-fn build(wanted: Plan) -> ignorable Bool {
+fn build(wanted: Plan) -> Bool {
   @current.rebuild(wanted) catch why {
     toasts.show(wording.refusal(why), kind: :warning)
     return false
