@@ -15,6 +15,13 @@ expect advice(Plan { ..whole_town(), flywheels: [village.post(:mill)] }) == :fit
 expect advice(whole_town().after(:couple(:forge, cam([1, 2, 3])))) == :lighten
 expect advice(whole_town().after(:couple(:loom, cam([2, 4])))) == :give_beats(:loom)
 
+test "a forge that's switched out isn't blamed for his rests" {
+  plan = Plan { ..whole_town(), flywheels: [] }
+    .after(:couple(:forge, :clutch(false)))
+    .after(:couple(:press, :fixed))
+  expect advice(plan) == :lighten
+}
+
 // The flags stay down for works that only seem to run well at first.
 expect advice(samples.slowly_tiring_town()) == :lighten
 
