@@ -1,6 +1,7 @@
 // What most needs the owner's attention. It's worked out afresh, so it suits any order of building.
+import ./drive
 import ./forecast { Forecast }
-import ./village { Machine, beat_count }
+import ./village { Beat, Machine, beat_count }
 import ./works { Works }
 
 pub type Advice =
@@ -18,6 +19,12 @@ pub type Advice =
 const hammer_inertia = 25
 
 pub fn for_works(works: Works, forecast: Forecast) -> Advice {
+  // The hammer is called too much for him only if it's at work, and would overload him by itself.
+  claim if result == :fit_flywheel {
+    works.weight(:forge) + works.friction > drive.full_pull
+      and any beat: Beat { works.engages(:forge, beat) }
+  }
+
   (running, idle) =
     (Machine.all.filter(it => works.drives(it)), Machine.all.filter(it => not works.drives(it)))
   if forecast.has_rests { return for_overload(works, running) }
