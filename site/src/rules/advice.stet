@@ -47,10 +47,22 @@ pub fn for_works(works: Works, forecast: Forecast) -> Advice {
 fn for_overload(works: Works, running: [Machine]) -> Advice {
   has_cams = running.any(machine => works.plan.coupling(machine) is :cam(_))
   if running.size > 1 and not has_cams { return :fit_cams }
-  if works.drives(:forge) and works.inertia < hammer_inertia { :fit_flywheel } else { :lighten }
+  if is_hammer_too_much(works) and works.inertia < hammer_inertia {
+    :fit_flywheel
+  } else {
+    :lighten
+  }
+}
+
+fn is_hammer_too_much(works: Works) -> Bool {
+  working_beats(works, :forge) > 0 and works.load_of(:forge) + works.friction > drive.full_pull
 }
 
 fn is_short_of_beats(works: Works, machine: Machine) -> Bool {
+  working_beats(works, machine) < machine.beats
+}
+
+fn working_beats(works: Works, machine: Machine) -> Int {
   beats = List.filled_by(beat_count, beat => works.plan.coupling(machine).is_in(beat))
-  beats.count(is_in => is_in) < machine.beats
+  beats.count(is_in => is_in)
 }
