@@ -22,6 +22,25 @@ test "a gap can be bridged on either side, by a wheel that's large enough" {
   expect bridges(Works(Plan { wheels: to_mill }), oak(20, 0, 0)) == []
 }
 
+// Building the works for every gap here would run far past the test's time limit.
+test "the rings are found quickly on a crowded green" {
+  // A field of turning oak and brass wheels lies beside a still one, with a narrow lane between.
+  var wheels = List<Wheel>()
+  for column in 0..13 {
+    for row in 0..23 {
+      (x, y) = (736 + column * 32 + if column > 3 { 16 } else { 0 }, 38 + row * 32)
+      for wheel in [oak(8, x, y), brass(8, x, y)] {
+        if room.obstacle(wheel, wheels) is none { wheels.push(wheel) }
+      }
+    }
+  }
+
+  works = Works(Plan { wheels })
+  for teeth in [20, 24, 30, 40, 48] {
+    expect bridges(works, oak(teeth, 0, 0)) + bridges(works, brass(teeth, 0, 0)) == []
+  }
+}
+
 test "each of two wheels on a shaft can be pointed at" {
   wheels = [oak(40, 0, 0), brass(8, 0, 0)]
   expect wheel_under(wheels, Point { x: 5, y: 0 }) == wheels[1]
