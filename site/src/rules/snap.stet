@@ -26,7 +26,10 @@ pub fn settle(works: Works, held: Wheel) -> Point {
 // The places where this wheel would set a still one turning.
 pub fn bridges(works: Works, held: Wheel) -> List<Point> {
   gaps(works, held).filter(at => {
-    _ = Works(works.plan.after(:add_wheel(Wheel { ..held, at }))) catch _ { return false }
+    // Most gaps have no room, and that's much quicker to find out than by building the works.
+    wheel = Wheel { ..held, at }
+    if room.obstacle(wheel, works.plan.wheels) is not none { return false }
+    _ = Works(works.plan.after(:add_wheel(wheel))) catch _ { return false }
     true
   })
 }
