@@ -120,6 +120,17 @@ pub fn Drive.tick(edit self, load: Load) {
     @stride == old @pace + @pace and 0 <= spare - @inertia * (@pace - old @pace) < @inertia
   }
 
+  // Rests aside, the axle stands still only if the load takes all of his pull and its momentum.
+  claim if @pace == 0 and @rest_left == 0 and old @rest_left == 0 {
+    old @pull() + @inertia * old @pace - load.machines - load.friction < @inertia
+  }
+
+  // A load within his full pull never stops him, short of the flywheels that `is_up_to_pace` leaves
+  // out.
+  claim if old @rest_left == 0 and load.machines + load.friction <= full_pull {
+    @pace > 0 or @inertia > one_rpm
+  }
+
   claim @inertia == old @inertia
 
   if @is_resting() {
@@ -199,7 +210,7 @@ proof fn speeding_up_is_paid_for(from: Int, to: Int, inertia: Int, spare_pull: I
 pub fn Drive.set_inertia(edit self, inertia: Inertia) {
   claim identical(self, Drive { ..old self, inertia, pace: @pace })
   claim if inertia > old @inertia {
-    inertia * @pace <= old @inertia * old @pace
+    inertia * @pace <= old @inertia * old @pace < inertia * (@pace + 1)
   } else {
     @pace == old @pace
   }

@@ -57,6 +57,14 @@ test "a flywheel carries him through a heavy spell that would have stopped him" 
   expect drive.is_resting() == (inertia == bare_inertia)
 }
 
+test "a new flywheel shares the axle's momentum" {
+  var drive = Drive()
+  drive.run(100, percent(50))
+  before = drive.pace
+  drive.set_inertia(2 * bare_inertia)
+  expect drive.pace == before / 2
+}
+
 type Step = pull(machines: u16, friction: u8, ticks: u8) | refit(u8)
 
 test "the books balance, whatever is pulled or fitted" (steps: List<Step>) {
