@@ -11,6 +11,26 @@ It's written in Stet, whose pages are experimental, and has been tried only in C
     stet prove
     stet release        # writes the site to site/dist
 
+## Open questions for the owner
+
+The spec doesn't settle these, and the claims permit each of them.
+
+- **Should clutches, cams and still wheels bring friction?** The spec says that every addition does.
+  Here only the wheels and flywheels that he turns do. Charging for the rest would mean tuning the
+  town again, and could overload saved ones.
+- **Should a machine that barely turns earn anything?** At any speed above nothing, it fills all its
+  orders for at least 1% of their price. Pay could instead be limited by the energy that it uses.
+- **Should changing the device's clock pay?** Setting it back an hour and forward again brings an
+  hour's takings each time. The alternative stops the game until a clock that's gone back catches up.
+- **Should every sale go through?** In a train that's geared down some hundred million to one,
+  selling a wheel near the donkey can be refused as too intricate, since the still wheels are checked
+  for jams against one of their own. They can be sold from the far end. Allowing it would take
+  fractions of any size.
+- **Should a machine's dial read "stopped" while its clutch is out?** It shows the speed of the
+  shaft, which keeps it readable while a cam is working.
+- **Is a forecast good enough for the takings?** It sometimes misses, as set out below. A measured
+  average would always be true, but would take minutes to answer a change.
+
 ## Playing
 
 Pick a wheel from the tray, put it on a machine's shaft, and bridge the gap to the donkey's wheel.
@@ -24,9 +44,13 @@ The millwright says what to try next, and the book button opens his handbook, wh
 - Everything sells for what it cost, and building can be undone.
 - The flags go up once all seven machines earn three quarters of their best, with no rests.
 
-The game is saved in the browser, and he works on for up to an hour while you're away. A saved game
-that can't be read, that breaks the rules, or that has a total too near to overflowing, gives way to
-a new one. He'd have to work for 13 years without a break to reach such a total.
+The game is saved in the browser after each change, and after every five seconds of his work. He
+works on for up to an hour while you're away. Tabs share one game, but a browser has no lock on it,
+so a change can be lost if another tab saves within a few milliseconds.
+
+A saved game that can't be read, that breaks the rules, or that has a total too near to overflowing,
+gives way to a new one. The page says so, and keeps the latest such text in local storage, under
+`one-donkey-power.unread`. He'd have to work for 13 years without a break to reach such a total.
 
 The takings "a minute" are a forecast of what the works earn once they've settled. It comes from a
 trial run, which starts from how they were moving when they were last changed or loaded. That
@@ -52,7 +76,8 @@ that the page never panics is only tested.
 - Proved: each wheel and flywheel that's been bought, and that he turns, takes at least 0.3% of his
   full pull. A part that stands still takes nothing, and nor do clutches and cams. Each tick charges
   all of that friction over his stride. From the same start, a tick with more load never leaves him
-  faster.
+  faster. Apart from rests, the axle stands still only when the load takes all of his pull and its
+  momentum. A new flywheel slows it by just sharing that momentum.
 - Only tested: the figures for how heavy each machine, wheel and flywheel is.
 
 **The machines never use more energy than the donkey has supplied.**
@@ -87,16 +112,19 @@ and no momentum is keeping him at 4 rpm.
 - Checked as it's loaded: its plan, its energy, his tiredness, the queues and the size of its totals.
 - Proved: once it's been read, it's refused only for its plan or its totals, and otherwise comes back
   unchanged. Its totals then have room for a year of ticks.
-- Only tested: writing and reading the text, and sharing it between tabs.
+- Only tested: that no total is left out of the check, writing and reading the text, when it's saved,
+  setting a bad one aside, and sharing it between tabs.
 
 **The forecast is what the works earn once they've settled.** This is only tested, against runs of
-several hours. For at least 98 in 100 variations of the whole town, it's within 2% and right about
-whether he rests. It can miss by much more when works change their rhythm late, or need a rest less
-often than about once an hour, since the trial has ended by then. The millwright's advice and the
-flags go by the forecast, so they share its misses.
+several hours. With the whole town's flywheels moved and up to five lobes changed, it's within 2% and
+right about whether he rests at least 98 times in 100. With every clutch and cam set at random, that
+was measured at about 96 in 100. It can miss by much more when works change their rhythm late, or
+need a rest less often than about once an hour, since the trial has ended by then. The millwright's
+advice and the flags go by the forecast, so they share its misses.
 
-The advice, the snapping of wheels and all that the page shows are only tested. The sound is tested
-to play without a fault, but nobody has listened to it.
+It's proved that the millwright calls the hammer too much only when it's at work, and would overload
+him with just the friction. The rest of the advice, the snapping of wheels and all that the page
+shows are only tested. The sound is tested to play without a fault, but nobody has listened to it.
 
 ## Stet's parts
 

@@ -73,7 +73,7 @@ pub fn Game.advance_to(edit self, now: Moment) {
   claim @purse == old @purse + Machine.all.sum(machine => @workshop.gain(machine, old @workshop))
   claim identical(@works, old @works)
 
-  // No tick is paid twice, and the odd part of one is kept for next time.
+  // No tick is paid twice unless the clock goes back, and the odd part of one is kept for later.
   claim @time <= now and ticks_due(@time, now) == 0
   claim if 0s <= now - old @time <= 1h { @time.micros() == old @time.micros() + due * 100_000 }
 
