@@ -40,6 +40,7 @@ fn Trade.tick(edit self, machine: Machine, speed: Amount) -> Amount {
   claim if speed == 0 { result == 0 }
   claim result == price_of_work(machine, old @orders, speed)
   claim @earned == old @earned + result
+  claim @orders <= machine.beats * queue_ticks
 
   // Over time it can't beat its takings, since anything above them comes out of the queue.
   claim result * machine.beats
