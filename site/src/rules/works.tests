@@ -1,6 +1,6 @@
 import random
-import ./plan { Change }
-import ./samples { brass, oak, to_mill, to_press, to_saw }
+import ./plan { Change, Coupling }
+import ./samples { brass, cam, oak, to_mill, to_press, to_saw }
 import ./wheel { Material, Wheel }
 
 test "each machine turns at the ratio of its wheels" {
@@ -38,6 +38,15 @@ test "a cam loads him only on its lobes, but its wheels rub all the time" {
   works = Works(Plan { wheels: to_mill }.after(:couple(:mill, :cam(lobes))))
   expect List.filled_by(6, beat => works.load(beat).total()) == [240, 8240, 240, 240, 8240, 240]
   expect works.speed_of(:mill, 0, 50_000) == 0 and works.speed_of(:mill, 1, 50_000) == 150_000
+}
+
+test "the mill's friction of 1.2% is 1.5% with a clutch and 1.8% with a cam, until they're sold" {
+  (coupling, friction) =
+    each((Coupling.clutch(true), 300), (:clutch(false), 300), (cam([2, 5]), 360), (cam([]), 360))
+  works = Works(Plan { wheels: to_mill }.after(:couple(:mill, coupling)))
+  for beat in 0..6 { expect works.load(beat).friction == friction }
+  expect works.load(none).friction == friction
+  expect Works(works.plan.after(:couple(:mill, :fixed))).friction == 240
 }
 
 test "a flywheel counts by the square of its shaft's speed" {
