@@ -39,8 +39,12 @@ pub type Works {
     is_ratio_at(@train, village.post(machine), @machine_ratios[Int(machine)])
   }
 
-  // Every wheel and flywheel that he turns brings friction, and nothing else does.
-  claim @friction == @turning_wheels().sum(drag) + @turning_flywheels().sum(drag)
+  // Every part that he turns brings friction, and nothing else does. For a clutch or a cam, that's
+  // just 0.3% of his full pull.
+  claim @friction
+    == @turning_wheels().sum(drag)
+      + @turning_flywheels().sum(drag)
+      + turning_clutches_and_cams(@plan, @train) * (3 * drive.full_pull / 1000)
   claim @inertia == drive.bare_inertia + @turning_flywheels().sum(flywheel_inertia)
   claim every ratio in @turning_wheels() { ratio.turns <= 40 * ratio.per }
 
@@ -52,11 +56,24 @@ spec fn Works.turning_flywheels(self) -> [Ratio] {
   @plan.flywheels.filter_map(at => shaft_ratio(@train, at))
 }
 
+// These turn with their machine's shaft, whether they're in or out.
+spec fn turning_clutches_and_cams(plan: Plan, train: Train) -> Int {
+  Machine.all.sum(machine => {
+    match (shaft_ratio(train, village.post(machine)), plan.couplings.get(machine)) {
+      (none, _) | (_, none | some(:fixed)) => 0
+      (some(_), some(:clutch(_))) => 1
+      (some(_), some(:cam(_))) => 2  // A cam comes on top of a clutch.
+    }
+  })
+}
+
 spec fn drag(ratio: Ratio) -> Int { bearing_drag + speed_drag * ratio.turns / ratio.per }
 
 // However slowly a part is geared, it takes at least 0.3% of his full pull.
 pub proof fn nothing_turns_for_free(works: Works) {
-  spec parts = works.turning_wheels().size + works.turning_flywheels().size
+  spec parts = works.turning_wheels().size
+    + works.turning_flywheels().size
+    + turning_clutches_and_cams(works.plan, works.train)
   claim 1000 * works.friction >= 3 * drive.full_pull * parts
 }
 

@@ -49,6 +49,11 @@ test "the mill's friction of 1.2% is 1.5% with a clutch and 1.8% with a cam, unt
   expect Works(works.plan.after(:couple(:mill, :fixed))).friction == 240
 }
 
+test "a cam on a machine that isn't connected to him costs him nothing" {
+  plan = Plan { wheels: to_mill + [to_press[0]] }.after(:couple(:press, cam([4])))
+  expect Works(plan).friction == 240
+}
+
 test "a flywheel counts by the square of its shaft's speed" {
   expect Works(Plan { wheels: to_saw, flywheels: [to_saw[1].at] }).inertia == 3 + 13
   expect Works(Plan { wheels: to_saw, flywheels: [to_saw[3].at] }).inertia == 3 + 50
@@ -117,4 +122,25 @@ test "every addition that turns brings friction, and changes no other speed" (se
 
     works = grown
   }
+}
+
+test "any clutch or cam takes 0.3% of his pull, just if it's connected to him" (
+  seed: u32,
+  fittings: List<(Machine, Coupling)>,
+) {
+  var rng = random.new(seed)
+  bare = Plan { wheels: samples.whole_town().wheels.filter(_ => rng.below(5) > 0) }
+  driven = connected(bare.wheels)
+  var plan = bare, parts = Map<Machine, Int>()
+  for (machine, coupling) in fittings {
+    plan = plan.after(:couple(machine, coupling))
+    if not driven.any(wheel => wheel.at == village.post(machine)) { continue }
+    parts[machine] = match coupling {
+      :fixed => 0
+      :clutch(_) => 1
+      :cam(_) => 2
+    }
+  }
+
+  expect Works(plan).friction == Works(bare).friction + 60 * parts.values().sum()
 }
