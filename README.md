@@ -15,9 +15,6 @@ It's written in Stet, whose pages are experimental, and has been tried only in C
 
 The spec doesn't settle these, and the claims permit each of them.
 
-- **Should clutches, cams and still wheels bring friction?** The spec says that every addition does.
-  Here only the wheels and flywheels that he turns do. Charging for the rest would mean tuning the
-  town again, and could overload saved ones.
 - **Should a machine that barely turns earn anything?** At any speed above nothing, it fills all its
   orders for at least 1% of their price. Pay could instead be limited by the energy that it uses.
 - **Should changing the device's clock pay?** Setting it back an hour and forward again brings an
@@ -37,7 +34,7 @@ Pick a wheel from the tray, put it on a machine's shaft, and bridge the gap to t
 The millwright says what to try next, and the book button opens his handbook, which lists the keys.
 
 - Each machine earns most at its own speed. Stack a brass wheel on an oak one to multiply ratios.
-- Every turning wheel adds friction, and the donkey slows as the load grows.
+- Every part that he turns adds friction, and the donkey slows as the load grows.
 - A clutch takes a machine off him. A cam works the clutch on the beats of his lap that you choose.
   Orders wait for 20 seconds, so machines lose little by taking turns.
 - A flywheel carries him through a beat that's too heavy, such as the forge's.
@@ -74,10 +71,12 @@ that the page never panics is only tested.
 
 **Every addition brings friction, and the donkey slows under strain.**
 - Proved: each wheel and flywheel that's been bought, and that he turns, takes at least 0.3% of his
-  full pull. A part that stands still takes nothing, and nor do clutches and cams. Each tick charges
-  all of that friction over his stride. From the same start, a tick with more load never leaves him
-  faster. Apart from rests, the axle stands still only when the load takes all of his pull and its
-  momentum. A new flywheel slows it by just sharing that momentum.
+  full pull. Each clutch takes exactly 0.3%, and each cam another 0.3%, whenever their machine's shaft
+  is geared to him: in or out, on every beat, and while the cams are lifted. A part on a shaft that he
+  doesn't turn takes nothing. Each tick charges all of that friction over his stride. From the same
+  start, a tick with more load never leaves him faster. Apart from rests, the axle stands still only
+  when the load takes all of his pull and its momentum. A new flywheel slows it by just sharing that
+  momentum.
 - Only tested: the figures for how heavy each machine, wheel and flywheel is.
 
 **The machines never use more energy than the donkey has supplied.**

@@ -32,9 +32,9 @@ test "a cam works its machine on just the beats that are chosen" {
   expect purse(tab) == "0" and shown(tab, ".needs") == "Needs 1 beat a lap"
   for beat in [1, 3, 4, 5, 6] { tab.click("Oil press, beat {beat}") }
   expect shown(tab, ".lobe[aria-pressed=true]") == "2"
-  expect shown(tab, ".beat-load") == "43% | 91% | 43% | 43% | 43% | 43%"
+  expect shown(tab, ".beat-load") == "43% | 92% | 43% | 43% | 43% | 43%"
 
-  for (pause, beat, load, working) in [(1s, "1", 43, 1), (2.5s, "2", 91, 2), (2s, "3", 43, 1)] {
+  for (pause, beat, load, working) in [(1s, "1", 43, 1), (2.5s, "2", 92, 2), (2s, "3", 43, 1)] {
     wait(pause)
     expect shown(tab, ".lobe.now") == beat and shown(tab, ".strain").starts_with("Load {load}%")
     expect tab.count(css(".takings")) == working

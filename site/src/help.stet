@@ -16,8 +16,8 @@ pub view Help(on.close) {
         "a small oak's shaft gears the drive up further, and a small one on a large oak's gears it down."
       </Topic>
       <Topic title="The donkey">
-        "He walks at 6 rpm with nothing to pull, and at 4 with a full load. Every turning wheel adds "
-        "friction. After two seconds of overload, he rests for six."
+        "He walks at 6 rpm with nothing to pull, and at 4 with a full load. Every part that he turns "
+        "adds friction. After two seconds of overload, he rests for six."
       </Topic>
       <Topic title="Machines">
         "Each earns most at its own speed, and is heavier the faster it's geared. Its orders wait for "
@@ -25,7 +25,9 @@ pub view Help(on.close) {
       </Topic>
       <Topic title="Clutches and cams">
         "A clutch takes a machine off his back. A cam works the clutch for you, on the beats of his "
-        "lap that you choose. After a stop, the cams wait until he's up to pace."
+        "lap that you choose. After a stop, the cams wait until he's up to pace. While their "
+        "machine is geared to him, each clutch and each cam takes 0.3% of his full pull in friction, "
+        "in or out."
       </Topic>
       <Topic title="Flywheels">
         "One stores his spare pull on light beats, and gives it back on heavy ones. On a shaft that's "

@@ -64,14 +64,14 @@ test "the forecast after a change is what the next hour brings, in either tab" {
   set_time_limit(120s)
 
   // These works have two rhythms, and where he is in his lap decides which they fall into.
-  (away, is_poorer) = each((606s, false), (613s, true))
+  (away, is_poorer) = each((613.5s, false), (606s, true))
   resume(whole_town(), 0).close()
   wait(away)
   (tab, other) = (open_game(), open_game())
   wait(0.3s)
-  for number in [2, 4, 6] { tab.click("Forge, beat {number}") }
+  for lobe in ["Forge, beat 3", "Forge, beat 4", "Carousel, beat 4"] { tab.click(lobe) }
   rate = number_in(shown(tab, ".rate"))
-  expect (rate < 3_750) == is_poorer
+  expect (rate < 4_200) == is_poorer
   expect shown(other, ".rate") == shown(tab, ".rate")
 
   tab.close()

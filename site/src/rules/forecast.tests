@@ -67,7 +67,8 @@ test "the forecast waits for flywheels that take many laps to run down" {
 }
 
 test "works that have two rhythms are forecast in the one that they'll fall into" {
-  plan = whole_town().after(:couple(:forge, cam([1, 2, 4, 6])))
+  plan =
+    whole_town().after(:couple(:forge, cam([1, 3, 4]))).after(:couple(:carousel, cam([3, 4, 5])))
   moving = running(whole_town(), 6000)
   expect Forecast(Works(plan), moving).income() < forecast(plan).income() * 9 / 10
   expect comes_true(plan, Workshop(), 2) and comes_true(plan, moving, 2)

@@ -16,6 +16,10 @@ pub const usual_rpm = 5
 const bearing_drag = 60
 const speed_drag = 20
 
+// Clutches and cams drag the same however they're geared, and whether they're in or out.
+const clutch_drag = 60
+const cam_drag = 60
+
 pub type Refusal =
   | no_room(Obstacle)
   | jammed
@@ -104,7 +108,8 @@ pub fn Works.new(plan: Plan) -> Works {
 
   Works {
     plan,
-    friction: (wheels + flywheels).sum(ratio => bearing_drag + ratio.scale(speed_drag)),
+    friction: (wheels + flywheels).sum(ratio => bearing_drag + ratio.scale(speed_drag))
+      + coupling_friction(plan, train),
     inertia: drive.bare_inertia + flywheels.sum(flywheel_inertia),
     machine_ratios: Machine.all.map(machine => shaft_ratio(train, village.post(machine))),
     train,
@@ -119,6 +124,19 @@ fn shaft_ratio(train: Train, at: Point) -> Ratio? {
   claim is_ratio_at(train, at, result)
 
   train.ratio(try train.wheels.find_where(wheel => wheel.at == at))
+}
+
+fn coupling_friction(plan: Plan, train: Train) -> Amount {
+  claim result == turning_clutches_and_cams(plan, train) * (3 * drive.full_pull / 1000)
+
+  Machine.all.sum(machine => {
+    if shaft_ratio(train, village.post(machine)) is none { return 0 }
+    match plan.coupling(machine) {
+      :fixed => 0
+      :clutch(_) => clutch_drag
+      :cam(_) => clutch_drag + cam_drag
+    }
+  })
 }
 
 // A flywheel that spins twice as fast holds four times the energy.

@@ -33,10 +33,10 @@ test "wheels that he doesn't turn cost him nothing" {
   expect Works(plan).load(0) == Load {} and Works(plan).inertia == 3
 }
 
-test "a cam loads him only on its lobes, but its wheels rub all the time" {
+test "a cam loads him only on its lobes, but it and its wheels rub all the time" {
   lobes = [false, true, false, false, true, false]
   works = Works(Plan { wheels: to_mill }.after(:couple(:mill, :cam(lobes))))
-  expect List.filled_by(6, beat => works.load(beat).total()) == [240, 8240, 240, 240, 8240, 240]
+  expect List.filled_by(6, beat => works.load(beat).total()) == [360, 8360, 360, 360, 8360, 360]
   expect works.speed_of(:mill, 0, 50_000) == 0 and works.speed_of(:mill, 1, 50_000) == 150_000
 }
 
