@@ -28,6 +28,18 @@ test "the ledger accounts for a minute's energy and coins, once he's up to pace"
     == "Millstone | 40% | 48 | Oil press | 49% | 138"
 }
 
+test "the ledger puts an idle cam's drag down to friction" {
+  tab = resume(Plan { wheels: to_mill }.after(:couple(:mill, samples.cam([]))), 0)
+  tab.click("Ledger")
+  wait(5s)
+  before = figures(tab, ".energy dd")
+  wait(10s)
+  after = figures(tab, ".energy dd")
+
+  // At 5.96 rpm, 1.8% of his full pull is 6.7 W. The wheels alone would take 4.5.
+  expect after[0] == 0 and after[1] - before[1] == 67
+}
+
 test "an empty ledger says so" {
   tab = open_game()
   tab.click("Ledger")

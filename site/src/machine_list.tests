@@ -1,7 +1,7 @@
 import test_tabs { css, wait }
 import ./playing { purse, resume, shown }
 import ./rules/plan { Plan }
-import ./rules/samples { oak, to_mill, to_press, to_saw }
+import ./rules/samples { oak, to_mill, to_press, to_saw, whole_town }
 
 with test_tabs
 
@@ -24,6 +24,12 @@ test "the gauges show the load, the pace and each machine's speed" {
   expect shown(tab, ".press .income") == "138 of 150 a minute"
   expect shown(tab, ".rate") == "+186 a minute"
   expect shown(tab, ".saw .wants") == "Best at 50 rpm, or about ×10. Takes 35% of his pull."
+}
+
+test "the gauge and the chart count the whole town's cams as friction" {
+  tab = resume(whole_town(), 0)
+  expect shown(tab, ".strain") == "Load 22% of his pull, with 18% on friction"
+  expect shown(tab, ".beat-load") == "140% | 78% | 82% | 86% | 87% | 73%"
 }
 
 test "a millstone that's geared too high is harder to pull, and earns less" {

@@ -140,6 +140,15 @@ test "a save from an earlier version is played, and so is one with a later versi
   expect purse(tab) == "500" and shown(tab, ".mill h3") == "Millstone ×3"
 }
 
+test "an old save of the whole town comes back with its parts, its coins and its flags" {
+  tab = open_game()
+  tab.store(:local, save_key, samples.old_town_save)
+  tab.reload()
+  expect purse(tab) == "100,509" and tab.count(css(".bunting")) == 1
+  expect tab.count(css(".part")) == 1 + 19 + 2 and tab.count(css(".part .flywheel")) == 2
+  expect tab.count(css(".coupling .beats")) == 6
+}
+
 test "a saved game runs on with huge totals, unless they're about to overflow" {
   (total, expected) = each((7_000_000_000_000_000_000, "505"), (9_223_372_036_854_775_000, "30"))
   field = each(`"supplied":`, `"walked":`)

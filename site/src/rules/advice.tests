@@ -1,5 +1,5 @@
-import ./plan { Plan }
-import ./samples { cam, oak, to_mill, to_press, to_saw, whole_town }
+import ./plan { Coupling, Plan }
+import ./samples { brass, cam, oak, to_mill, to_press, to_saw, whole_town }
 import ./workshop { Workshop }
 
 fn advice(plan: Plan) -> Advice { for_works(Works(plan), Forecast(Works(plan), Workshop())) }
@@ -22,8 +22,34 @@ test "a forge that's switched out isn't blamed for his rests" {
   expect advice(plan) == :lighten
 }
 
+test "near his limit, the friction of cams is enough to make him rest" {
+  (coupling, expected) =
+    each((Coupling.clutch(true), Advice.connect(:saw)), (:cam([true; 6]), :lighten))
+  to_clock = [oak(48, 595, 174), brass(8, 595, 174), brass(48, 500, 115)]
+  var plan = Plan { wheels: to_mill + to_press + to_clock }
+  plan.flywheels = plan.shafts()
+
+  // That's 98.8% of his pull. Three clutches make it 99.7%, and their cams 100.6%.
+  for machine in [Machine.mill, :press, :clock] { plan.couplings[machine] = coupling }
+  expect advice(plan) == expected
+}
+
 // The flags stay down for works that only seem to run well at first.
 expect advice(samples.slowly_tiring_town()) == :lighten
 
 // The game can be won.
 expect advice(whole_town()) == :celebrate
+
+test "the flags go up with the millwright's one flywheel, a longer way to the saw and seven cams" {
+  longer_way = [
+    oak(12, 689, 277), oak(12, 719, 238),
+    brass(40, 719, 238), brass(20, 838, 250), brass(20, 850, 170),
+  ]
+  plan = Plan {
+    ..whole_town().after(:couple(:clock, :cam([true; 6]))),
+    wheels: whole_town().wheels.filter(wheel => not to_saw.has(wheel)) + longer_way,
+    flywheels: [village.post(each(Machine.saw, :forge))],
+  }
+
+  expect advice(plan) == :celebrate
+}

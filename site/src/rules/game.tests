@@ -104,3 +104,17 @@ test "a game comes back from its save just as it was" (ticks: u8) {
   game.advance_to(game.time + 300ms * Int(ticks))
   expect json.decode<Saved>(json.encode(game.saved())).restore() == game
 }
+
+test "an old save of the whole town settles within 1% of 8,450 a minute, with no rests" {
+  var game = json.decode<Saved>(samples.old_town_save).restore() else panic("it has to load")
+  expect game.works.plan == samples.whole_town() and game.coins() == 100_509
+
+  for _ in 0..60 * 600 {
+    game.advance_to(game.time + 100ms)
+    expect not game.workshop.drive.is_resting()
+  }
+
+  before = game.coins()
+  game.advance_to(game.time + 1h)
+  expect ((game.coins() - before) / 60 - 8_450).abs() <= 84
+}

@@ -51,6 +51,9 @@ pub fn whole_town() -> Plan {
     .after(:couple(:carousel, cam([3, 5])))
 }
 
+// The whole town after ten minutes, as it was saved when clutches and cams had no friction.
+pub const old_town_save: Str = embed "old_town.json"
+
 // The town's only flywheel is on a shaft at ×25, so it takes minutes to run down.
 pub fn town_with_fast_flywheel() -> Plan {
   fast = brass(8, 865, 258)

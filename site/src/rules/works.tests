@@ -54,6 +54,11 @@ test "a cam on a machine that isn't connected to him costs him nothing" {
   expect Works(plan).friction == 240
 }
 
+test "the whole town's cams take its friction from 13.955% to 17.555%" {
+  expect Works(Plan { ..samples.whole_town(), couplings: Map() }).friction == 2_791
+  expect Works(samples.whole_town()).friction == 3_511
+}
+
 test "a flywheel counts by the square of its shaft's speed" {
   expect Works(Plan { wheels: to_saw, flywheels: [to_saw[1].at] }).inertia == 3 + 13
   expect Works(Plan { wheels: to_saw, flywheels: [to_saw[3].at] }).inertia == 3 + 50
