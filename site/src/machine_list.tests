@@ -1,7 +1,7 @@
 import test_tabs { css, wait }
 import ./playing { purse, resume, shown }
-import ./rules/plan { Plan }
-import ./rules/samples { oak, to_mill, to_press, to_saw, whole_town }
+import ./rules/plan { Coupling, Plan }
+import ./rules/samples { cam, oak, to_mill, to_press, to_saw, whole_town }
 
 with test_tabs
 
@@ -52,4 +52,49 @@ test "an overloaded donkey lies down, and nothing turns or earns until he's up" 
   expect shown(tab, ".saw .speed") == "0.0 rpm, stopped"
   wait(1.5s)
   expect tab.attribute(css(".donkey"), "transform") != place
+}
+
+test "a forge that's switched out says so, after its shaft's speed" {
+  set_time_limit(120s)
+  (coupling, rpm) = each((Coupling.clutch(false), "35.0"), (cam([]), "34.8"))
+  tab = resume(whole_town().after(:couple(:forge, coupling)), 0)
+  tab.set_frame_rate(1)
+  wait(20.5s)
+  expect shown(tab, ".mood") == "Getting up to pace"
+  expect shown(tab, ".forge .speed") == "36.7 rpm, switched out"
+
+  wait(40s)
+  expect shown(tab, ".forge .income") == "0 of 2,500 a minute"
+  expect shown(tab, ".forge .speed") == "{rpm} rpm, switched out"
+  expect tab.attribute(css(".forge .needle"), "style")?.starts_with("left: 49.") == true
+}
+
+test "a machine reads 'cam lifted' until he's up to pace, and not between its lobes" {
+  set_time_limit(120s)
+  tab = resume(whole_town(), 0)
+  tab.set_frame_rate(1)
+  wait(20.5s)
+  expect shown(tab, ".mood") == "Getting up to pace"
+  expect tab.texts(css(".speed")).count(it => it.ends_with(" rpm, cam lifted")) == 6
+  expect shown(tab, ".clock .speed") == "1.0 rpm, just right"
+
+  wait(40s)
+  var beats = Set<Text>()
+  while beats.size < 6 {
+    beats.add(shown(tab, ".mill .lobe.now"))
+    dials = shown(tab, ".speed")
+    expect not dials.contains("cam lifted") and not dials.contains("switched out")
+    wait(1s)
+  }
+}
+
+test "while he rests, even a machine whose clutch is out reads 'stopped'" {
+  plan = Plan { wheels: whole_town().wheels }
+    .after(:couple(:mill, :clutch(false)))
+    .after(:couple(:press, cam([])))
+    .after(:couple(:saw, cam([3, 6])))
+  tab = resume(plan, 0)
+  wait(3s)
+  expect shown(tab, ".mood").starts_with("Resting")
+  expect tab.texts(css(".speed")) == List.filled(7, "0.0 rpm, stopped")
 }
