@@ -2,9 +2,9 @@
 import ./couplings { CouplingControls }
 import ./gauges { BeatChart }
 import ./rules/drive
+import ./rules/reading
 import ./rules/village { Machine }
 import ./rules/works { usual_rpm }
-import ./rules/workshop
 import ./state
 import ./wording
 
@@ -42,16 +42,10 @@ view MachineRow(machine: Machine) {
 view SpeedDial(machine: Machine, speed: Int) {
   // The dial runs from half the best speed to double it.
   live share = (F64(speed) / F64(machine.best_rpm * drive.one_rpm)).clamp(0.5, 2.0)
+  live verdict = reading.for_machine(machine, state.works, state.workshop)
 
   <div class="speed">
     <div class="dial"><div class="needle" style.left="{50.0 + 50.0 * @share.log2()}%"></div></div>
-    <small>"{wording.rpm(speed)}, {verdict(machine, speed)}"</small>
+    <small>"{wording.rpm(speed)}, {@verdict.words}"</small>
   </div>
-}
-
-fn verdict(machine: Machine, speed: Int) -> Text {
-  if speed == 0 { return "stopped" }
-  quality = workshop.quality(machine, speed)
-  way = if speed < machine.best_rpm * drive.one_rpm { "slow" } else { "fast" }
-  if quality >= 90 { "just right" } else if quality >= 65 { "a bit {way}" } else { "too {way}" }
 }
