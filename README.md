@@ -23,8 +23,6 @@ The spec doesn't settle these, and the claims permit each of them.
   selling a wheel near the donkey can be refused as too intricate, since the still wheels are checked
   for jams against one of their own. They can be sold from the far end. Allowing it would take
   fractions of any size.
-- **Should a machine's dial read "stopped" while its clutch is out?** It shows the speed of the
-  shaft, which keeps it readable while a cam is working.
 - **Is a forecast good enough for the takings?** It sometimes misses, as set out below. A measured
   average would always be true, but would take minutes to answer a change.
 
@@ -92,6 +90,13 @@ that the page never panics is only tested.
   for each second that passes, for up to an hour at once, and the purse gets just what they earn.
 - Only tested: the figures for the takings, how the pay falls away from the best speed, and which
   beat of the lap it is.
+
+**An idle machine says so.** Its dial gives the speed of its shaft, and then a few words.
+- Proved: they're the first of these that fits: "stopped" when that speed is nothing, "switched out"
+  when its clutch is out or its cam has no lobes, "cam lifted" when it has a cam and he's still getting
+  up to pace, and otherwise words on its speed, even between a cam's lobes. A machine that reads "just
+  right" is running, or else the cams are down and it has a lobe.
+- Only tested: which speeds count as slow, just right or fast, and how the page spells the words.
 
 **An overloaded donkey stops and rests.** He's overloaded when the load is more than his full pull,
 and no momentum is keeping him at 4 rpm.

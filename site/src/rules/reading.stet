@@ -37,7 +37,12 @@ pub fn for_machine(machine: Machine, works: Works, workshop: Workshop) -> Readin
 
   speed = works.ratio_of(machine)?.scale(workshop.drive.pace) else 0
   if speed == 0 { return :stopped }
-  for_speed(machine, speed)
+  match works.plan.coupling(machine) {
+    :clutch(false) => :switched_out
+    :cam(lobes) if not lobes.has(true) => :switched_out
+    :cam(_) if workshop.cam_beat() is none => :cam_lifted
+    else => for_speed(machine, speed)
+  }
 }
 
 fn for_speed(machine: Machine, speed: Int) -> Reading {
