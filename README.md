@@ -11,27 +11,14 @@ It's written in Stet, whose pages are experimental, and has been tried only in C
     stet prove
     stet release        # writes the site to site/dist
 
-## Open questions for the owner
-
-The spec doesn't settle these, and the claims permit each of them.
-
-- **Should a machine that barely turns earn anything?** At any speed above nothing, it fills all its
-  orders for at least 1% of their price. Pay could instead be limited by the energy that it uses.
-- **Should changing the device's clock pay?** Setting it back an hour and forward again brings an
-  hour's takings each time. The alternative stops the game until a clock that's gone back catches up.
-- **Should every sale go through?** In a train that's geared down some hundred million to one,
-  selling a wheel near the donkey can be refused as too intricate, since the still wheels are checked
-  for jams against one of their own. They can be sold from the far end. Allowing it would take
-  fractions of any size.
-- **Is a forecast good enough for the takings?** It sometimes misses, as set out below. A measured
-  average would always be true, but would take minutes to answer a change.
-
 ## Playing
 
 Pick a wheel from the tray, put it on a machine's shaft, and bridge the gap to the donkey's wheel.
 The millwright says what to try next, and the book button opens his handbook, which lists the keys.
 
-- Each machine earns most at its own speed. Stack a brass wheel on an oak one to multiply ratios.
+- Each machine earns most at its own speed. One that barely turns still fills its orders, for 1% of
+  their price.
+- Stack a brass wheel on an oak one to multiply ratios.
 - Every part that he turns adds friction, and the donkey slows as the load grows.
 - A clutch takes a machine off him. A cam works the clutch on the beats of his lap that you choose.
   Orders wait for 20 seconds, so machines lose little by taking turns.
@@ -40,8 +27,9 @@ The millwright says what to try next, and the book button opens his handbook, wh
 - The flags go up once all seven machines earn three quarters of their best, with no rests.
 
 The game is saved in the browser after each change, and after every five seconds of his work. He
-works on for up to an hour while you're away. Tabs share one game, but a browser has no lock on it,
-so a change can be lost if another tab saves within a few milliseconds.
+works on for up to an hour while you're away. The game trusts the device's clock, so setting that
+back an hour and forward again brings an hour's takings. Tabs share one game, but a browser has no
+lock on it, so a change can be lost if another tab saves within a few milliseconds.
 
 A saved game that can't be read, that breaks the rules, or that has a total too near to overflowing,
 gives way to a new one. The page says so, and keeps the latest such text in local storage, under
@@ -49,7 +37,8 @@ gives way to a new one. The page says so, and keeps the latest such text in loca
 
 The takings "a minute" are a forecast of what the works earn once they've settled. It comes from a
 trial run, which starts from how they were moving when they were last changed or loaded. That
-matters for works that make him rest, since some can fall into more than one rhythm.
+matters for works that make him rest, since some can fall into more than one rhythm. It sometimes
+misses, as set out below.
 
 ## The rules that it keeps
 
@@ -59,7 +48,9 @@ that the page never panics is only tested.
 **Shaft speeds follow exact ratios of whole tooth counts, and a loop that would jam is refused.**
 - Checked on every change and every saved game: wheels on one shaft turn as one, and wheels that
   mesh turn opposite ways, tooth for tooth, even in a loop that nothing drives yet. No shaft is
-  above 40 times the donkey's speed, or needs a term over 100,000,000 in its fraction.
+  above 40 times the donkey's speed, or needs a term over 100,000,000 in its fraction. So in a train
+  that's geared down some hundred million to one, a sale can be refused as too intricate. Sell its
+  wheels from the far end.
 - Proved: works that break this can't get past the check, which covers every wheel bought. Wheels
   mesh just when they're of one kind and their rims meet. The great wheel turns at his pace, and a
   turning wheel turns all that it meshes with. A machine's speed and load come from the ratio of the
