@@ -235,3 +235,8 @@ dialog.help { width: min(52rem, 100vw - 2rem); max-width: none; background: var(
   .prospect { min-height: 3.3rem }
   .yard .zoomable-buttons { inset: 2px auto auto 2px; scale: .8; transform-origin: 0 0 }
 }
+
+/* There's no room here for a dial's speed and its words on one line. */
+@media (max-width: 400px) {
+  .verdict { display: block }
+}

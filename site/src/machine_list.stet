@@ -46,6 +46,6 @@ view SpeedDial(machine: Machine, speed: Int) {
 
   <div class="speed">
     <div class="dial"><div class="needle" style.left="{50.0 + 50.0 * @share.log2()}%"></div></div>
-    <small>"{wording.rpm(speed)}, {@verdict.words}"</small>
+    <small>"{wording.rpm(speed)}, "<span class="verdict">{@verdict.words}</span></small>
   </div>
 }

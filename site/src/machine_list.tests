@@ -98,3 +98,12 @@ test "while he rests, even a machine whose clutch is out reads 'stopped'" {
   expect shown(tab, ".mood").starts_with("Resting")
   expect tab.texts(css(".speed")) == List.filled(7, "0.0 rpm, stopped")
 }
+
+test "a dial's longest words stay clear of the controls beside it" {
+  set_time_limit(120s)
+  tab = resume(Plan { wheels: to_saw }.after(:couple(:saw, :clutch(false))), 0)
+  tab.resize(each(360, 401, 1440), 900)
+  wait(1s)
+  expect shown(tab, ".speed").ends_with("switched out")
+  expect not tab.overflows_horizontally(css(".speed"))
+}
