@@ -63,6 +63,10 @@ fn is_short_of_beats(works: Works, machine: Machine) -> Bool {
 }
 
 fn working_beats(works: Works, machine: Machine) -> Int {
+  claim if result > 0 {
+    any beat: Beat { works.engages(machine, beat) }
+  }
+
   beats = List.filled_by(beat_count, beat => works.plan.coupling(machine).is_in(beat))
   beats.count(is_in => is_in)
 }
