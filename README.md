@@ -84,8 +84,8 @@ that the page never panics is only tested.
 
 **An idle machine says so.** Its dial gives the speed of its shaft, and then a few words.
 - Proved: they're the first of these that fits: "stopped" when that speed is nothing, "switched out"
-  when its clutch is out or its cam has no lobes, "cam lifted" when it has a cam and he's still getting
-  up to pace, and otherwise words on its speed, even between a cam's lobes. A machine that reads "just
+  when its clutch is out or its cam has no lobes, "cam lifted" when it has a cam and the cams are
+  lifted, and otherwise words on its speed, even between a cam's lobes. A machine that reads "just
   right" is running, or else the cams are down and it has a lobe.
 - Only tested: which speeds count as slow, just right or fast, and how the page spells the words.
 
