@@ -26,6 +26,37 @@ The millwright says what to try next, and the book button opens his handbook, wh
 - Everything sells for what it cost, and building can be undone.
 - The flags go up once all seven machines earn three quarters of their best, with no rests.
 
+### Grades
+
+A machine starts plain, and can be rebuilt fine and then grand, whether or not it's connected. It
+sells back at cost, a grade at a time.
+
+- Each grade has four times the takings of the last, and its own best speed, strain and beats. All
+  that the page says of a machine goes by its present grade.
+- Fine costs 200 times the plain takings, and grand a further 1,600 times.
+- Each grade above plain adds 0.3% friction while its machine is geared to him.
+- Any change of grade, even by undo, turns that machine's waiting orders away.
+
+### Charters
+
+Three charters make the Village a Market town, a Borough and a City. The first allows fine machines,
+and the second grand ones. They pay no coins, and only starting over takes one away.
+
+- The judges watch in spells of five minutes, whenever all seven machines are geared to him. For the
+  second charter all must be at least fine, and for the third grand.
+- A charter is won when, in one whole spell, every machine was really paid at least three quarters
+  of five minutes' best takings. Otherwise the next spell begins at once.
+- Any change to the works starts the spell afresh, and so does a rest, from its end. That includes a
+  rest that begins on the spell's very last tick. A refused change or a reload doesn't.
+- The machines that fell short stay named until another whole spell ends, even after a change.
+- The judges watch for as long as he works while you're away. A charter is announced when it's won,
+  or on your return.
+
+### Saving
+
+A game from before the charters loads as a Village with plain machines. A save with a grade that its
+charters don't allow breaks the rules, and is set aside.
+
 The game is saved in the browser after each change, and after every five seconds of his work. He
 works on for up to an hour while you're away. The game trusts the device's clock, so setting that
 back an hour and forward again brings an hour's takings. Tabs share one game, but a browser has no
