@@ -42,7 +42,9 @@ pub view CouplingControls(machine: Machine) {
       :cam(lobes) => {
         <Lobes machine={machine} lobes={lobes}/>
         <small>
-          <span class="needs">"Needs {machine.beats.with_noun("beat", "beats")} a lap"</span>
+          <span class="needs">
+            "Needs {state.works.figures(machine).beats.with_noun("beat", "beats")} a lap"
+          </span>
           <button class="link" aria-label="Sell cam of the {@name}" on.click={fit(:clutch(true))}>
             "Sell cam"
           </button>

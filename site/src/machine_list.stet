@@ -16,20 +16,22 @@ pub view MachineList() {
 }
 
 view MachineRow(machine: Machine) {
+  live figures = state.works.figures(machine)
+
   <li class="machine {machine.name}">
     if state.works.ratio_of(machine) is some(ratio) {
       <h3>{machine.title}" "<small>{ratio.label()}</small></h3>
       <p class="income">
         <strong>{state.forecast.income_of(machine).with_commas()}</strong>
-        " of {machine.takings.with_commas()} a minute"
+        " of {@figures.takings.with_commas()} a minute"
       </p>
       <SpeedDial machine={machine} speed={ratio.scale(state.workshop.drive.pace)}/>
     } else {
       <h3 class="unconnected">{machine.title}</h3>
-      <p class="income">"up to {machine.takings.with_commas()} a minute"</p>
+      <p class="income">"up to {@figures.takings.with_commas()} a minute"</p>
       <small class="wants">
-        "Best at {machine.best_rpm} rpm, or about ×{F64(machine.best_rpm) / F64(usual_rpm)}. "
-        "Takes {machine.strain}% of his pull."
+        "Best at {@figures.best_rpm} rpm, or about ×{F64(@figures.best_rpm) / F64(usual_rpm)}. "
+        "Takes {@figures.strain}% of his pull."
       </small>
     }
     // A clutch stays on a machine that's been disconnected, and can still be sold.
@@ -41,7 +43,8 @@ view MachineRow(machine: Machine) {
 
 view SpeedDial(machine: Machine, speed: Int) {
   // The dial runs from half the best speed to double it.
-  live share = (F64(speed) / F64(machine.best_rpm * drive.one_rpm)).clamp(0.5, 2.0)
+  live share =
+    (F64(speed) / F64(state.works.figures(machine).best_rpm * drive.one_rpm)).clamp(0.5, 2.0)
   live verdict = reading.for_machine(machine, state.works, state.workshop)
 
   <div class="speed">

@@ -38,7 +38,7 @@ fn speech_for(advice: Advice) -> (Text, Text) {
     )
     :give_beats(machine) => (
       "There's a queue at the {machine.noun()}.",
-      "It needs its clutch in for {machine.beats.with_noun("beat", "beats")} of each lap to keep up.",
+      "It needs its clutch in for {state.works.figures(machine).beats.with_noun("beat", "beats")} of each lap to keep up.",
     )
     :regear(machine) => (
       "The {machine.noun()} is well off its best speed.",
@@ -47,7 +47,7 @@ fn speech_for(advice: Advice) -> (Text, Text) {
     :connect(machine) => ("Next, the {machine.noun()}.", tip(machine))
     :celebrate => (
       "A whole town on one axle!",
-      "The flags are out for him. How near can you tune it to {Machine.all.sum(machine => machine.takings).with_commas()} a minute?",
+      "The flags are out for him. How near can you tune it to {Machine.all.sum(machine => state.works.figures(machine).takings).with_commas()} a minute?",
     )
   }
 }

@@ -32,7 +32,9 @@ pub view House(machine: Machine) {
     <Drawing machine={machine} turns={state.turns_of(machine)}/>
     if state.works.drives(machine) { <Queue machine={machine}/> }
     <rect class="sign" x="-76" y="50" width="152" height="25" rx="6"/>
-    <text class="sign-words" y="68">"{machine.title} · {machine.best_rpm} rpm"</text>
+    <text class="sign-words" y="68">
+      "{machine.title} · {state.works.figures(machine).best_rpm} rpm"
+    </text>
     if state.speed_of(machine) > 0 {
       <circle class="takings" cx="42" cy="-66" r="8"/>
     }

@@ -37,7 +37,10 @@ pub fn for_works(works: Works, forecast: Forecast) -> Advice {
   // Until the town is complete, a new machine is worth more than fine tuning.
   good_percent = if idle.is_empty() { 75 } else { 50 }
   for machine in running {
-    if forecast.income_of(machine) * 100 >= machine.takings * good_percent { continue }
+    if forecast.income_of(machine) * 100 >= works.figures(machine).takings * good_percent {
+      continue
+    }
+
     return if is_short_of_beats(works, machine) { :give_beats(machine) } else { :regear(machine) }
   }
 
@@ -59,7 +62,7 @@ fn is_hammer_too_much(works: Works) -> Bool {
 }
 
 fn is_short_of_beats(works: Works, machine: Machine) -> Bool {
-  working_beats(works, machine) < machine.beats
+  working_beats(works, machine) < works.figures(machine).beats
 }
 
 fn working_beats(works: Works, machine: Machine) -> Int {

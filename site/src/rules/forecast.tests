@@ -9,6 +9,13 @@ fn forecast(plan: Plan) -> Forecast { Forecast(Works(plan), Workshop()) }
 expect forecast(Plan {}).income() == 0
 expect forecast(Plan { wheels: to_mill }).income() == 60
 
+test "the forecast goes by each machine's grade" {
+  regeared = Plan { wheels: [samples.oak(8, 378, 340), samples.oak(48, 393, 451)] }
+  expect forecast(Plan { wheels: to_mill }.after(:regrade(:mill, :fine))).income() == 48
+  expect forecast(regeared.after(:regrade(:mill, :fine))).income() == 197
+  expect comes_true(each(samples.fine_town(), samples.grand_town()), Workshop(), 1)
+}
+
 test "three machines at once overload him, but they can take turns" {
   together = Plan { wheels: to_mill + to_press + to_saw }
   in_turn = together.after(:couple(:press, cam([1, 2]))).after(:couple(:saw, cam([3, 4, 5, 6])))

@@ -33,7 +33,10 @@ pub fn Game.coins(self) -> Int { @purse / coin }
 pub fn Game.rebuild(edit self, plan: Plan) {
   claim if fails { identical(self, old self) } else { identical(@works.plan, plan) }
   claim @purse + @works.plan.price() * coin == old @purse + old @works.plan.price() * coin
-  claim identical(@workshop, old @workshop) and @time == old @time
+  claim @time == old @time
+
+  // A change of grade turns that machine's orders away. Nothing else in the workshop changes.
+  claim if succeeds { @workshop.is_regraded(old @workshop, plan) }
 
   // A plan that can be built is refused only if the purse and the old parts won't pay for it.
   claim if Works(plan) returns _ {
@@ -45,6 +48,7 @@ pub fn Game.rebuild(edit self, plan: Plan) {
   if cost > @coins() { fail Refusal.too_dear(cost - @coins()) }
   @purse -= cost * coin
   @works = works
+  @workshop.set_grades(plan)
 }
 
 // Ten ticks fall due in each second, for up to an hour. None does if the clock has gone back.

@@ -1,5 +1,6 @@
 // A list of what the owner has bought and where it goes. A plan may be one that can't be built.
 import json { Json }
+import ./grade { Grade }
 import ./village { Beat, Machine, beat_count }
 import ./wheel { Point, Wheel }
 
@@ -33,6 +34,7 @@ pub data Plan {
   wheels: List<Wheel> = [],
   flywheels: List<Point> = [],
   couplings: Map<Machine, Coupling> = Map(),
+  grades: Map<Machine, Grade> = Map(),
 }
 
 pub type Change =
@@ -41,6 +43,7 @@ pub type Change =
   | add_flywheel(Point)
   | remove_flywheel(Point)
   | couple(Machine, Coupling)
+  | regrade(Machine, Grade)
 
 pub fn Plan.after(self, change: Change) -> Plan {
   var plan = self
@@ -55,6 +58,7 @@ pub fn Plan.after(self, change: Change) -> Plan {
     :add_flywheel(at) => plan.flywheels.push(at)
     :remove_flywheel(at) => plan.flywheels.retain(other => other != at)
     :couple(machine, coupling) => plan.couplings[machine] = coupling
+    :regrade(machine, grade) => plan.grades[machine] = grade
   }
 
   plan
@@ -73,6 +77,8 @@ pub fn Plan.shafts(self) -> List<Point> {
 
 pub fn Plan.coupling(self, machine: Machine) -> Coupling { @couplings.get(machine) else :fixed }
 
+pub fn Plan.grade(self, machine: Machine) -> Grade { @grades.get(machine) else :plain }
+
 pub fn wheel_price(wheel: Wheel) -> Int {
   match wheel.material {
     :oak => 2 + wheel.teeth / 4
@@ -86,6 +92,7 @@ pub fn Plan.price(self) -> Int {
     + @shafts().sum(at => village.machine_at(at)?.shaft_price else shaft_price)
     + @flywheels.size * flywheel_price
     + @couplings.values().sum(coupling => coupling.price())
+    + Machine.all.sum(machine => @grade(machine).price(machine))
 }
 
 pub Coupling is Json

@@ -1,5 +1,6 @@
 // What a machine's dial says about it, after the speed of its shaft.
 import ./drive
+import ./grade { Figures }
 import ./village { Beat, Machine }
 import ./works { Works }
 import ./workshop { Workshop, quality }
@@ -41,13 +42,13 @@ pub fn for_machine(machine: Machine, works: Works, workshop: Workshop) -> Readin
     :clutch(false) => :switched_out
     :cam(lobes) if not lobes.has(true) => :switched_out
     :cam(_) if workshop.cam_beat() is none => :cam_lifted
-    else => for_speed(machine, speed)
+    else => for_speed(works.figures(machine), speed)
   }
 }
 
-fn for_speed(machine: Machine, speed: Int) -> Reading {
-  is_slow = speed < machine.best_rpm * drive.one_rpm
-  match quality(machine, speed) {
+fn for_speed(figures: Figures, speed: Int) -> Reading {
+  is_slow = speed < figures.best_rpm * drive.one_rpm
+  match quality(figures, speed) {
     90..=100 => :just_right
     65..=89 => if is_slow { :a_bit_slow } else { :a_bit_fast }
     else => if is_slow { :too_slow } else { :too_fast }

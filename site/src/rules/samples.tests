@@ -1,7 +1,8 @@
 // Wheels and layouts that several tests use.
+import ./grade { Grade }
 import ./plan { Coupling, Plan }
 import ./ratio { Teeth }
-import ./village
+import ./village { Machine }
 import ./wheel { Coordinate, Point, Wheel }
 
 pub fn oak(teeth: Teeth, x: Coordinate, y: Coordinate) -> Wheel {
@@ -65,4 +66,47 @@ pub fn slowly_tiring_town() -> Plan {
   town_with_fast_flywheel()
     .after(:couple(:mill, cam([1, 2, 5])))
     .after(:couple(:press, cam([2, 4])))
+}
+
+fn all_at(grade: Grade) -> Map<Machine, Grade> { Map.of(Machine.all, machine => (machine, grade)) }
+
+pub fn fine_town() -> Plan {
+  Plan {
+    wheels: [
+      oak(48, 804, 320), oak(15, 538, 253), oak(12, 462, 432), oak(20, 400, 448), oak(12, 902, 251),
+      oak(30, 628, 568), oak(12, 668, 642), oak(15, 247, 495), oak(24, 290, 560), oak(48, 906, 535),
+      oak(12, 900, 655), brass(15, 804, 320), brass(40, 850, 420), brass(8, 538, 253),
+      brass(15, 570, 220), brass(48, 500, 115), brass(40, 400, 448), brass(15, 378, 340),
+      brass(40, 902, 251), brass(8, 850, 170), brass(40, 668, 642), brass(15, 560, 665),
+      brass(40, 247, 495), brass(24, 906, 535),
+    ],
+    flywheels: [village.post(:loom)],
+    grades: all_at(:fine),
+  }
+    .after(:couple(:mill, cam([3, 4, 6])))
+    .after(:couple(:press, cam([6])))
+    .after(:couple(:saw, cam([1, 6])))
+    .after(:couple(:loom, cam([2, 3, 4, 6])))
+    .after(:couple(:forge, cam([3])))
+    .after(:couple(:carousel, cam([1, 4, 6])))
+}
+
+pub fn grand_town() -> Plan {
+  Plan {
+    wheels: [
+      oak(30, 521, 552), oak(30, 560, 665), oak(40, 635, 193), oak(15, 413, 532), oak(48, 290, 560),
+      oak(40, 782, 472), oak(12, 804, 574), oak(15, 886, 437), oak(24, 445, 179), oak(30, 432, 286),
+      oak(8, 378, 340), brass(48, 635, 193), brass(30, 500, 115), brass(30, 786, 233),
+      brass(15, 850, 170), brass(15, 521, 552), brass(40, 413, 532), brass(48, 804, 574),
+      brass(15, 900, 655), brass(8, 886, 437), brass(12, 850, 420), brass(12, 445, 179),
+    ],
+    flywheels: [village.post(:forge)],
+    grades: all_at(:grand),
+  }
+    .after(:couple(:mill, cam([6])))
+    .after(:couple(:press, cam([4, 6])))
+    .after(:couple(:saw, cam([1, 2, 3])))
+    .after(:couple(:clock, cam([2, 3])))
+    .after(:couple(:forge, cam([6])))
+    .after(:couple(:carousel, cam([1, 2])))
 }

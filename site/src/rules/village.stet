@@ -9,19 +9,15 @@ pub const height = 780
 pub const beat_count = 6
 pub type Beat = Int where 0 <= it < beat_count
 
-// - `strain` is the percent of the donkey's pull that a machine takes, if it's geared to turn at
-//   `best_rpm` while he walks at five turns a minute.
-// - `beats` is how many beats of each lap it needs, to keep up with its orders.
-// - `takings` is the most coins that those orders bring in a minute.
-pub table Machine | title: Str | best_rpm: Int | strain: Int | beats: Int | takings: Int
-    | shaft_price: Int {
-  mill     | "Millstone" | 15 | 40  | 2 | 60    | 5
-  press    | "Oil press" | 7  | 45  | 1 | 150   | 40
-  saw      | "Saw"       | 50 | 35  | 2 | 360   | 250
-  loom     | "Loom"      | 24 | 15  | 3 | 700   | 1_000
-  clock    | "Clock"     | 1  | 4   | 6 | 1_200 | 3_000
-  forge    | "Forge"     | 35 | 110 | 1 | 2_500 | 7_500
-  carousel | "Carousel"  | 3  | 25  | 2 | 5_000 | 20_000
+// A machine's other figures depend on its grade.
+pub table Machine | title: Str  | plain_takings: Int | shaft_price: Int {
+  mill            | "Millstone" | 60                 | 5
+  press           | "Oil press" | 150                | 40
+  saw             | "Saw"       | 360                | 250
+  loom            | "Loom"      | 700                | 1_000
+  clock           | "Clock"     | 1_200              | 3_000
+  forge           | "Forge"     | 2_500              | 7_500
+  carousel        | "Carousel"  | 5_000              | 20_000
 }
 
 // Its name in the middle of a sentence.

@@ -1,5 +1,6 @@
 // A plan that has been checked and built, and what it takes to turn it.
 import ./drive { Amount, Inertia, Load }
+import ./grade { Figures }
 import ./plan { Plan }
 import ./ratio { Ratio }
 import ./room { Obstacle }
@@ -16,9 +17,10 @@ pub const usual_rpm = 5
 const bearing_drag = 60
 const speed_drag = 20
 
-// Clutches and cams drag the same however they're geared, and whether they're in or out.
+// Clutches, cams and grades drag the same however they're geared, and whether they're in or out.
 const clutch_drag = 60
 const cam_drag = 60
+const grade_drag = 60
 
 pub type Refusal =
   | no_room(Obstacle)
@@ -43,12 +45,13 @@ pub type Works {
     is_ratio_at(@train, village.post(machine), @machine_ratios[Int(machine)])
   }
 
-  // Every part that he turns brings friction, and nothing else does. For a clutch or a cam, that's
-  // just 0.3% of his full pull.
+  // Every part that he turns brings friction, and nothing else does. For a clutch, a cam or a
+  // grade above plain, that's just 0.3% of his full pull.
   claim @friction
     == @turning_wheels().sum(drag)
       + @turning_flywheels().sum(drag)
       + turning_clutches_and_cams(@plan, @train) * (3 * drive.full_pull / 1000)
+      + turning_grades(@plan, @train) * (3 * drive.full_pull / 1000)
   claim @inertia == drive.bare_inertia + @turning_flywheels().sum(flywheel_inertia)
   claim every ratio in @turning_wheels() { ratio.turns <= 40 * ratio.per }
 
@@ -71,6 +74,16 @@ spec fn turning_clutches_and_cams(plan: Plan, train: Train) -> Int {
   })
 }
 
+spec fn turning_grades(plan: Plan, train: Train) -> Int {
+  Machine.all.sum(machine => {
+    match (shaft_ratio(train, village.post(machine)), plan.grades.get(machine)) {
+      (none, _) | (_, none | some(:plain)) => 0
+      (some(_), some(:fine)) => 1
+      (some(_), some(:grand)) => 2
+    }
+  })
+}
+
 spec fn drag(ratio: Ratio) -> Int { bearing_drag + speed_drag * ratio.turns / ratio.per }
 
 // However slowly a part is geared, it takes at least 0.3% of his full pull.
@@ -78,6 +91,7 @@ pub proof fn nothing_turns_for_free(works: Works) {
   spec parts = works.turning_wheels().size
     + works.turning_flywheels().size
     + turning_clutches_and_cams(works.plan, works.train)
+    + turning_grades(works.plan, works.train)
   claim 1000 * works.friction >= 3 * drive.full_pull * parts
 }
 
@@ -109,7 +123,8 @@ pub fn Works.new(plan: Plan) -> Works {
   Works {
     plan,
     friction: (wheels + flywheels).sum(ratio => bearing_drag + ratio.scale(speed_drag))
-      + coupling_friction(plan, train),
+      + coupling_friction(plan, train)
+      + grade_friction(plan, train),
     inertia: drive.bare_inertia + flywheels.sum(flywheel_inertia),
     machine_ratios: Machine.all.map(machine => shaft_ratio(train, village.post(machine))),
     train,
@@ -139,6 +154,15 @@ fn coupling_friction(plan: Plan, train: Train) -> Amount {
   })
 }
 
+fn grade_friction(plan: Plan, train: Train) -> Amount {
+  claim result == turning_grades(plan, train) * (3 * drive.full_pull / 1000)
+
+  Machine.all.sum(machine => {
+    if shaft_ratio(train, village.post(machine)) is none { return 0 }
+    plan.grade(machine).steps * grade_drag
+  })
+}
+
 // A flywheel that spins twice as fast holds four times the energy.
 fn flywheel_inertia(ratio: Ratio) -> Int {
   claim result >= 1
@@ -161,6 +185,9 @@ pub fn Works.ratio_of(self, machine: Machine) -> Ratio? {
 
 pub fn Works.drives(self, machine: Machine) -> Bool { @ratio_of(machine) is not none }
 
+// A machine's figures at its present grade.
+pub fn Works.figures(self, machine: Machine) -> Figures { @plan.grade(machine).figures(machine) }
+
 // An amount after it's been geared by the shaft on a machine's own post, rounded down.
 pub spec fn Works.geared(self, machine: Machine, amount: Int) -> Int {
   if @ratio_of(machine) is some(ratio) { amount * ratio.turns / ratio.per } else { 0 }
@@ -176,7 +203,8 @@ pub spec fn Works.engages(self, machine: Machine, beat: Beat?) -> Bool {
 }
 
 pub spec fn Works.weight(self, machine: Machine) -> Int {
-  pull = @geared(machine, machine.strain * (drive.full_pull / 100) * usual_rpm) / machine.best_rpm
+  figures = @figures(machine)
+  pull = @geared(machine, figures.strain * (drive.full_pull / 100) * usual_rpm) / figures.best_rpm
   if pull == 0 and @ratio_of(machine) is not none { 1 } else { pull }
 }
 
@@ -186,7 +214,8 @@ pub fn Works.load_of(self, machine: Machine) -> Int {
   claim result == @weight(machine)
 
   ratio = @ratio_of(machine) else return 0
-  max(ratio.scale(drive.full_pull * machine.strain / 100 * usual_rpm) / machine.best_rpm, 1)
+  figures = @figures(machine)
+  max(ratio.scale(drive.full_pull * figures.strain / 100 * usual_rpm) / figures.best_rpm, 1)
 }
 
 pub fn Works.load(self, beat: Beat?) -> Load {

@@ -1,4 +1,5 @@
 import random
+import ./grade { Grade }
 import ./plan { Change, Coupling }
 import ./samples { brass, cam, oak, to_mill, to_press, to_saw }
 import ./wheel { Material, Wheel }
@@ -57,6 +58,25 @@ test "a cam on a machine that isn't connected to him costs him nothing" {
 test "the whole town's cams take its friction from 13.955% to 17.555%" {
   expect Works(Plan { ..samples.whole_town(), couplings: Map() }).friction == 2_791
   expect Works(samples.whole_town()).friction == 3_511
+}
+
+test "each grade above plain adds 0.3% to the mill's friction, if it's connected" {
+  (grade, friction) = each((Grade.plain, 240), (:fine, 300), (:grand, 360))
+  plan = Plan { wheels: to_mill }.after(:regrade(:mill, grade)).after(:regrade(:press, grade))
+  expect Works(plan).friction == friction
+  expect Works(plan.after(:couple(:mill, :clutch(false)))).friction == friction + 60
+  expect Works(plan.after(:remove_wheel(to_mill[1]))).friction == 0
+}
+
+test "the fine town's friction is 25.075%, and the grand town's 25.625%" {
+  expect Works(samples.fine_town()).friction == 5_015
+  expect Works(samples.grand_town()).friction == 5_125
+}
+
+test "a machine's load goes by its grade" {
+  // At ×3 the mill turns at 15 rpm, which is 3/7 of a fine one's best, and 3/16 of a grand one's.
+  (grade, load) = each((Grade.fine, 4_000 * 3 / 7), (:grand, 12_000 * 3 / 16))
+  expect Works(Plan { wheels: to_mill }.after(:regrade(:mill, grade))).load_of(:mill) == load
 }
 
 test "a flywheel counts by the square of its shaft's speed" {

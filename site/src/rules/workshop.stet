@@ -1,6 +1,8 @@
 // The works in motion: the donkey turns the cams and the machines, and the machines fill orders.
 import json { Json }
 import ./drive { Amount, Drive, Load }
+import ./grade { Figures, Grade }
+import ./plan { Plan }
 import ./village { Beat, Machine, beat_count }
 import ./works { Works }
 
@@ -15,42 +17,49 @@ pub const most_in_a_tick = 4_000_000_000
 
 // The percent of the full price that work fetches when it's done at this speed. Half the best speed
 // is as bad as double.
-pub fn quality(machine: Machine, speed: Amount) -> Int {
+pub fn quality(figures: Figures, speed: Amount) -> Int {
   claim 0 <= result <= 100
-  claim if speed == machine.best_rpm * drive.one_rpm { result == 100 }
+  claim if speed == figures.best_rpm * drive.one_rpm { result == 100 }
   claim if speed == 0 { result == 0 }
 
-  best = machine.best_rpm * drive.one_rpm
+  best = figures.best_rpm * drive.one_rpm
   miss: Amount = 8 * (speed - best) * (speed - best)
   100 - 100 * miss / (miss + speed * best)
 }
 
-data Trade { orders: Amount = 0, earned: Amount = 0 }
+// The orders that are waiting were all placed at `grade`.
+data Trade { orders: Amount = 0, earned: Amount = 0, grade: Grade = :plain }
+
+fn Trade.set_grade(edit self, grade: Grade) {
+  if grade == @grade { return }
+  @grade = grade
+  @orders = 0
+}
 
 // What one tick's work fetches, if this many orders were waiting before it.
-spec fn price_of_work(machine: Machine, waiting: Int, speed: Amount) -> Int {
+spec fn price_of_work(figures: Figures, waiting: Int, speed: Amount) -> Int {
   claim result <= most_in_a_tick / Machine.all.size
 
-  filled = min(waiting + machine.beats, beat_count)
-  filled * machine.takings * beat_count / machine.beats * quality(machine, speed)
+  filled = min(waiting + figures.beats, beat_count)
+  filled * figures.takings * beat_count / figures.beats * quality(figures, speed)
 }
 
 // Takes one tick's orders, fills what it can, and returns the pay.
-fn Trade.tick(edit self, machine: Machine, speed: Amount) -> Amount {
+fn Trade.tick(edit self, figures: Figures, speed: Amount) -> Amount {
   claim if speed == 0 { result == 0 }
-  claim result == price_of_work(machine, old @orders, speed)
-  claim @earned == old @earned + result
-  claim @orders <= machine.beats * queue_ticks
+  claim result == price_of_work(figures, old @orders, speed)
+  claim @earned == old @earned + result and @grade == old @grade
+  claim @orders <= figures.beats * queue_ticks
 
   // Over time it can't beat its takings, since anything above them comes out of the queue.
-  claim result * machine.beats
-    <= (old @orders + machine.beats - @orders) * machine.takings * (coin / drive.ticks_a_minute)
+  claim result * figures.beats
+    <= (old @orders + figures.beats - @orders) * figures.takings * (coin / drive.ticks_a_minute)
 
-  @orders = min(@orders + machine.beats, machine.beats * queue_ticks)
+  @orders = min(@orders + figures.beats, figures.beats * queue_ticks)
   if speed == 0 { return 0 }
 
   filled = min(@orders, beat_count)
-  pay = filled * machine.takings * beat_count / machine.beats * quality(machine, speed)
+  pay = filled * figures.takings * beat_count / figures.beats * quality(figures, speed)
   @orders -= filled
   @earned += pay
   pay
@@ -61,7 +70,9 @@ pub type Workshop {
   trades: Map<Machine, Trade> = Map(),
   is_under_way: Bool = false,
 }
-  claim every machine, trade in @trades { trade.orders <= machine.beats * queue_ticks }
+  claim every machine, trade in @trades {
+    trade.orders <= trade.grade.figures(machine).beats * queue_ticks
+  }
 
 pub fn Workshop.new() -> Workshop { Workshop {} }
 
@@ -77,10 +88,14 @@ pub fn Workshop.earned_by(self, machine: Machine) -> Int { @trades.get(machine)?
 
 // How full a machine's queue is, in percent.
 pub fn Workshop.backlog(self, machine: Machine) -> Int {
-  100 * @orders_at(machine) / (machine.beats * queue_ticks)
+  trade = @trades.get(machine) else return 0
+  100 * trade.orders / (trade.grade.figures(machine).beats * queue_ticks)
 }
 
-fn Workshop.orders_at(self, machine: Machine) -> Int { @trades.get(machine)?.orders else 0 }
+// The waiting orders that were placed at this grade.
+pub spec fn Workshop.orders_at(self, machine: Machine, grade: Grade) -> Int {
+  if @trades.get(machine) is some(trade) and trade.grade == grade { trade.orders } else { 0 }
+}
 
 // These are the totals that only ever grow. The other accounts of energy are less than `supplied`.
 pub fn Workshop.has_totals_within(self, limit: Int) -> Bool {
@@ -116,9 +131,11 @@ pub fn Workshop.tick(edit self, works: Works) -> Amount {
   claim @drive.inertia == works.inertia
 
   // Each machine is paid for its speed on the beat that he was charged for, and that's all the pay.
+  // It's at the price of its present grade, and only for orders that were placed at that grade.
   claim every machine: Machine {
     speed = works.speed_of(machine, old @cam_beat(), @drive.pace)
-    @gain(machine, old self) == price_of_work(machine, old @orders_at(machine), speed)
+    waiting = (old self).orders_at(machine, works.plan.grade(machine))
+    @gain(machine, old self) == price_of_work(works.figures(machine), waiting, speed)
   }
 
   claim result == Machine.all.sum(machine => @gain(machine, old self))
@@ -147,8 +164,9 @@ pub fn Workshop.tick(edit self, works: Works) -> Amount {
   for done, machine in Machine.all {
     invariant every it: Machine {
       if Int(it) < done {
+        waiting = (old self).orders_at(it, works.plan.grade(it))
         @gain(it, old self)
-          == price_of_work(it, old @orders_at(it), works.speed_of(it, beat, @drive.pace))
+          == price_of_work(works.figures(it), waiting, works.speed_of(it, beat, @drive.pace))
       } else {
         @trades.get(it) == old @trades.get(it)
       }
@@ -158,10 +176,30 @@ pub fn Workshop.tick(edit self, works: Works) -> Amount {
 
     if not works.drives(machine) { continue }
     speed = works.speed_of(machine, beat, @drive.pace)
-    pay += @trades.get_or_insert(machine, Trade {}).tick(machine, speed)
+    grade = works.plan.grade(machine)
+    edit trade = @trades.get_or_insert(machine, Trade {})
+    trade.set_grade(grade)
+    pay += trade.tick(grade.figures(machine), speed)
   }
 
   pay
+}
+
+// Whether this is `before`, less just the orders that were placed at another grade than the plan's.
+pub spec fn Workshop.is_regraded(self, before: Workshop, plan: Plan) -> Bool {
+  identical(@drive, before.drive) and @cam_beat() == before.cam_beat() and every machine: Machine {
+    @earned_by(machine) == before.earned_by(machine) and every grade: Grade {
+      @orders_at(machine, grade)
+        == if grade == plan.grade(machine) { before.orders_at(machine, grade) } else { 0 }
+    }
+  }
+}
+
+// Turns away the orders of each machine whose grade has changed, even if it isn't connected.
+pub fn Workshop.set_grades(edit self, plan: Plan) {
+  claim @is_regraded(old self, plan)
+
+  for machine, edit trade in @trades { trade.set_grade(plan.grade(machine)) }
 }
 
 pub fn Workshop.turn_orders_away(edit self) {

@@ -1,8 +1,9 @@
-import ./plan { Plan }
 import ./samples { brass, oak, to_mill }
 
-expect [0, 7, 14, 15, 18, 30].map(rpm => quality(:mill, rpm * 10_000)) == [0, 18, 97, 100, 79, 20]
-expect quality(:mill, 75_000) == quality(:mill, 300_000)
+const mill = Grade.plain.figures(:mill)
+
+expect [0, 7, 14, 15, 18, 30].map(rpm => quality(mill, rpm * 10_000)) == [0, 18, 97, 100, 79, 20]
+expect quality(mill, 75_000) == quality(mill, 300_000)
 
 // Returns the whole coins that were earned.
 fn Workshop.run(edit self, plan: Plan, seconds: Int) -> Int {
@@ -90,4 +91,37 @@ test "the cams come down in the end, however heavy the flywheels are" {
 
   var workshop = Workshop()
   expect workshop.run(plan.after(:couple(:mill, samples.cam([1]))), 3600) > 0
+}
+
+test "the fine and grand towns never rest, and settle within 1% of 36,300 and 139,900 a minute" {
+  (plan, income) = each((samples.fine_town(), 36_300), (samples.grand_town(), 139_900))
+  works = Works(plan)
+  var workshop = Workshop()
+  for _ in 0..60 * 600 {
+    _ = workshop.tick(works)
+    expect not workshop.drive.is_resting()
+  }
+
+  expect (workshop.run(plan, 3600) / 60 - income).abs() <= income / 100
+}
+
+test "at every grade, an order book takes twenty seconds to fill" (grade: Grade) {
+  plan =
+    Plan { wheels: to_mill }.after(:regrade(:mill, grade)).after(:couple(:mill, :clutch(false)))
+  var workshop = Workshop()
+  for backlog in [50, 100, 100] {
+    _ = workshop.run(plan, 10)
+    expect workshop.backlog(:mill) == backlog
+  }
+}
+
+test "orders that were placed at one grade aren't paid at another" {
+  plain = Plan { wheels: to_mill }
+  var waited = Workshop()
+  _ = waited.run(plain.after(:couple(:mill, :clutch(false))), 30)
+  var emptied = copy waited
+  emptied.turn_orders_away()
+
+  fine = plain.after(:regrade(:mill, :fine))
+  expect waited.run(fine, 60) == emptied.run(fine, 60)
 }
