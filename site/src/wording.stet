@@ -1,5 +1,6 @@
 // Puts the game's numbers and refusals into words.
 import ./rules/drive
+import ./rules/rank { Rank }
 import ./rules/room { Obstacle }
 import ./rules/wheel { Wheel }
 import ./rules/works { Refusal, top_ratio }
@@ -14,6 +15,16 @@ pub fn strain(load: Int) -> Text { "{drive.percent_of_pull(load)}%" }
 
 pub fn wheel_name(wheel: Wheel) -> Text { "{wheel.teeth}-tooth {wheel.material.name} wheel" }
 
+// The charter that raises the town to this rank.
+pub fn charter(rank: Rank) -> Text {
+  match rank {
+    :village => panic("a village has no charter")
+    :market_town => "the first charter"
+    :borough => "the second charter"
+    :city => "the third charter"
+  }
+}
+
 pub fn refusal(why: Refusal) -> Text {
   match why {
     :no_room(what) => obstacle(what)
@@ -22,6 +33,7 @@ pub fn refusal(why: Refusal) -> Text {
     :too_fast => "A shaft would fly apart at more than ×{top_ratio}."
     :flywheel_without_shaft => "A flywheel goes on the shaft of one of your wheels."
     :second_flywheel => "That shaft already has a flywheel."
+    :needs_charter(rank) => "That needs {charter(rank)}."
     :too_dear(short_by) => "You're {coins(short_by)} short."
   }
 }

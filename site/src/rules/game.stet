@@ -1,6 +1,7 @@
-// The whole game: the works, their motion, the owner's purse and the time.
+// The whole game: the works, their motion, the judges, the owner's purse and the time.
 import json { Json }
 import ./drive { Amount }
+import ./judges { Judges }
 import ./plan { Plan }
 import ./village { Machine }
 import ./works { Refusal, Works }
@@ -15,11 +16,16 @@ pub const longest_absence = 1h
 pub type Game {
   pub readonly works: Works = Works.bare(),
   pub readonly workshop: Workshop = Workshop(),
+  pub readonly judges: Judges = Judges(),
   pub readonly purse: Amount = starting_coins * coin,
   pub readonly time: Moment,
 }
   // Whatever is done to a game, coins come only from the machines, and go only into parts.
   claim every method { @unearned_wealth() == old @unearned_wealth() }
+
+  // No machine has a grade that the charters don't allow, and no charter is ever taken away.
+  claim @judges.rank.allows(@works.plan)
+  claim every method { @judges.rank.charters >= old @judges.rank.charters }
 
 spec fn Game.unearned_wealth(self) -> Int {
   @purse + @works.plan.price() * coin - Machine.all.sum(machine => @workshop.earned_by(machine))
@@ -38,11 +44,14 @@ pub fn Game.rebuild(edit self, plan: Plan) {
   // A change of grade turns that machine's orders away. Nothing else in the workshop changes.
   claim if succeeds { @workshop.is_regraded(old @workshop, plan) }
 
-  // A plan that can be built is refused only if the purse and the old parts won't pay for it.
+  // A plan that can be built is refused only if it needs a charter, or if the purse and the old
+  // parts won't pay for it.
   claim if Works(plan) returns _ {
-    succeeds == (plan.price() * coin <= old @purse + old @works.plan.price() * coin)
+    is_affordable = plan.price() * coin <= old @purse + old @works.plan.price() * coin
+    succeeds == (is_affordable and @judges.rank.allows(plan))
   }
 
+  if @judges.rank.missing_for(plan) is some(rank) { fail Refusal.needs_charter(rank) }
   works = Works(plan)
   cost = plan.price() - @works.plan.price()
   if cost > @coins() { fail Refusal.too_dear(cost - @coins()) }
@@ -106,11 +115,18 @@ pub fn Game.laps_at(self, now: Moment) -> F64 {
 
 // Speeds and loads aren't saved. They're worked out again, so a saved plan meets the same checks as
 // a new one.
-pub data Saved { plan: Plan, workshop: Workshop, purse: Amount, time: Moment }
+pub data Saved {
+  plan: Plan,
+  workshop: Workshop,
+  judges: Judges = Judges(),
+  purse: Amount,
+  time: Moment,
+}
+
 pub Saved is Json { is_saved = true }
 
 pub fn Game.saved(self) -> Saved {
-  Saved { plan: @works.plan, workshop: @workshop, purse: @purse, time: @time }
+  Saved { plan: @works.plan, workshop: @workshop, judges: @judges, purse: @purse, time: @time }
 }
 
 // A saved total above this is too near to overflowing. He'd have to work for 13 years to reach it.
@@ -121,12 +137,14 @@ fn Saved.has_totals_within(self, limit: Int) -> Bool {
 }
 
 pub fn Saved.restore(self) -> Game? {
-  claim (result is not none) == (@has_totals_within(largest_total) and Works(@plan) returns _)
+  claim (result is not none)
+    == (@has_totals_within(largest_total) and @judges.rank.allows(@plan) and Works(@plan) returns _)
   claim if result is some(game) { identical(game.saved(), self) }
 
   if not @has_totals_within(largest_total) { return none }
+  if @judges.rank.missing_for(@plan) is not none { return none }
   works = Works(@plan) catch _ { return none }
-  Game { works, workshop: @workshop, purse: @purse, time: @time }
+  Game { works, workshop: @workshop, judges: @judges, purse: @purse, time: @time }
 }
 
 // A game that's been loaded can tick for a whole year, and no total comes near to overflowing. This

@@ -1,5 +1,8 @@
 import json
-import ./samples { oak, to_mill, to_press }
+import ./grade { Grade }
+import ./plan { Change }
+import ./rank { Rank }
+import ./samples { oak, to_mill, to_press, whole_town }
 
 fn milling(start: Moment) -> Game {
   var game = Game(start)
@@ -108,6 +111,7 @@ test "a game comes back from its save just as it was" (ticks: u8) {
 test "an old save of the whole town settles within 1% of 8,450 a minute, with no rests" {
   var game = json.decode<Saved>(samples.old_town_save).restore() else panic("it has to load")
   expect game.works.plan == samples.whole_town() and game.coins() == 100_509
+  expect game.judges.rank == :village and Machine.all.all(it => game.works.plan.grade(it) == :plain)
 
   for _ in 0..60 * 600 {
     game.advance_to(game.time + 100ms)
@@ -117,4 +121,79 @@ test "an old save of the whole town settles within 1% of 8,450 a minute, with no
   before = game.coins()
   game.advance_to(game.time + 1h)
   expect ((game.coins() - before) / 60 - 8_450).abs() <= 84
+}
+
+fn save_of(plan: Plan, rank: Rank, coins: Int) -> Saved {
+  Saved {
+    plan,
+    workshop: Workshop(),
+    judges: Judges(rank: rank),
+    purse: coins * coin,
+    time: Clock.now(),
+  }
+}
+
+// A game that's already been built, with the donkey about to set off.
+fn game_of(plan: Plan, rank: Rank, coins: Int) -> Game {
+  save_of(plan, rank, coins).restore() else panic("the samples keep the rules")
+}
+
+fn Game.make(edit self, change: Change) { @rebuild(@works.plan.after(change)) }
+
+fn Game.run(edit self, time: Duration) { @advance_to(@time + time) }
+
+test "a fine machine needs the first charter, and a grand one the second" {
+  var village = game_of(Plan {}, :village, 100_000), town = game_of(Plan {}, :market_town, 200_000)
+  expect village.make(:regrade(:mill, :fine)) fails Refusal.needs_charter(:market_town)
+  town.make(:regrade(:mill, :fine))
+  expect town.make(:regrade(:mill, :grand)) fails Refusal.needs_charter(:borough)
+  expect village.coins() == 100_000 and town.coins() == 188_000
+}
+
+test "a grade is refused when it's one coin too dear" {
+  var game = game_of(Plan {}, :market_town, 11_999)
+  expect game.make(:regrade(:mill, :fine)) fails Refusal.too_dear(1)
+}
+
+test "grades sell for what they cost" {
+  var game = game_of(Plan {}, :borough, 9_000_000)
+  for (grade, left) in [
+    (Grade.fine, 8_000_000),
+    (:grand, 0),
+    (:fine, 8_000_000),
+    (:plain, 9_000_000),
+  ] {
+    game.make(:regrade(:carousel, grade))
+    expect game.coins() == left
+  }
+}
+
+test "a change of grade turns away just that machine's orders, connected or not" {
+  plan = whole_town().after(:couple(:mill, :clutch(false))).after(:couple(:press, :clutch(false)))
+  var game = game_of(plan, :market_town, 12_000)
+  game.run(30s)
+  if each(false, true) { game.make(:remove_wheel(to_mill[0])) }
+  expect game.workshop.backlog(:mill) == 100
+
+  // There's no tick between these, and still the orders don't come back.
+  for grade in [Grade.fine, :plain] {
+    game.make(:regrade(:mill, grade))
+    expect game.workshop.backlog(:mill) == 0 and game.workshop.backlog(:press) == 100
+  }
+}
+
+test "a save is refused if its charters don't allow a grade" {
+  (grade, needed) = each((Grade.plain, 0), (:fine, 1), (:grand, 2))
+  plan = Plan {}.after(:regrade(each(Machine.mill, :carousel), grade))
+  for charters, rank in Rank.all {
+    expect (save_of(plan, rank, 0).restore() is not none) == (charters >= needed)
+  }
+}
+
+test "a saved order book can't be fuller than its grade allows" {
+  (grade, most) = each((Grade.plain, 400), (:fine, 600), (:grand, 200))
+  for orders in [most, most + 1] {
+    text = json.fill(`{"trades":[["mill",{"orders":?,"grade":?}]]}`, orders, grade.name)
+    expect (json.try_decode<Workshop>(text) is not none) == (orders == most)
+  }
 }

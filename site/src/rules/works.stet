@@ -2,6 +2,7 @@
 import ./drive { Amount, Inertia, Load }
 import ./grade { Figures }
 import ./plan { Plan }
+import ./rank { Rank }
 import ./ratio { Ratio }
 import ./room { Obstacle }
 import ./train { Fault, Train }
@@ -29,6 +30,7 @@ pub type Refusal =
   | too_fast
   | flywheel_without_shaft
   | second_flywheel
+  | needs_charter(Rank)
   | too_dear(short_by: Int)
 
 pub type Works {
