@@ -58,6 +58,7 @@ pub fn Game.rebuild(edit self, plan: Plan) {
   @purse -= cost * coin
   @works = works
   @workshop.set_grades(plan)
+  @judges.see_change()
 }
 
 // Ten ticks fall due in each second, for up to an hour. None does if the clock has gone back.
@@ -99,7 +100,9 @@ pub fn Game.advance_to(edit self, now: Moment) {
     // Without this, the proof is found only by a long search.
     invariant identical(after_ticks(old @workshop, @works, done), some(@workshop)) and ticks == due
 
+    before = copy @workshop
     @purse += @workshop.tick(@works)
+    @judges.watch(@works, before, @workshop)
   }
 
   @time = @time + Duration.from_ms(ticks * tick_ms)
@@ -138,11 +141,15 @@ fn Saved.has_totals_within(self, limit: Int) -> Bool {
 
 pub fn Saved.restore(self) -> Game? {
   claim (result is not none)
-    == (@has_totals_within(largest_total) and @judges.rank.allows(@plan) and Works(@plan) returns _)
+    == (@has_totals_within(largest_total)
+      and @judges.rank.allows(@plan)
+      and @judges.agree_with(@workshop)
+      and Works(@plan) returns _)
   claim if result is some(game) { identical(game.saved(), self) }
 
   if not @has_totals_within(largest_total) { return none }
   if @judges.rank.missing_for(@plan) is not none { return none }
+  if not @judges.agree_with(@workshop) { return none }
   works = Works(@plan) catch _ { return none }
   Game { works, workshop: @workshop, judges: @judges, purse: @purse, time: @time }
 }

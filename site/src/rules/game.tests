@@ -1,8 +1,9 @@
 import json
 import ./grade { Grade }
+import ./judges { Duty }
 import ./plan { Change }
 import ./rank { Rank }
-import ./samples { oak, to_mill, to_press, whole_town }
+import ./samples { cam, fine_town, grand_town, oak, to_mill, to_press, whole_town }
 
 fn milling(start: Moment) -> Game {
   var game = Game(start)
@@ -75,7 +76,7 @@ const digits = ascii_set("0123456789")
 
 const saved_numbers: List<Text> = [
   "pace", "inertia", "stride", "walked", "fatigue", "rest_left", "supplied", "to_machines",
-  "to_friction", "orders", "earned", "purse", "teeth", "x", "y",
+  "to_friction", "orders", "earned", "purse", "teeth", "x", "y", "watched",
 ]
 
 test "a saved game is refused if any of its numbers is negative or about to overflow" {
@@ -196,4 +197,149 @@ test "a saved order book can't be fuller than its grade allows" {
     text = json.fill(`{"trades":[["mill",{"orders":?,"grade":?}]]}`, orders, grade.name)
     expect (json.try_decode<Workshop>(text) is not none) == (orders == most)
   }
+}
+
+// Runs the game for this long, and says whether a charter came on just the last tick.
+fn Game.wins_after(edit self, time: Duration) -> Bool {
+  before = @judges.rank
+  @run(time - 100ms)
+  was_early = @judges.rank != before
+  @run(100ms)
+  not was_early and some(@judges.rank) == before.next()
+}
+
+fn Game.shortfalls(self) -> List<(Machine, Int)> {
+  @judges.shortfalls.map((machine, percent) => (machine, Int(percent)))
+}
+
+fn Game.reloaded(self) -> Game {
+  json.decode<Saved>(json.encode(@saved())).restore()
+    else panic("a game that's played can be loaded")
+}
+
+test "the whole town fails its first spell by the millstone, and wins its second" {
+  var game = game_of(whole_town(), :village, 0)
+  game.run(5m - 100ms)
+  expect game.shortfalls() == [] and game.judges.ticks_left() == 1
+  game.run(100ms)
+  expect game.shortfalls() == [(:mill, 73)] and game.judges.ticks_left() == 3_000
+
+  // Neither a reload nor a refused change starts the spell afresh.
+  game.run(2m)
+  game = game.reloaded()
+  game.run(1m)
+  expect game.make(:regrade(:mill, :fine)) fails Refusal.needs_charter(:market_town)
+  expect game.make(:add_wheel(oak(20, 460, 467))) fails _
+  expect game.wins_after(2m) and game.shortfalls() == []
+}
+
+test "a lobe that's switched off and straight on again starts the spell afresh" {
+  var game = game_of(whole_town(), :village, 0)
+  game.run(9m)
+  for lobes in [cam([2]), cam([2, 5])] { game.make(:couple(:mill, lobes)) }
+  expect game.shortfalls() == [(:mill, 73)]
+  expect game.wins_after(5m)
+}
+
+test "an hour away brings one charter, which stays when every part is sold" {
+  var game = game_of(whole_town(), :village, 0)
+  game.run(1h)
+  expect game.judges.rank == :market_town and game.judges.duty(game.works) == :awaiting_grade(:fine)
+  game.rebuild(Plan {})
+  game.run(1h)
+  expect game.judges.rank == :market_town
+}
+
+test "a saw with one beat wins nothing" {
+  var game = game_of(whole_town().after(:couple(:saw, cam([3]))), :village, 0)
+  game.run(10m)
+  expect game.shortfalls() == [(:saw, 43)] and not game.judges.saw_rest
+  game.run(50m)
+  expect game.judges.rank == :village
+}
+
+test "while he keeps resting no spell is finished, and each begins at a rest's end" {
+  var game = game_of(whole_town().after(:couple(:forge, cam([1, 3, 4]))), :village, 0)
+  var ticks_at_work = 0
+  for _ in 0..36_000 {
+    was_resting = game.workshop.drive.is_resting()
+    game.run(100ms)
+    ticks_at_work = if was_resting or game.workshop.drive.is_resting() {
+      0
+    } else {
+      ticks_at_work + 1
+    }
+
+    expect game.judges.ticks_left() == 3_000 - ticks_at_work
+  }
+
+  expect game.judges.rank == :village and game.shortfalls() == [] and game.judges.saw_rest
+  game.rebuild(whole_town())
+  expect not game.judges.saw_rest
+}
+
+test "the fine town is a Borough at 5:00, and the grand town a City" {
+  (plan, rank) = each((fine_town(), Rank.market_town), (grand_town(), Rank.borough))
+  var game = game_of(plan, rank, 0)
+  expect game.wins_after(5m)
+  expect game.purse == Machine.all.sum(machine => game.workshop.earned_by(machine))
+}
+
+test "in a City the judges have gone home, and he works on" {
+  var game = game_of(grand_town(), :city, 0)
+  game.run(11m)
+  expect game.judges == Judges(rank: :city) and game.judges.duty(game.works) == :gone_home
+  expect game.coins() > 10 * 139_000
+}
+
+test "the judges wait while any one machine is unconnected, or a grade too low" {
+  machine = each(Machine.mill, :press, :saw, :loom, :clock, :forge, :carousel)
+  unhooked = whole_town().wheels.filter(wheel => wheel.at != village.post(machine))
+  (plan, rank, duty) = each(
+    (Plan { wheels: unhooked }, Rank.village, Duty.awaiting_gearing),
+    (fine_town().after(:regrade(machine, :plain)), Rank.market_town, Duty.awaiting_grade(:fine)),
+    (grand_town().after(:regrade(machine, :fine)), Rank.borough, Duty.awaiting_grade(:grand)),
+  )
+
+  var game = game_of(plan, rank, 0)
+  game.run(6m)
+  expect game.judges == Judges(rank: rank) and game.judges.duty(game.works) == duty
+}
+
+test "what an old save had already earned doesn't count toward a charter" {
+  saved = json.decode<Saved>(samples.old_town_save)
+  var game = saved.restore() else panic("it has to load")
+  expect game.wins_after(5m)
+
+  game = Saved { ..saved, plan: saved.plan.after(:couple(:saw, cam([3]))) }.restore()
+    else panic("so does this")
+  game.run(5m)
+  expect game.judges.shortfalls.keys() == [:saw]
+}
+
+test "a charter comes on the same tick, however the time is cut up by reloads" (gaps: List<u16>) {
+  start = Clock.now()
+  var game = game_of(fine_town(), :market_town, 0), now = start
+  for gap in gaps {
+    now = min(now + 1ms * Int(gap), start + 299s)
+    game.advance_to(now)
+    game = game.reloaded()
+  }
+
+  expect game.wins_after(start + 5m - game.time)
+}
+
+test "a save is refused if its judges' figures are impossible" {
+  (text, is_sound) = each(
+    (`{"watched":2999,"opening":[["mill",0]],"shortfalls":[["saw",74]]}`, true),
+    (`{"watched":3000}`, false),
+    (`{"watched":9,"opening":[["mill",1]]}`, false),
+    (`{"watched":9,"opening":[["mill",-1]]}`, false),
+    (`{"shortfalls":[["saw",75]]}`, false),
+    (`{"rank":"empire"}`, false),
+  )
+
+  loaded = json.try_decode<Judges>(text)
+    .map(judges => Saved { ..save_of(whole_town(), :village, 0), judges })
+  expect (loaded?.restore() is not none) == is_sound
 }
