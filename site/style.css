@@ -192,6 +192,21 @@ main, .desk { display: flex; flex-direction: column; gap: 10px }
 .energy div:last-child { border-top: 3px double var(--ink); font-weight: 700 }
 .energy dt { color: inherit; font-weight: inherit }
 
+/* The charters. The panel is below the machines, so that they stay put when its words change. */
+
+.standing { display: flex; flex-wrap: wrap; align-items: center; gap: 0 10px }
+.standing small { width: 100%; line-height: 1.35 }
+.standing .shortfalls { color: var(--bad) }
+.spell { margin-left: auto; font-weight: 600 }
+.seals { display: flex; gap: .25em }
+.seals > span { width: .9em; height: .9em; border: 1.5px dotted var(--faded-ink); border-radius: 50% }
+.seals > .won { border: .15em double var(--gold); background: var(--bad); outline: 1px solid var(--bad) }
+
+dialog.proclamation { width: min(34rem, 100vw - 2rem); max-width: none; border: 6px double #86600d; background: var(--sheet); color: var(--ink); text-align: center }
+.proclamation h2 { margin: 10px 0; font: 700 1.7rem var(--font-heading); outline: none }
+.proclamation p { margin: 0 0 16px }
+.proclamation .seals { justify-content: center; font-size: 1.8rem }
+
 /* The handbook */
 
 dialog.help { width: min(52rem, 100vw - 2rem); max-width: none; background: var(--sheet); color: var(--ink) }
@@ -233,6 +248,7 @@ dialog.help { width: min(52rem, 100vw - 2rem); max-width: none; background: var(
   .commands { margin-left: -14px; flex: 1; justify-content: end }
   .millwright { min-height: 92px; padding-inline: 8px; font-size: .85rem }
   .prospect { min-height: 3.3rem }
+  .standing { order: -1; min-height: 84px; align-content: start }
   .yard .zoomable-buttons { inset: 2px auto auto 2px; scale: .8; transform-origin: 0 0 }
 }
 

@@ -3,6 +3,7 @@ import widgets/dialog
 import widgets/tabs
 import widgets/toasts
 import widgets/tooltips
+import ./charters { Proclamation, Standing }
 import ./commands
 import ./gauges { DonkeyGauge }
 import ./green { Green }
@@ -23,6 +24,7 @@ view Page() {
       <div class="yard"><Millwright/><Green/><Prospect/><Tray/></div>
       <Desk/>
     </main>
+    if state.new_rank is some(rank) { <Proclamation rank={rank}/> }
     <dialog.ConfirmDialog/>
     <toasts.ToastList/>
     <tooltips.Tooltips/>
@@ -56,5 +58,6 @@ view Desk() {
         }
       </tabs.Panel>
     </div>
+    <Standing/>
   </aside>
 }

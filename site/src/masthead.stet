@@ -42,7 +42,7 @@ action ask_to_start_over() {
 
   is_sure = await dialog.confirm(
     "Start over?",
-    detail: "You'll lose every wheel and coin. You keep the donkey.",
+    detail: "You'll lose every wheel, coin and charter. You keep the donkey.",
     accept: "Clear the green",
     is_destructive: true,
   )

@@ -1,8 +1,10 @@
 // Steps that several page tests take.
 import json
-import test_tabs { BrowserTab, css, open_tab }
+import test_tabs { BrowserTab, css, open_tab, wait }
 import ./rules/game { Saved }
+import ./rules/judges { Judges }
 import ./rules/plan { Plan }
+import ./rules/rank { Rank }
 import ./rules/workshop { Workshop, coin }
 
 pub const save_key = "one-donkey-power"
@@ -15,15 +17,26 @@ pub fn open_game() -> BrowserTab {
   tab
 }
 
-pub fn save_text(plan: Plan, coins: Int) -> Text {
-  json.encode(Saved { plan, workshop: Workshop(), purse: coins * coin, time: Clock.now() })
+pub fn save_text(plan: Plan, coins: Int, rank: Rank = :village) -> Text {
+  json.encode(Saved { plan, workshop: Workshop(), judges: Judges(rank: rank), purse: coins * coin, time: Clock.now() })
 }
 
 // Opens a game that's already been built, with the donkey about to set off.
-pub fn resume(plan: Plan, coins: Int) -> BrowserTab {
+pub fn resume(plan: Plan, coins: Int, rank: Rank = :village) -> BrowserTab {
   tab = open_game()
-  tab.store(:local, save_key, save_text(plan, coins))
+  tab.store(:local, save_key, save_text(plan, coins, rank: rank))
+
+  // The page would otherwise announce the charter, as one that another tab has just won.
+  if rank != :village { tab.reload() }
   tab
+}
+
+// Lets time pass without the frames, which are slow to draw, and then draws a few.
+pub fn skip(tab: BrowserTab, time: Duration) {
+  tab.hide()
+  wait(time - 0.4s)
+  tab.show()
+  wait(0.4s)
 }
 
 pub fn point_at(tab: BrowserTab, x: F64, y: F64) { tab.point_at(css(".green"), x, y) }

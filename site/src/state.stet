@@ -7,6 +7,7 @@ import ./rules/advice
 import ./rules/forecast { Forecast }
 import ./rules/game { Game, Saved }
 import ./rules/plan { Change, Plan }
+import ./rules/rank { Rank }
 import ./rules/village { Machine }
 import ./wording
 
@@ -28,6 +29,9 @@ var saved_at = @current.time
 // How the works were moving when they were last changed or loaded. The forecast goes on from there.
 var forecast_start = @current.workshop
 
+// The rank that the player knows the town to have. A higher one is announced.
+var known_rank = @current.judges.rank
+
 // How far the donkey has walked. Every wheel's angle follows from this one number.
 pub var laps = 0.0
 
@@ -40,6 +44,10 @@ pub live works = @current.works
 pub live forecast = Forecast(@works, @forecast_start)
 pub live next_step = advice.for_works(@works, @forecast)
 pub live workshop = @current.workshop
+pub live judges = @current.judges
+pub live rank = @judges.rank
+pub live duty = @judges.duty(@works)
+pub live new_rank: Rank? = if @rank.charters > @known_rank.charters { @rank } else { none }
 pub live coins = @current.coins()
 pub live beat = @workshop.beat()
 pub live cam_beat = @workshop.cam_beat()
@@ -55,6 +63,7 @@ pub fn speed_of(machine: Machine) -> Int {
 
 // If the change is refused, this says why and returns false.
 pub fn make(change: Change) -> ignorable Bool {
+  keep_up()
   before = @works.plan
   if not build(before.after(change)) { return false }
   @history.record(before)
@@ -63,11 +72,13 @@ pub fn make(change: Change) -> ignorable Bool {
 
 // A step can be too dear after another tab has started over. It then goes back into the history.
 pub fn step_back() {
+  keep_up()
   var wanted = copy @works.plan
   if @history.undo(edit wanted) and not build(wanted) { @history.redo(edit wanted) }
 }
 
 pub fn step_forward() {
+  keep_up()
   var wanted = copy @works.plan
   if @history.redo(edit wanted) and not build(wanted) { @history.undo(edit wanted) }
 }
@@ -83,8 +94,11 @@ fn build(wanted: Plan) -> Bool {
   true
 }
 
+pub fn acknowledge_rank() { @known_rank = @rank }
+
 pub fn start_over() {
   @current = Game(Clock.now())
+  acknowledge_rank()
   @forecast_start = @current.workshop
   @history.clear()
   save()
@@ -122,6 +136,7 @@ fn follow_other_tab() {
   }
 
   @current = theirs
+  if @new_rank is none { acknowledge_rank() }  // They may have started over.
 }
 
 task keep_time {
@@ -133,19 +148,26 @@ task keep_time {
   }
 }
 
+// This comes before each change. If the page had fallen behind, the judges would otherwise count
+// the time before the change as part of the spell after it.
+fn keep_up() {
+  now = Clock.now()
+  if not @current.is_up_to(now) { catch_up(now) }
+}
+
 fn catch_up(now: Moment) {
   is_save_due = not (0s <= now - @saved_at < saving_interval)
 
   // A tab that's been asleep may not have heard yet what another has saved.
   if is_save_due { @slot.read_again() }
 
-  (was_away, coins_before) = (now - @current.time > 1m, @coins)
+  (was_away, coins_before, rank_before) = (now - @current.time > 1m, @coins, @rank)
   @current.advance_to(now)
   if was_away and @coins > coins_before {
     toasts.show("While you were away, he earned {wording.coins(@coins - coins_before)}.")
   }
 
-  if is_save_due { save() }
+  if is_save_due or @rank != rank_before { save() }
 }
 
 fn turn_to(walked: F64) {

@@ -69,6 +69,7 @@ test "the forecast after a change is what the next hour brings, in either tab" {
   wait(away)
   (tab, other) = (open_game(), open_game())
   wait(0.3s)
+  tab.click("Hurrah!")  // The first charter came at 10:00.
   for lobe in ["Forge, beat 3", "Forge, beat 4", "Carousel, beat 4"] { tab.click(lobe) }
   rate = number_in(shown(tab, ".rate"))
   expect (rate < 4_200) == is_poorer

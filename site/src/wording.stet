@@ -13,6 +13,12 @@ pub fn rpm(speed: Int) -> Text { "{(F64(speed) / F64(drive.one_rpm)).to_fixed(1)
 
 pub fn strain(load: Int) -> Text { "{drive.percent_of_pull(load)}%" }
 
+// This rounds up, so that it's 0:00 only when no time is left.
+pub fn minutes_and_seconds(ticks: Int) -> Text {
+  seconds = ticks.ceil_div(drive.ticks_a_second)
+  "{seconds / 60}:{(seconds % 60).zero_pad(2)}"
+}
+
 pub fn wheel_name(wheel: Wheel) -> Text { "{wheel.teeth}-tooth {wheel.material.name} wheel" }
 
 // The charter that raises the town to this rank.

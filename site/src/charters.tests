@@ -1,0 +1,152 @@
+import test_tabs { BrowserTab, css, wait }
+import ./playing { open_game, purse, resume, save_key, save_text, shown, skip }
+import ./rules/samples { cam, fine_town, grand_town, whole_town }
+
+with test_tabs
+
+fn rank_of(tab: BrowserTab) -> Text { shown(tab, ".rank") }
+
+fn news(tab: BrowserTab) -> Text { shown(tab, ".proclamation h2") }
+
+test "a new game is a Village, whose judges wait for the machines" {
+  tab = open_game()
+  expect rank_of(tab) == "Village" and tab.count(css(".spell")) == 0
+  expect shown(tab, ".duty") == "The judges are waiting for seven machines geared to him."
+}
+
+test "the whole town falls short at 5:00, and wins at 10:00 despite a reload and a refusal" {
+  set_time_limit(120s)
+  tab = resume(whole_town(), 0)
+  skip(tab, 299.5s)
+  expect shown(tab, ".duty") == "The judges are watching, for the first charter."
+  expect shown(tab, ".spell") == "0:01 left" and shown(tab, ".shortfalls") == ""
+  wait(1s)
+  expect shown(tab, ".shortfalls") == "Short of 75% last spell: millstone 73%."
+  expect shown(tab, ".spell") == "5:00 left" and tab.count(css(".bunting")) == 1
+
+  skip(tab, 2m)
+  tab.reload()
+  skip(tab, 1m)
+  tab.focus("The village green")
+  for key in ["4", "up", "enter"] { tab.press(key) }
+  expect shown(tab, ".toast").contains("That's in the donkey's way.")
+  skip(tab, 119s)
+  expect rank_of(tab) == "Village" and news(tab) == ""
+  wait(1s)
+  expect rank_of(tab) == "Market town" and news(tab) == "The town is now a Market town!"
+  expect shown(tab, ".shortfalls") == "" and tab.count(css(".standing .won")) == 1
+
+  // It was saved at once, so it isn't won and announced a second time.
+  tab.click("Hurrah!")
+  tab.reload()
+  wait(1s)
+  expect rank_of(tab) == "Market town" and news(tab) == ""
+}
+
+test "a lobe that's switched off and back at 9:00 puts the charter off until 14:00" {
+  tab = resume(whole_town(), 0)
+  skip(tab, 9m)
+  tab.click("Millstone, beat 2")
+  tab.click(each("Millstone, beat 2", "Undo"))
+  expect shown(tab, ".spell") == "5:00 left"
+  skip(tab, 299.5s)
+  expect rank_of(tab) == "Village"
+  wait(1s)
+  expect rank_of(tab) == "Market town"
+}
+
+test "a change that's made before the page has caught up starts the spell from then" {
+  tab = resume(whole_town().after(:couple(:clock, :clutch(true))), 0)
+  tab.hide()
+  wait(4m)
+  tab.show()
+  tab.click("Sell clutch of the clock")
+  wait(1.5s)
+  expect shown(tab, ".spell") == "4:59 left"
+}
+
+test "a charter that's won while the page is closed is announced on return" {
+  resume(whole_town(), 0).close()
+  wait(1h)
+  tab = open_game()
+  wait(11s)
+  expect news(tab) == "The town is now a Market town!"
+  expect shown(tab, ".proclamation p")
+    == "You've won the first charter. Your machines may now be rebuilt fine."
+  tab.click("Hurrah!")
+  expect rank_of(tab) == "Market town" and news(tab) == ""
+  expect shown(tab, ".duty") == "The judges are waiting for seven fine machines."
+
+  tab.click("Start over")
+  tab.click("Clear the green")
+  expect rank_of(tab) == "Village" and news(tab) == ""
+}
+
+test "each machine that fell short is named, and no other" {
+  one_beat = whole_town().after(:couple(:saw, cam([3])))
+  (plan, names) =
+    each((one_beat, "saw 43%"), (one_beat.after(:couple(:press, cam([]))), "oil press 0%, saw 43%"))
+
+  tab = resume(plan, 0)
+  skip(tab, 600.5s)
+  expect shown(tab, ".shortfalls") == "Short of 75% last spell: {names}."
+}
+
+test "when he keeps resting, the page says that's why no spell ends" {
+  tab = resume(whole_town().after(:couple(:forge, cam([1, 3, 4]))), 0)
+  for _ in 0..4 {
+    skip(tab, 157s)
+    expect shown(tab, ".duty").starts_with("His rests restart the spell.")
+    expect shown(tab, ".shortfalls") == "" and rank_of(tab) == "Village"
+  }
+}
+
+test "the fine town becomes a Borough, and the grand town a City" {
+  set_time_limit(120s)
+  (plan, rank, title, duty) = each(
+    (fine_town(), Rank.market_town, "Borough", "are waiting for seven grand machines."),
+    (grand_town(), Rank.borough, "City", "have gone home, and he works on."),
+  )
+
+  tab = resume(plan, 0, rank: rank)
+  skip(tab, 299.5s)
+  expect news(tab) == ""
+  wait(1s)
+  expect news(tab) == "The town is now a {title}!"
+  tab.click("Hurrah!")
+  expect rank_of(tab) == title and shown(tab, ".duty") == "The judges {duty}"
+}
+
+test "the fine town's save is set aside if it has no charter" {
+  text = save_text(fine_town(), 500)
+  tab = open_game()
+  tab.store(:local, save_key, text)
+  tab.reload()
+  wait(5.6s)
+  expect purse(tab) == "30" and tab.stored(:local, "{save_key}.unread") == text
+  expect shown(tab, ".toast").contains("couldn't be loaded")
+}
+
+test "two tabs share one spell and one charter, and announce it again after a fresh start" {
+  set_time_limit(120s)
+  (first, second) = (resume(whole_town(), 0), open_game())
+  second.hide()
+  skip(first, 1m)
+  first.click("Millstone, beat 2")
+  second.show()
+  second.click("Millstone, beat 2")
+  second.hide()
+  skip(first, 299.5s)
+  expect rank_of(first) == "Village"
+  wait(1s)
+  second.show()
+  for tab in [first, second] { tab.click("Hurrah!") }
+
+  first.click("Start over")
+  first.click("Clear the green")
+  expect rank_of(second) == "Village"
+  first.close()
+  second.store(:local, save_key, save_text(whole_town(), 0))
+  skip(second, 600.5s)
+  expect news(second) == "The town is now a Market town!"
+}
