@@ -138,10 +138,11 @@ main, .desk { display: flex; flex-direction: column; gap: 10px }
 /* The machines */
 
 .machines { margin: 0; padding: 0; list-style: none }
-.machine { margin: 0; padding: 6px 0; border-top: 1px solid var(--rule); line-height: 1.3 }
-.machine h3 { font-size: 1.05rem; overflow-wrap: anywhere }
+.machine, .offer { margin: 0; padding: 6px 0; border-top: 1px solid var(--rule); line-height: 1.3 }
+.machines header { display: flex; grid-column: 1 / -1; align-items: center; justify-content: space-between; gap: 8px }
+.machines h3 { font-size: 1.05rem; overflow-wrap: anywhere }
 .unconnected { color: var(--faded-ink) }
-.income { color: var(--faded-ink); font-size: .82rem; text-align: right }
+.income { color: var(--faded-ink); font-size: .82rem; text-align: right; white-space: nowrap }
 .income strong { color: var(--ink) }
 .wants { grid-column: 1 / -1 }
 
@@ -163,6 +164,12 @@ main, .desk { display: flex; flex-direction: column; gap: 10px }
 .lobe { display: block; height: 27px; border: 1px solid var(--rule); border-radius: 13px 13px 4px 4px; color: var(--faded-ink); font-size: .8rem; text-align: center }
 .lobe[aria-pressed=true] { border-color: #86600d; background: var(--gold); color: var(--ink); font-weight: 700 }
 .lobe.now { box-shadow: 0 0 0 1.5px var(--ink) }
+
+.offer { display: grid; grid-template-columns: minmax(0, 1fr) auto; align-items: center; gap: 0 8px; outline: none }
+.offer header { min-height: 28px }
+.offer .figures { grid-column: 1 / -1 }
+.offer .link { font-size: .78rem }
+.locked { font-style: italic }
 
 /* The millwright. His line keeps its height, so that the green doesn't move under the pointer. */
 

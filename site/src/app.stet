@@ -11,6 +11,7 @@ import ./ledger { Ledger }
 import ./machine_list { MachineList }
 import ./masthead { Masthead }
 import ./millwright { Millwright }
+import ./rebuilding { Offers }
 import ./state
 import ./tray { Prospect, Tray }
 
@@ -33,6 +34,7 @@ view Page() {
 
 table Book | title: Str {
   machines | "Machines"
+  rebuild  | "Rebuild"
   ledger   | "Ledger"
 }
 
@@ -54,6 +56,7 @@ view Desk() {
       <tabs.Panel id="books">
         match @open {
           :machines => <MachineList/>
+          :rebuild => <Offers/>
           :ledger => <Ledger/>
         }
       </tabs.Panel>

@@ -54,8 +54,8 @@ pub view CouplingControls(machine: Machine) {
   </div>
 }
 
-view Price(coins: Int) {
-  <span class="price" class.dear={coins > state.coins}>"{coins}"</span>
+pub view Price(coins: Int) {
+  <span class="price" class.dear={coins > state.coins}>"{coins.with_commas()}"</span>
 }
 
 view Lobes(machine: Machine, lobes: [Bool]) {

@@ -5,6 +5,7 @@ import ./rules/drive
 import ./rules/village { Machine }
 import ./rules/workshop { coin }
 import ./state
+import ./wording
 
 pub data Entry { machine: Text, load: Int, income: Int, earned: Int }
 pub Entry is fields.Fields
@@ -65,7 +66,7 @@ view Takings() {
 
 fn entry(machine: Machine) -> Entry {
   Entry {
-    machine: machine.title,
+    machine: wording.machine_title(machine, state.works.plan.grade(machine)),
     load: drive.percent_of_pull(state.works.load_of(machine)),
     income: state.forecast.income_of(machine),
     earned: state.workshop.earned_by(machine) / coin,

@@ -4,7 +4,6 @@ import ./gauges { BeatChart }
 import ./rules/drive
 import ./rules/reading
 import ./rules/village { Machine }
-import ./rules/works { usual_rpm }
 import ./state
 import ./wording
 
@@ -17,21 +16,25 @@ pub view MachineList() {
 
 view MachineRow(machine: Machine) {
   live figures = state.works.figures(machine)
+  live title = wording.machine_title(machine, state.works.plan.grade(machine))
 
   <li class="machine {machine.name}">
     if state.works.ratio_of(machine) is some(ratio) {
-      <h3>{machine.title}" "<small>{ratio.label()}</small></h3>
-      <p class="income">
-        <strong>{state.forecast.income_of(machine).with_commas()}</strong>
-        " of {@figures.takings.with_commas()} a minute"
-      </p>
+      <header>
+        <h3>{@title}" "<small>{ratio.label()}</small></h3>
+        <p class="income">
+          <strong>{state.forecast.income_of(machine).with_commas()}</strong>
+          " of {@figures.takings.with_commas()} a minute"
+        </p>
+      </header>
       <SpeedDial machine={machine} speed={ratio.scale(state.workshop.drive.pace)}/>
     } else {
-      <h3 class="unconnected">{machine.title}</h3>
-      <p class="income">"up to {@figures.takings.with_commas()} a minute"</p>
+      <header>
+        <h3 class="unconnected">{@title}</h3>
+        <p class="income">"up to {@figures.takings.with_commas()} a minute"</p>
+      </header>
       <small class="wants">
-        "Best at {@figures.best_rpm} rpm, or about ×{F64(@figures.best_rpm) / F64(usual_rpm)}. "
-        "Takes {@figures.strain}% of his pull."
+        "Best at {wording.aim(@figures)}. Takes {@figures.strain}% of his pull."
       </small>
     }
     // A clutch stays on a machine that's been disconnected, and can still be sold.

@@ -1,9 +1,11 @@
 // Puts the game's numbers and refusals into words.
 import ./rules/drive
+import ./rules/grade { Figures, Grade }
 import ./rules/rank { Rank }
 import ./rules/room { Obstacle }
+import ./rules/village { Machine }
 import ./rules/wheel { Wheel }
-import ./rules/works { Refusal, top_ratio }
+import ./rules/works { Refusal, top_ratio, usual_rpm }
 
 pub fn coins(count: Int) -> Text {
   if count == 1 { "1 coin" } else { "{count.with_commas()} coins" }
@@ -17,6 +19,15 @@ pub fn strain(load: Int) -> Text { "{drive.percent_of_pull(load)}%" }
 pub fn minutes_and_seconds(ticks: Int) -> Text {
   seconds = ticks.ceil_div(drive.ticks_a_second)
   "{seconds / 60}:{(seconds % 60).zero_pad(2)}"
+}
+
+pub fn machine_title(machine: Machine, grade: Grade) -> Text {
+  if grade == :plain { machine.title } else { "{grade.title} {machine.noun()}" }
+}
+
+// A machine's best speed, and the ratio that gives it.
+pub fn aim(figures: Figures) -> Text {
+  "{figures.best_rpm} rpm, or about ×{F64(figures.best_rpm) / F64(usual_rpm)}"
 }
 
 pub fn wheel_name(wheel: Wheel) -> Text { "{wheel.teeth}-tooth {wheel.material.name} wheel" }

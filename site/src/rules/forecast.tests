@@ -10,7 +10,7 @@ expect forecast(Plan {}).income() == 0
 expect forecast(Plan { wheels: to_mill }).income() == 60
 
 test "the forecast goes by each machine's grade" {
-  regeared = Plan { wheels: [samples.oak(8, 378, 340), samples.oak(48, 393, 451)] }
+  regeared = Plan { wheels: samples.to_fine_mill }
   expect forecast(Plan { wheels: to_mill }.after(:regrade(:mill, :fine))).income() == 48
   expect forecast(regeared.after(:regrade(:mill, :fine))).income() == 197
   expect comes_true(each(samples.fine_town(), samples.grand_town()), Workshop(), 1)

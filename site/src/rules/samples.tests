@@ -24,6 +24,9 @@ pub const to_saw: List<Wheel> = [
   brass(20, 850, 170),
 ]
 
+// These turn the millstone at ×15/2, which suits a fine one.
+pub const to_fine_mill: List<Wheel> = [oak(8, 378, 340), oak(48, 393, 451)]
+
 // These turn the loom at ×5, the forge at ×15/2, the clock at ×5/24 and the carousel at ×3/5.
 const to_the_rest: List<Wheel> = [
   oak(40, 630, 588), oak(12, 560, 665),
