@@ -48,7 +48,7 @@ view Layers() {
   <g transform={move_to(great_wheel.at)}>
     <Donkey laps={state.laps} is_resting={state.is_resting} is_straining={state.is_overloaded}/>
   </g>
-  if state.next_step == :celebrate { <Bunting/> }
+  if state.has_flags { <Bunting/> }
   if hand.tool != :look { <Guides/> }
   <Ghost/>
 }

@@ -33,6 +33,21 @@ pub view Help(on.close) {
         "One stores his spare pull on light beats, and gives it back on heavy ones. On a shaft that's "
         "twice as fast, it holds four times as much."
       </Topic>
+      <Topic title="Grades">
+        "In the Rebuild tab, a plain machine can be made fine and then grand, or sold back at cost. "
+        "Each grade has four times the takings of the last, needs new gearing, and adds 0.3% "
+        "friction while it's geared to him. A change of grade turns its waiting orders away."
+      </Topic>
+      <Topic title="Charters">
+        "Three charters make the Village a Market town, a Borough and a City. The first allows fine "
+        "machines, and the second grand ones. For the second, all seven must be at least fine, and "
+        "for the third, grand. Only starting over takes one away."
+      </Topic>
+      <Topic title="The judges">
+        "While all seven machines are geared to him, they watch in spells of five minutes, even when "
+        "you're away. To win a charter, each machine must be paid three quarters of its best takings "
+        "in one whole spell. A rest or any change starts the spell afresh."
+      </Topic>
     </div>
     <Topic title="Keys">
       "When the green has the focus, the arrow keys aim, finely with Shift, and Enter uses what's in your hand."

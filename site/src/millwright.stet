@@ -1,13 +1,17 @@
 // The millwright, who says what to try next.
 import ./picture/villagers { Villager }
 import ./rules/advice { Advice }
+import ./rules/grade { Grade }
+import ./rules/rank { Rank }
+import ./rules/ratio { Teeth }
 import ./rules/village { Machine }
 import ./state
+import ./wording
 
 pub view Millwright() {
   live speech = speech_for(state.next_step)
 
-  <div class="millwright" class.festive={state.next_step == :celebrate}>
+  <div class="millwright" class.festive={state.has_flags}>
     <svg viewBox="-13 -37 26 26" aria-hidden="true"><Villager kind={0}/></svg>
     <p role="status"><strong>{@speech.0}</strong>" {@speech.1}"</p>
   </div>
@@ -15,14 +19,16 @@ pub view Millwright() {
 
 fn speech_for(advice: Advice) -> (Text, Text) {
   match advice {
+    :begin if state.works.plan.grade(:mill) != :plain => speech_for(:connect(:mill))
     :begin => (
       "We have one donkey, and we'll never have two.",
       "Let's put him to work. Pick the 20-tooth oak wheel from the tray, and put it on the millstone's shaft.",
     )
     :bridge(machine) => (
       "Now bridge the gap to the {machine.noun()}.",
-      // These need stacked wheels, so their recipe stays in sight.
-      if machine is :saw | :clock | :carousel { tip(machine) } else { bridging_tip },
+      // A recipe stays in sight if it's for a new grade, or needs stacked wheels.
+      graded_tip(machine)
+        else if machine is :saw | :clock | :carousel { tip(machine) } else { bridging_tip },
     )
     :fit_cams => (
       "That's more than he can pull at once.",
@@ -42,14 +48,36 @@ fn speech_for(advice: Advice) -> (Text, Text) {
     )
     :regear(machine) => (
       "The {machine.noun()} is well off its best speed.",
-      "Fewer teeth on its shaft make it faster, and more make it slower. Every part sells for what it cost.",
+      graded_tip(machine)
+        else "Fewer teeth on its shaft make it faster, and more make it slower. Every part sells for what it cost.",
     )
-    :connect(machine) => ("Next, the {machine.noun()}.", tip(machine))
-    :celebrate => (
-      "A whole town on one axle!",
-      "The flags are out for him. How near can you tune it to {Machine.all.sum(machine => state.works.figures(machine).takings).with_commas()} a minute?",
+    :connect(machine) => ("Next, the {machine.noun()}.", graded_tip(machine) else tip(machine))
+    :rebuild(machine, grade) => (
+      "Next, a {grade.name} {machine.noun()}.",
+      "All seven can be {state.rank.top_grade.name} now. Rebuild it in the Rebuild tab when you have the coins, and gear it afresh for {wording.aim(grade.figures(machine))}.",
     )
+    :celebrate => (praise(state.rank), after_flags())
   }
+}
+
+table praise(rank: Rank) -> Str {
+  :village     => "A whole town on one axle!"
+  :market_town => "Seven fine machines on one axle!"
+  :borough     => "Seven grand machines on one axle!"
+  :city        => "A whole City on one axle!"
+}
+
+fn after_flags() -> Text {
+  next = state.rank.next() else {
+    best = Machine.all.sum(machine => state.works.figures(machine).takings)
+    return "The flags are out for him. How near can you tune it to {best.with_commas()} a minute?"
+  }
+
+  if state.judges.shortfalls.keys().first() is some(machine) {
+    return "The {machine.noun()} fell short with the judges. Let a whole spell run, and if it does so again, tune it nearer its best speed."
+  }
+
+  "The flags are out for him. Now change nothing for five minutes, and the judges may grant {wording.charter(next)}."
 }
 
 const bridging_tip = "Blue rings show where the wheel in your hand would do it. If there are none, try a larger wheel, or two in a row."
@@ -62,4 +90,39 @@ table tip(machine: Machine) -> Str {
   :clock    => "It has to crawl. Put the smallest brass on the shaft of the largest oak, and have it drive a large brass."
   :forge    => "Its hammer takes more than his whole pull, so save up for a clutch, a cam and a flywheel too."
   :carousel => "The children have waited long enough. Gear it down through brass, and find it two light beats."
+}
+
+// The teeth that suit a machine. A stack is an oak wheel, a brass one on its shaft, and the brass
+// one that this drives.
+type Recipe = single(Teeth) | stack(Teeth, Teeth, Teeth)
+
+// These are for the fine machine, and for the grand one.
+table recipes(machine: Machine) -> (Recipe, Recipe) {
+  :mill     => (:single(8), :stack(12, 40, 12))
+  :press    => (:stack(48, 15, 40), :single(24))
+  :saw      => (:stack(12, 40, 8), :single(15))
+  :loom     => (:stack(12, 40, 15), :single(30))
+  :clock    => (:stack(48, 20, 40), :single(30))
+  :forge    => (:single(20), :stack(12, 48, 15))
+  :carousel => (:stack(40, 48, 40), :stack(48, 8, 48))
+}
+
+// A plain machine has a tip of its own instead.
+fn recipe_for(machine: Machine, grade: Grade) -> Recipe? {
+  (fine, grand) = recipes(machine)
+  match grade {
+    :plain => none
+    :fine => fine
+    :grand => grand
+  }
+}
+
+fn graded_tip(machine: Machine) -> Text? {
+  how = match try recipe_for(machine, state.works.plan.grade(machine)) {
+    :single(teeth) => "Try an oak of {teeth} teeth on its shaft, driven through oak alone."
+    :stack(oak, driver, driven) =>
+      "Try a brass of {driver} on the shaft of an oak of {oak}, driving a brass of {driven}."
+  }
+
+  "It wants {wording.aim(state.works.figures(machine))}. {how}"
 }

@@ -1,7 +1,9 @@
 import test_tabs { css, wait }
-import ./playing { click_at, open_game, resume, shown }
+import ./hand
+import ./playing { click_at, open_game, resume, shown, skip }
 import ./rules/plan { Plan }
-import ./rules/samples { to_mill, to_press, whole_town }
+import ./rules/samples { fine_town, grand_town, to_mill, to_press, whole_town }
+import ./rules/workshop { quality }
 
 with test_tabs
 
@@ -52,4 +54,54 @@ test "the flags are out only while the whole town runs well" {
   expect tab.is_visible("A whole town on one axle!") and tab.count(css(".bunting")) == 1
   tab.click("Forge, beat 1")
   expect tab.is_visible("There's a queue at the forge.") and tab.count(css(".bunting")) == 0
+}
+
+test "he leads from the first flags to the first fine machine, and the flags stay up" {
+  tab = resume(whole_town(), 0)
+  expect shown(tab, ".millwright").ends_with("the judges may grant the first charter.")
+  skip(tab, 301s)
+  expect shown(tab, ".millwright").contains("The millstone fell short with the judges.")
+  skip(tab, 300s)
+  tab.click("Hurrah!")
+  expect tab.is_visible("Next, a fine millstone.") and tab.count(css(".bunting")) == 1
+  expect shown(tab, ".millwright").ends_with("gear it afresh for 35 rpm, or about ×7.")
+}
+
+test "what he says goes by the rank and the grades" {
+  set_time_limit(120s)
+  fine_mill = Plan {}.after(:regrade(:mill, :fine))
+  grand_mill = Plan { wheels: to_mill[..1] }.after(:regrade(:mill, :grand))
+  (plan, rank, words) = each(
+    (
+      fine_mill,
+      Rank.market_town,
+      "Next, the millstone. It wants 35 rpm, or about ×7. Try an oak of 8 teeth",
+    ),
+    (Plan { ..fine_mill, wheels: to_mill }, Rank.market_town, "best speed. It wants 35 rpm"),
+    (
+      grand_mill,
+      Rank.borough,
+      "×16. Try a brass of 40 on the shaft of an oak of 12, driving a brass of 12.",
+    ),
+    (fine_town(), Rank.market_town, "the judges may grant the second charter."),
+    (grand_town(), Rank.borough, "the judges may grant the third charter."),
+    (grand_town(), Rank.city, "How near can you tune it to 159,520 a minute?"),
+  )
+
+  expect shown(resume(plan, 0, rank: rank), ".millwright").contains(words)
+}
+
+test "each recipe is from the tray, and earns well at a busy donkey's pace" {
+  grade = each(Grade.fine, :grand)
+  for machine in Machine.all {
+    (oak, driver, driven) = match recipe_for(machine, grade)
+        else panic("both grades have recipes") {
+      :single(teeth) => (teeth, teeth, teeth)
+      :stack(first, second, third) => (first, second, third)
+    }
+
+    expect [oak, driver, driven].all(teeth => hand.sizes.has(teeth))
+    speed = 45_000 * 60 * driver / (oak * driven)
+    expect quality(grade.figures(machine), speed) >= 90
+  }
 }

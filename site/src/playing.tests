@@ -18,7 +18,13 @@ pub fn open_game() -> BrowserTab {
 }
 
 pub fn save_text(plan: Plan, coins: Int, rank: Rank = :village) -> Text {
-  json.encode(Saved { plan, workshop: Workshop(), judges: Judges(rank: rank), purse: coins * coin, time: Clock.now() })
+  json.encode(Saved {
+    plan,
+    workshop: Workshop(),
+    judges: Judges(rank: rank),
+    purse: coins * coin,
+    time: Clock.now(),
+  })
 }
 
 // Opens a game that's already been built, with the donkey about to set off.

@@ -42,7 +42,8 @@ pub live can_undo = @history.can_undo()
 pub live can_redo = @history.can_redo()
 pub live works = @current.works
 pub live forecast = Forecast(@works, @forecast_start)
-pub live next_step = advice.for_works(@works, @forecast)
+pub live next_step = advice.for_works(@works, @forecast, @rank)
+pub live has_flags = advice.has_flags(@works, @forecast)
 pub live workshop = @current.workshop
 pub live judges = @current.judges
 pub live rank = @judges.rank

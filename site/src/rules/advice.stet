@@ -1,8 +1,10 @@
 // What most needs the owner's attention. It's worked out afresh, so it suits any order of building.
 import ./drive
 import ./forecast { Forecast }
+import ./grade { Grade }
+import ./rank { Rank }
 import ./village { Beat, Machine, beat_count }
-import ./works { Works }
+import ./works { Works, usual_rpm }
 
 pub type Advice =
   | begin
@@ -13,12 +15,26 @@ pub type Advice =
   | give_beats(Machine)
   | regear(Machine)
   | connect(Machine)
+  | rebuild(Machine, Grade)
   | celebrate
 
 // It takes about this much to carry the forge through a beat. A flywheel on a slow shaft has less.
-const hammer_inertia = 25
+table hammer_inertia(grade: Grade) -> Int {
+  :plain => 25
+  :fine  => 35
+  :grand => 100
+}
 
-pub fn for_works(works: Works, forecast: Forecast) -> Advice {
+// The flags are up while all seven machines earn three quarters of their best, with no rests.
+pub fn has_flags(works: Works, forecast: Forecast) -> Bool {
+  not forecast.has_rests and Machine.all.all(it => earns_at_least(75, it, works, forecast))
+}
+
+fn earns_at_least(percent: Int, machine: Machine, works: Works, forecast: Forecast) -> Bool {
+  forecast.income_of(machine) * 100 >= works.figures(machine).takings * percent
+}
+
+pub fn for_works(works: Works, forecast: Forecast, rank: Rank) -> Advice {
   // The hammer is called too much for him only if it's at work, and would overload him by itself.
   claim if result == :fit_flywheel {
     works.weight(:forge) + works.friction > drive.full_pull
@@ -27,34 +43,46 @@ pub fn for_works(works: Works, forecast: Forecast) -> Advice {
 
   (running, idle) =
     (Machine.all.filter(it => works.drives(it)), Machine.all.filter(it => not works.drives(it)))
-  if forecast.has_rests { return for_overload(works, running) }
+  if forecast.has_rests { return for_overload(works, running, rank) }
   if idle.first_where(it => works.plan.has_shaft(village.post(it))) is some(machine) {
     return :bridge(machine)
   }
 
   if running.is_empty() { return :begin }
 
-  // Until the town is complete, a new machine is worth more than fine tuning.
-  good_percent = if idle.is_empty() { 75 } else { 50 }
+  // Until the town is complete, a new machine or a new grade is worth more than fine tuning.
+  outdated = Machine.all.filter(it => works.plan.grade(it).steps < rank.top_grade.steps)
+  good_percent = if idle.is_empty() and outdated.is_empty() { 75 } else { 50 }
   for machine in running {
-    if forecast.income_of(machine) * 100 >= works.figures(machine).takings * good_percent {
-      continue
-    }
-
+    if earns_at_least(good_percent, machine, works, forecast) { continue }
     return if is_short_of_beats(works, machine) { :give_beats(machine) } else { :regear(machine) }
   }
 
-  if idle.first() is some(machine) { :connect(machine) } else { :celebrate }
+  if idle.first() is some(machine) { return :connect(machine) }
+  machine = outdated.first() else return :celebrate
+  :rebuild(machine, works.plan.grade(machine).above() else panic("it's below the top grade"))
 }
 
-fn for_overload(works: Works, running: [Machine]) -> Advice {
+fn for_overload(works: Works, running: [Machine], rank: Rank) -> Advice {
+  // A machine that's changed its grade may still be on wheels that were meant for a faster one.
+  if rank != :village and running.first_where(it => is_overgeared(works, it)) is some(machine) {
+    return :regear(machine)
+  }
+
   has_cams = running.any(machine => works.plan.coupling(machine) is :cam(_))
   if running.size > 1 and not has_cams { return :fit_cams }
-  if is_hammer_too_much(works) and works.inertia < hammer_inertia {
+  if is_hammer_too_much(works) and works.inertia < hammer_inertia(works.plan.grade(:forge)) {
     :fit_flywheel
   } else {
     :lighten
   }
+}
+
+// Whether it's at work on wheels that would turn it at over one and a half times its best speed.
+fn is_overgeared(works: Works, machine: Machine) -> Bool {
+  ratio = works.ratio_of(machine) else return false
+  working_beats(works, machine) > 0
+    and 2 * usual_rpm * ratio.turns > 3 * works.figures(machine).best_rpm * ratio.per
 }
 
 fn is_hammer_too_much(works: Works) -> Bool {

@@ -1,8 +1,12 @@
 import ./plan { Coupling, Plan }
-import ./samples { brass, cam, oak, to_mill, to_press, to_saw, whole_town }
+import ./samples { brass, cam, fine_town, grand_town, oak, to_mill, to_press, to_saw, whole_town }
 import ./workshop { Workshop }
 
-fn advice(plan: Plan) -> Advice { for_works(Works(plan), Forecast(Works(plan), Workshop())) }
+fn advice(plan: Plan, rank: Rank = :village) -> Advice {
+  for_works(Works(plan), Forecast(Works(plan), Workshop()), rank)
+}
+
+fn flags(plan: Plan) -> Bool { has_flags(Works(plan), Forecast(Works(plan), Workshop())) }
 
 expect advice(Plan {}) == :begin
 expect advice(Plan { wheels: to_mill[..1] }) == :bridge(:mill)
@@ -52,4 +56,36 @@ test "the flags go up with the millwright's one flywheel, a longer way to the sa
   }
 
   expect advice(plan) == :celebrate
+}
+
+// From the first flags, he leads on to the City.
+expect advice(whole_town(), rank: :market_town) == :rebuild(:mill, :fine)
+expect advice(fine_town(), rank: :market_town) == :celebrate
+expect advice(fine_town(), rank: :borough) == :rebuild(:mill, :grand)
+expect advice(whole_town(), rank: :borough) == :rebuild(:mill, :fine)
+expect advice(grand_town(), rank: each(Rank.borough, :city)) == :celebrate
+
+test "after a rebuilding, he asks for the beats and the gearing that the new grade needs" {
+  (machine, expected) = each(
+    (Machine.mill, Advice.give_beats(:mill)),
+    (Machine.saw, Advice.regear(:saw)),
+    // On their old wheels, these two are too heavy for him.
+    (Machine.press, Advice.regear(:press)),
+    (Machine.forge, Advice.regear(:forge)),
+  )
+
+  expect advice(whole_town().after(:regrade(machine, :fine)), rank: :market_town) == expected
+}
+
+test "a grand hammer needs more of a flywheel than a plain one" {
+  plan = Plan { ..grand_town(), flywheels: [village.post(:saw), oak(12, 804, 574).at] }
+  expect Works(plan).inertia > hammer_inertia(:plain)
+  expect advice(plan, rank: :borough) == :fit_flywheel
+}
+
+test "the flags go by each machine's present grade" {
+  expect flags(whole_town()) and flags(fine_town()) and flags(grand_town())
+  expect not flags(whole_town().after(:regrade(:mill, :fine)))
+  expect not flags(whole_town().after(:remove_wheel(to_mill[0])))
+  expect not flags(samples.slowly_tiring_town()) and not flags(Plan {})
 }

@@ -4,11 +4,11 @@ import ./grade { Grade }
 import ./plan { Plan }
 import ./village { Machine }
 
-pub table Rank | title: Str | charters: Int | top_grade: Grade {
-  village     | "Village"     | 0 | :plain
-  market_town | "Market town" | 1 | :fine
-  borough     | "Borough"     | 2 | :grand
-  city        | "City"        | 3 | :grand
+pub table Rank | title: Str    | charters: Int | top_grade: Grade {
+  village      | "Village"     | 0             | :plain
+  market_town  | "Market town" | 1             | :fine
+  borough      | "Borough"     | 2             | :grand
+  city         | "City"        | 3             | :grand
 }
 
 pub fn Rank.next(self) -> Rank? { Rank.all.get(@charters + 1) }
