@@ -20,10 +20,10 @@ body { background: var(--paper); color: var(--ink) }
 
 :is(.masthead, main) :is(h1, h2, h3, p, dd) { margin-block: 0 }
 
-main, .desk { display: flex; flex-direction: column; gap: 10px }
+main, .desk { display: flex; flex-direction: column; gap: 8px }
 
 .yard { border: 2px solid var(--ink); border-radius: 14px; background: var(--sheet); overflow: hidden }
-.desk > * { padding: 10px 14px; border: 1px solid var(--rule); border-radius: 12px; background: var(--sheet) }
+.desk > * { padding: 6px 14px; border: 1px solid var(--rule); border-radius: 12px; background: var(--sheet) }
 .desk { font-variant-numeric: tabular-nums }
 .desk small { color: var(--faded-ink); font-size: .78rem }
 .desk :is(h2, h3) { font-family: var(--font-heading) }
@@ -46,7 +46,8 @@ main, .desk { display: flex; flex-direction: column; gap: 10px }
   user-select: none;
 }
 
-.yard .zoomable-buttons { inset: 8px auto auto 8px }
+/* The bunting is along the top, so it can't reach these at any zoom. */
+.yard .zoomable-buttons { inset: auto auto 8px 8px }
 
 /* The boxes that Zoomable puts round the picture would otherwise shrink to fit it. */
 .yard :has(.green) { width: 100% }
@@ -59,6 +60,7 @@ main, .desk { display: flex; flex-direction: column; gap: 10px }
 .sign { fill: var(--gold) }
 .idle .sign { fill: var(--sheet) }
 .sign-words { font: 600 15px var(--font-sans); fill: var(--ink) }
+.large-sign { display: none; font: 700 35px var(--font-sans); fill: var(--ink) }
 
 .green .caption {
   font: 600 15px var(--font-sans);
@@ -115,11 +117,11 @@ main, .desk { display: flex; flex-direction: column; gap: 10px }
 
 /* The gauges. Their scale ends at 150%, so the donkey's limit is two thirds of the way along. */
 
-.donkey-gauge { display: grid; grid-template-columns: 1fr auto; align-items: baseline; gap: 4px }
+.donkey-gauge { display: grid; grid-template-columns: 1fr auto; align-items: baseline; gap: 2px 4px }
 .strain-bar, .strain { grid-column: 1 / -1 }
 .strain-bar, .column { position: relative; display: flex; overflow: hidden; border-radius: 4px; background: var(--paper) }
-.strain-bar { height: 14px }
-.column { flex-direction: column-reverse; height: 42px }
+.strain-bar { height: 12px }
+.column { flex-direction: column-reverse; height: 34px }
 .strain-bar::after, .column::after { content: ""; position: absolute; background: var(--ink) }
 .strain-bar::after { inset: 0 auto 0 66.7%; width: 2px }
 .column::after { inset: auto 0 66.7%; height: 1.5px }
@@ -128,8 +130,8 @@ main, .desk { display: flex; flex-direction: column; gap: 10px }
 .by-machines { background: #7da653 }
 .over .by-machines { background: #d8553d }
 
-.beat-chart, .machine { display: grid; grid-template-columns: minmax(0, 1fr) 200px; align-items: center; gap: 2px 12px }
-.beat-chart { position: sticky; top: -10px; z-index: 1; padding: 6px 0 8px; background: var(--sheet) }
+.beat-chart, .machine { display: grid; grid-template-columns: minmax(0, 1fr) 200px; align-items: center; gap: 0 12px }
+.beat-chart { position: sticky; top: -6px; z-index: 1; padding: 3px 0 5px; line-height: 1.3; background: var(--sheet) }
 .beats { display: grid; grid-template-columns: repeat(6, minmax(0, 1fr)); gap: 3px; margin: 0; padding: 0; list-style: none }
 .beat-load { display: block; font-size: .72rem; text-align: center }
 .beats .over { color: var(--bad); font-weight: 600 }
@@ -138,7 +140,7 @@ main, .desk { display: flex; flex-direction: column; gap: 10px }
 /* The machines */
 
 .machines { margin: 0; padding: 0; list-style: none }
-.machine, .offer { margin: 0; padding: 6px 0; border-top: 1px solid var(--rule); line-height: 1.3 }
+.machine, .offer { margin: 0; padding: 3px 0; border-top: 1px solid var(--rule); line-height: 1.3 }
 .machines header { display: flex; grid-column: 1 / -1; align-items: center; justify-content: space-between; gap: 8px }
 .machines h3 { font-size: 1.05rem; overflow-wrap: anywhere }
 .unconnected { color: var(--faded-ink) }
@@ -149,7 +151,7 @@ main, .desk { display: flex; flex-direction: column; gap: 10px }
 .dial {
   position: relative;
   height: 8px;
-  margin: 10px 0 11px;
+  margin: 8px 0;
   border-radius: 4px;
   background: linear-gradient(90deg, #e3a08e, #efd98a 33%, #5d9a3c 46% 54%, #efd98a 67%, #e3a08e);
 }
@@ -157,15 +159,17 @@ main, .desk { display: flex; flex-direction: column; gap: 10px }
 .speed small { display: block; white-space: nowrap }
 .needle { position: absolute; top: -4px; width: 4px; height: 16px; margin-left: -2px; border-radius: 2px; background: var(--ink); transition: left .1s linear }
 
-.coupling { display: flex; flex-wrap: wrap; grid-column: 2; align-items: center; justify-content: end; gap: 2px 10px; outline: none }
+.coupling { display: flex; flex-wrap: wrap; grid-column: 2; align-items: center; justify-content: end; gap: 0 10px; outline: none }
 .coupling > small { display: flex; justify-content: space-between; width: 100% }
+.coupling button.small { height: 24px; min-height: 0; padding-block: 0 }
 .coupling .link { font-size: inherit }
 .coupling .beats { width: 100% }
-.lobe { display: block; height: 27px; border: 1px solid var(--rule); border-radius: 13px 13px 4px 4px; color: var(--faded-ink); font-size: .8rem; text-align: center }
+.lobe { display: block; height: 24px; border: 1px solid var(--rule); border-radius: 13px 13px 4px 4px; color: var(--faded-ink); font-size: .8rem; text-align: center }
 .lobe[aria-pressed=true] { border-color: #86600d; background: var(--gold); color: var(--ink); font-weight: 700 }
 .lobe.now { box-shadow: 0 0 0 1.5px var(--ink) }
 
 .offer { display: grid; grid-template-columns: minmax(0, 1fr) auto; align-items: center; gap: 0 8px; outline: none }
+.offer:first-child { border-top: none }
 .offer header { min-height: 28px }
 .offer .figures { grid-column: 1 / -1 }
 .offer .link { font-size: .78rem }
@@ -188,7 +192,7 @@ main, .desk { display: flex; flex-direction: column; gap: 10px }
 
 /* The ledger */
 
-.books [role=tablist] { margin-top: -8px }
+.books [role=tablist] { margin-top: -6px }
 .books [role=tabpanel] { margin: 0; padding: 0 }
 .ledger { font-size: .85rem }
 .ledger tr { --row-background: var(--sheet) }
@@ -234,12 +238,16 @@ dialog.help { width: min(52rem, 100vw - 2rem); max-width: none; background: var(
   }
 
   main { display: grid; grid-template-columns: minmax(0, 1fr) 380px; gap: 14px }
-  .desk { contain: size }
+  .yard { align-self: start }
+
+  /* The desk takes the height of the window, as far as all seven machines need it. */
+  .desk { contain: size; min-height: min(100dvh - 64px, 800px) }
   .books { flex: 1; overflow-y: auto }
+  .toasts { --toasts-inset: auto 1rem 6rem auto }
 }
 
-/* On a short one, the tray stands beside the green too. */
-@media (min-width: 1200px) and (max-height: 820px) {
+/* On one that's short for its width, the tray stands beside the green too. */
+@media (min-width: 1200px) and (max-height: 820px) and (min-aspect-ratio: 9 / 5) {
   .page { --above-and-below: 160px; --beside: 544px }
   .yard { display: grid; grid-template-columns: 150px minmax(0, 1fr) }
   .millwright { grid-column: 1 / -1 }
@@ -256,7 +264,14 @@ dialog.help { width: min(52rem, 100vw - 2rem); max-width: none; background: var(
   .millwright { min-height: 92px; padding-inline: 8px; font-size: .85rem }
   .prospect { min-height: 3.3rem }
   .standing { order: -1; min-height: 84px; align-content: start }
-  .yard .zoomable-buttons { inset: 2px auto auto 2px; scale: .8; transform-origin: 0 0 }
+  .yard .zoomable-buttons { inset: auto auto 2px 2px; scale: .8; transform-origin: 0 100% }
+  .lobe, .coupling button.small { height: 30px }
+  .machine, .offer { padding: 6px 0 }
+
+  /* The green is under a third of its size here, until it's zoomed in on. */
+  .green:not(.zoomed) .small-sign { display: none }
+  .green:not(.zoomed) .large-sign { display: inline }
+  .green:not(.zoomed) .caption { font-size: 28px; stroke-width: 7 }
 }
 
 /* There's no room here for a dial's speed and its words on one line. */

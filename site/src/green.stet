@@ -26,6 +26,7 @@ pub view Green() {
     <div role="application" aria-label="The village green" tabindex="0" on.keydown={steer(event)}>
       <svg
         class="green"
+        class.zoomed={@zoom.scale >= 2.0}
         viewBox="0 0 {village.width} {village.height}"
         role="presentation"
         on.pointermove={hand.aim_at(point_of(event))}

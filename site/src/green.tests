@@ -1,6 +1,7 @@
 import test_tabs { css, wait }
-import ./playing { click_at, open_game, point_at, purse, resume, shown }
-import ./rules/samples { whole_town }
+import ./playing { click_at, open_game, point_at, purse, resume, shown, skip }
+import ./rules/rank { Rank }
+import ./rules/samples { grand_town, whole_town }
 
 with test_tabs
 
@@ -20,9 +21,10 @@ test "on a phone, two taps connect the millstone" {
 
 test "the whole town fits a phone" {
   set_time_limit(120s)
-  tab = resume(whole_town(), 1_000_000)
+  (plan, rank) = each((whole_town(), Rank.village), (grand_town(), Rank.city))
+  tab = resume(plan, 1_000_000, rank: rank)
   tab.resize(360, 740)
-  tab.click(each("Machines", "Ledger"))
+  tab.click(each("Machines", "Rebuild", "Ledger"))
   expect not tab.overflows_horizontally(css("html"))
     and not tab.overflows_horizontally(css(".books"))
 }
@@ -59,4 +61,44 @@ test "on a laptop, the green takes most of the window and the tray is in sight" 
   tray = tab.bounding_box(css(".tray"))
   expect tray.y + tray.height <= F64(height)
   expect tab.bounding_box(css(".green")).height > F64(height) * 0.7
+}
+
+test "at 1280×800 the page fills the window, and all seven machines are in sight" {
+  set_time_limit(120s)
+  tab = resume(whole_town().after(:couple(:clock, :clutch(true))), 0)
+  tab.resize(1280, 800)
+  skip(tab, 301s)
+  expect tab.count(css(".shortfalls")) == 1
+  for panel in [".yard", ".standing"] {
+    box = tab.bounding_box(css(panel))
+    expect 780.0 < box.y + box.height <= 800.0
+  }
+
+  for book in ["Machines", "Rebuild"] {
+    tab.click(book)
+    (last, books) = (tab.bounding_box(css(".machines .carousel")), tab.bounding_box(css(".books")))
+    expect last.y + last.height <= books.y + books.height
+  }
+}
+
+test "the bunting is clear of the zoom buttons" {
+  set_time_limit(120s)
+  tab = resume(whole_town(), 0)
+  tab.resize(each(360, 1280), 800)
+  bunting = tab.bounding_box(css(".bunting"))
+  expect bunting.y + bunting.height < tab.bounding_box(css(".zoomable-buttons")).y
+}
+
+test "on a phone the signs are large enough to read, and inside the green" {
+  set_time_limit(120s)
+  tab = resume(grand_town(), 0, rank: :borough)
+  tab.resize(390, 800)
+  green = tab.bounding_box(css(".green"))
+  expect shown(tab, ".large-sign text").starts_with("Millstone | 80 rpm | Oil press | 12 rpm")
+  for place in 1..=7 {
+    sign = ":nth-child({place} of .house) .large-sign"
+    board = tab.bounding_box(css("{sign} rect"))
+    expect tab.bounding_box(css("{sign} text:last-child")).height >= 11.0
+    expect board.y + board.height <= green.y + green.height + 1.0
+  }
 }

@@ -31,13 +31,30 @@ pub view House(machine: Machine) {
   >
     <Drawing machine={machine} turns={state.turns_of(machine)}/>
     if state.works.drives(machine) { <Queue machine={machine}/> }
-    <rect class="sign" x="-76" y="50" width="152" height="25" rx="6"/>
-    <text class="sign-words" y="68">
-      "{machine.title} · {state.works.figures(machine).best_rpm} rpm"
-    </text>
+    <Sign machine={machine}/>
     if state.speed_of(machine) > 0 {
       <circle class="takings" cx="42" cy="-66" r="8"/>
     }
+  </g>
+}
+
+const large_sign_height = 78
+
+// The style sheet shows one of these two, by how large the green is on the screen.
+view Sign(machine: Machine) {
+  live speed = "{state.works.figures(machine).best_rpm} rpm"
+
+  // The loom's would otherwise hang over the edge of the green.
+  top = min(42, village.height - village.house(machine).y - large_sign_height)
+
+  <g class="small-sign">
+    <rect class="sign" x="-76" y="50" width="152" height="25" rx="6"/>
+    <text class="sign-words" y="68">"{machine.title} · {@speed}"</text>
+  </g>
+  <g class="large-sign" transform="translate(0 {top})">
+    <rect class="sign" x="-90" width="180" height={large_sign_height} rx="12"/>
+    <text y="33">{machine.title}</text>
+    <text y="68">{@speed}</text>
   </g>
 }
 
