@@ -2,6 +2,7 @@
 import extra/zoomable { Zoom, Zoomable }
 import ./hand
 import ./picture/donkey { Donkey, Track }
+import ./picture/landmarks
 import ./picture/scenery { Scenery }
 import ./picture/teeth { Spin }
 import ./picture/villagers { Bunting }
@@ -41,7 +42,9 @@ pub view Green() {
 }
 
 view Layers() {
-  <Scenery/>
+  live standing = landmarks.standing(state.works.plan)
+
+  <Scenery landmarks={@standing}/>
   <g transform={move_to(great_wheel.at)}><Track beat={state.beat}/></g>
   for machine in Machine.all { <Footing machine={machine}/> }
   <Gearing/>

@@ -102,3 +102,13 @@ test "on a phone the signs are large enough to read, and inside the green" {
     expect board.y + board.height <= green.y + green.height + 1.0
   }
 }
+
+test "a tree gives way to a wheel, and is back when the wheel goes" {
+  tab = open_game()
+  trees = tab.count(css(".tree"))
+  tab.click("20 teeth")
+  click_at(tab, 790.0, 720.0)
+  expect purse(tab) == "21" and tab.count(css(".tree")) == trees - 1
+  tab.click("Undo")
+  expect tab.count(css(".tree")) == trees
+}

@@ -1,18 +1,14 @@
-// The parts of the picture that never change: grass, fields, a stream, trees and cottages.
+// The ground, and what stands on it: grass, fields, a stream, trees and cottages.
 import ../rules/village
+import ./landmarks { Landmark }
+import ./wheels { move_to }
 
 const stream = "M1090-20C1080 70 1175 110 1160 230S1215 330 1220 380"
 
 const lane = "M-20 440C120 430 150 400 260 420S420 440 500 400M700 400C800 400 860 560 980 540S1150 530 1220 560"
   + "M620 300C640 200 700 120 680-20M640 490C700 580 740 660 725 800"
 
-const trees = [
-  (590, 48), (775, 52), (820, 66), (30, 715), (78, 752), (262, 750), (1172, 745), (790, 760),
-]
-
-const olives = [(1150, 385), (1178, 445), (1140, 490), (1108, 290)]
-
-pub view Scenery() {
+pub view Scenery(landmarks: [Landmark]) {
   <defs>
     <pattern id="meadow" width="190" height="150" patternUnits="userSpaceOnUse">
       <path
@@ -45,14 +41,19 @@ pub view Scenery() {
     <path d={stream} stroke="#8cc3d4" stroke-width="38"/>
     <path d={stream} stroke="#d6eff3" stroke-width="2.5" stroke-dasharray="14 38"/>
   </g>
-  <Cottage x={52} y={330}/>
-  <Cottage x={88} y={392}/>
-  for index, (x, y) in trees key index { <Tree x={x} y={y} leaves="#6f9a50"/> }
-  for index, (x, y) in olives key index { <Tree x={x} y={y} leaves="#93a877"/> }
+  for landmark in landmarks {
+    <g class="landmark {landmark.kind.name}" transform={move_to(landmark.at)}>
+      match landmark.kind {
+        :tree => <Tree leaves="#6f9a50"/>
+        :olive => <Tree leaves="#93a877"/>
+        :home => <Cottage/>
+      }
+    </g>
+  }
 }
 
-view Tree(x: Int, y: Int, leaves: Literal) {
-  <g transform="translate({x} {y})" stroke="#4d6538">
+view Tree(leaves: Literal) {
+  <g transform="translate(0 11)" stroke="#4d6538">
     <ellipse cy="14" rx="20" ry="5" fill="#0002" stroke="none"/>
     <path d="M0 13V-6" stroke="#6b4a2b" stroke-width="6"/>
     <path d="M-14 0a12 12 0 0 1-3-23a17 17 0 0 1 34 0a12 12 0 0 1-3 23z" fill={leaves}/>
@@ -60,8 +61,8 @@ view Tree(x: Int, y: Int, leaves: Literal) {
   </g>
 }
 
-view Cottage(x: Int, y: Int) {
-  <g transform="translate({x} {y})">
+view Cottage() {
+  <g transform="translate(0 10)">
     <ellipse cy="16" rx="36" ry="6" fill="#0002" stroke="none"/>
     <path d="M-26 16v-28h52v28zM10-30v-10h8v10" fill="#f7ecd4"/>
     <path d="M-32-10l10-22h44l10 22z" fill="#c9694a"/>
