@@ -48,11 +48,11 @@ view Layers() {
   <g transform={move_to(great_wheel.at)}><Track beat={state.beat}/></g>
   for machine in Machine.all { <Footing machine={machine}/> }
   <Gearing/>
+  if state.has_flags { <Bunting/> }
   for machine in Machine.all { <House machine={machine}/> }
   <g transform={move_to(great_wheel.at)}>
     <Donkey laps={state.laps} is_resting={state.is_resting} is_straining={state.is_overloaded}/>
   </g>
-  if state.has_flags { <Bunting/> }
   if hand.tool != :look { <Guides/> }
   <Ghost/>
 }

@@ -3,6 +3,7 @@ import ./playing { purse, resume, shown, skip }
 import ./rules/plan { Plan }
 import ./rules/rank { Rank }
 import ./rules/samples { grand_town, oak, to_fine_mill, to_mill, whole_town }
+import ./rules/village { Machine }
 
 with test_tabs
 
@@ -101,4 +102,16 @@ test "signs, cams, idle machines and the ledger go by the present grade" {
   expect shown(tab, ".press h3") == "Grand oil press ×8/3"
   tab.click("Ledger")
   expect shown(tab, "tbody tr > *").starts_with("Grand oil press | 28% |")
+}
+
+test "each machine is drawn with more to it at each grade" {
+  tab = open_offers(Plan {}, 18_000_000, :borough)
+  for index, machine in Machine.all {
+    shapes = css(":nth-child({index + 1} of .house) path")
+    for grade in ["fine", "grand"] {
+      before = tab.count(shapes)
+      tab.click("Rebuild the {machine.noun()} {grade}")
+      expect tab.count(shapes) > before
+    }
+  }
 }

@@ -29,7 +29,11 @@ pub view House(machine: Machine) {
     class.idle={not state.works.drives(machine)}
     transform={move_to(village.house(machine))}
   >
-    <Drawing machine={machine} turns={state.turns_of(machine)}/>
+    <Drawing
+      machine={machine}
+      grade={state.works.plan.grade(machine)}
+      turns={state.turns_of(machine)}
+    />
     if state.works.drives(machine) { <Queue machine={machine}/> }
     <Sign machine={machine}/>
     if state.speed_of(machine) > 0 {

@@ -1,28 +1,23 @@
 // The machines, each drawn round the origin and posed by how many turns its shaft has given it.
 import math { tau }
+import ../rules/grade { Grade }
 import ../rules/village { Machine }
 import ../rules/wheel { Point, Wheel }
+import ./colors {
+  blue, brick, glass, gold, iron, marble, plaster, purple, red, shade, stone, timber,
+}
 import ./teeth
 
-const plaster: Literal = "#f7ecd4"
-const timber: Literal = "#8a5a30"
-const shade: Literal = "#5d4630"
-const stone: Literal = "#c9c3b6"
-const iron: Literal = "#55606b"
-const red: Literal = "#c8452f"
-const gold: Literal = "#f6c945"
-const blue: Literal = "#4f86a8"
-
-pub view Drawing(machine: Machine, turns: F64) {
+pub view Drawing(machine: Machine, grade: Grade, turns: F64) {
   <ellipse cy="42" rx="72" ry="11" fill="#0002" stroke="none"/>
   match machine {
-    :mill => <Shed roof="#d9b45a"><Mill turns={turns}/></Shed>
-    :press => <Shed roof="#c9694a"><Press turns={turns}/></Shed>
-    :saw => <Shed roof="#6f8f62"><Saw turns={turns}/></Shed>
-    :loom => <Shed roof="#8c6c9c"><Loom turns={turns}/></Shed>
-    :forge => <Shed roof="#66727e"><Forge turns={turns}/></Shed>
-    :clock => <ClockTower turns={turns}/>
-    :carousel => <Carousel turns={turns}/>
+    :mill => <Shed roof="#d9b45a" grade={grade}><Mill turns={turns}/></Shed>
+    :press => <Shed roof="#c9694a" grade={grade}><Press turns={turns}/></Shed>
+    :saw => <Shed roof="#6f8f62" grade={grade}><Saw turns={turns}/></Shed>
+    :loom => <Shed roof="#8c6c9c" grade={grade}><Loom turns={turns}/></Shed>
+    :forge => <Shed roof="#66727e" grade={grade}><Forge turns={turns}/></Shed>
+    :clock => <ClockTower grade={grade} turns={turns}/>
+    :carousel => <Carousel grade={grade} turns={turns}/>
   }
 }
 
@@ -31,13 +26,83 @@ fn part_turn(turns: F64) -> F64 { turns.floor_mod(1.0) }
 // Swings between -1 and 1, once a turn.
 fn wave(turns: F64) -> F64 { (part_turn(turns) * tau).sin() }
 
-view Shed(roof: Literal, children: view()) {
-  <path d="M-58 42v-80h116v80z" fill={plaster}/>
+// A fine machine is housed in brick, and a grand one in marble and gold.
+view Shed(roof: Literal, grade: Grade, children: view()) {
+  <path d="M-58 42v-80h116v80z" fill={walls(grade)}/>
   <path d="M-50 42v-58l14-14h72l14 14v58z" fill={shade}/>
+  if grade == :fine {
+    <path
+      d="M-54 42v-76M54 42v-76"
+      stroke={plaster}
+      stroke-width="7"
+      stroke-linecap="butt"
+      stroke-dasharray="7 7"
+    />
+  }
+  if grade == :grand { <Column x={-56}/><Column x={56}/> }
   children()
-  <path d="M-68-34l20-34h96l20 34z" fill={roof}/>
-  <path d="M-54-45h108M-44-56h90" stroke="#0004" stroke-dasharray="9 7"/>
+  match grade {
+    :plain => {
+      <path d="M-68-34l20-34h96l20 34z" fill={roof}/>
+      <path d="M-54-45h108M-44-56h90" stroke="#0004" stroke-dasharray="9 7"/>
+    }
+    :fine => <GabledRoof color={roof}/>
+    :grand => <DomedRoof color={roof}/>
+  }
 }
+
+table walls(grade: Grade) -> Literal {
+  :plain => plaster
+  :fine  => brick
+  :grand => marble
+}
+
+view Column(x: Int) {
+  <g transform="translate({x} 0)">
+    <path d="M-6 40v-70h12v70z" fill={marble}/>
+    <path d="M-2 36v-62M2 36v-62" stroke={stone} stroke-width="1"/>
+    <path d="M-9-34h18l-2 8H-7zM-9 38h18v6H-9z" fill={gold}/>
+  </g>
+}
+
+view GabledRoof(color: Literal) {
+  <path d="M30-70v-16h12v16M27-86h18v-4H27z" fill={brick}/>
+  <path d="M-68-36l16-38h104l16 38z" fill={color}/>
+  <path
+    d="M-56-52{"q7 8 14 0".repeat(8)}M-49-65{"q7 8 14 0".repeat(7)}"
+    fill="none"
+    stroke="#0005"
+  />
+  <path d="M-68-36{"a8.5 7 0 0 0 17 0".repeat(8)}z" fill={marble}/>
+  <path d="M-24-36v-24L0-86l24 26v24z" fill={plaster}/>
+  <path d="M-29-56L0-88l29 32" fill="none" stroke={timber} stroke-width="6"/>
+  <circle cy="-55" r="10" fill={glass}/>
+  <path d="M-10-55h20M0-65v20"/>
+  for side in [-1, 1] {
+    <path d="M0-32v6m-4 0h8l1 12H-5z" fill={gold} transform="translate({side * 66} 0)"/>
+  }
+}
+
+view DomedRoof(color: Literal) {
+  for side in [-1, 1] { <Pennant x={side * 52} y={-70}/> }
+  <g transform="translate(0 -72)"><Dome/></g>
+  <path d="M-68-40q12-10 14-32h108q2 22 14 32z" fill={color}/>
+  <path d="M-55-72h110" stroke={gold} stroke-width="4"/>
+  <path d="M-44-41L0-68l44 27z" fill={marble}/>
+  <circle cy="-51" r="6" fill={gold}/>
+  <path d="M-71-42h142v9H-71z" fill={gold}/>
+  <path d="M-64-37.5h130" stroke={red} stroke-width="3.5" stroke-dasharray="0 8"/>
+}
+
+// It stands on the origin.
+pub view Dome() {
+  <path d="M0-26v-8"/>
+  <circle cy="-34" r="3" fill={gold}/>
+  <path d="M-26 0Q-28-20 0-28Q28-20 26 0z" fill={gold}/>
+  <path d="M-12 0q-2-18 12-28q14 10 12 28" fill="none" stroke="#86600d" stroke-width="1"/>
+}
+
+pub view Pennant(x: Int, y: Int) { <path d="M{x} {y}v-26l18 6l-18 6" fill={red}/> }
 
 view Mill(turns: F64) {
   <path d="M-36 26v8a36 8 0 0 0 72 0v-8z" fill="#a39b8d"/>
@@ -126,11 +191,40 @@ view Forge(turns: F64) {
   }
 }
 
-view ClockTower(turns: F64) {
-  <path d="M-56 42V6h112v36z" fill={plaster}/>
-  <path d="M-62 8l10-20h104l10 20z" fill="#c9694a"/>
-  <path d="M-30 42v-104h60V42z" fill="#e4d6b8"/>
-  <path d="M-37-60L0-98l37 38z" fill={blue}/>
+view ClockTower(grade: Grade, turns: F64) {
+  <path d="M-56 42V6h112v36z" fill={walls(grade)}/>
+  match grade {
+    :plain => {
+      <path d="M-62 8l10-20h104l10 20z" fill="#c9694a"/>
+      <path d="M-30 42v-104h60V42z" fill="#e4d6b8"/>
+      <path d="M-37-60L0-98l37 38z" fill={blue}/>
+    }
+    :fine => {
+      <path d="M-62 8l10-24h104l10 24z" fill={blue}/>
+      <path d="M-30 42v-104h60V42z" fill={brick}/>
+      <path
+        d="M-26 42v-102M26 42v-102"
+        stroke={plaster}
+        stroke-width="7"
+        stroke-linecap="butt"
+        stroke-dasharray="7 7"
+      />
+      <path d="M-18-66v-20h36v20zM-35-60h70v-7h-70z" fill={plaster}/>
+      <path d="M-8-70q2-13 8-13t8 13z" fill={gold}/>
+      <path d="M-26-85Q-6-92 0-106Q6-92 26-85z" fill={blue}/>
+    }
+    :grand => {
+      for side in [-1, 1] {
+        <g transform="translate({side * 46} 0) scale(.65)"><Dome/></g>
+      }
+      <path d="M-64 0h128v8H-64z" fill={gold}/>
+      <path d="M-30 42v-104h60V42z" fill={marble}/>
+      for side in [-1, 1] { <Pennant x={side * 34} y={-68}/> }
+      <g transform="translate(0 -69)"><Dome/></g>
+      <path d="M-37-69h74v9h-74z" fill={gold}/>
+      <circle cy="-32" r="27" fill={gold}/>
+    }
+  }
   <path d="M-16 42V16a16 16 0 0 1 32 0v26zM-48 18h10v13h-10zM38 18h10v13H38z" fill={shade}/>
   <g transform="translate(0 2) rotate({18.0 * wave(turns * 30.0)})">
     <path d="M0 0v26" stroke={gold}/>
@@ -151,16 +245,32 @@ view ClockTower(turns: F64) {
 
 const horse_colors: List<Literal> = ["#fffaec", "#8cc3d4", "#f3b2a4", "#f6c945"]
 
-view Carousel(turns: F64) {
-  <path d="M-62 32v6a62 10 0 0 0 124 0v-6z" fill={red}/>
+view Carousel(grade: Grade, turns: F64) {
+  paint = match grade {
+    :plain => red
+    :fine => blue
+    :grand => purple
+  }
+
+  <path d="M-62 32v6a62 10 0 0 0 124 0v-6z" fill={paint}/>
   <ellipse cy="32" rx="62" ry="10" fill={plaster}/>
   <Horses turns={turns} is_near={false}/>
   <path d="M-9 33v-70h18v70z" fill={blue}/>
   <Horses turns={turns} is_near={true}/>
   <path d="M0-74v-20l18 6l-18 6" fill={gold}/>
-  <path d="M-66-38Q-22-52 0-76Q22-52 66-38z" fill={red}/>
+  <path d="M-66-38Q-22-52 0-76Q22-52 66-38z" fill={paint}/>
   <path d="M-42-38Q-12-54 0-76L-14-38zM42-38Q12-54 0-76L14-38z" fill={plaster}/>
   <path d="M-66-38{"a11 10 0 0 0 22 0".repeat(6)}z" fill={gold}/>
+  if grade != :plain {
+    for side in [-1, 1] { <Pennant x={side * 58} y={-48}/> }
+    <path d="M-68-49h136v12H-68z" fill={if grade == :grand { gold } else { marble }}/>
+    <path d="M-60-43h122" stroke={paint} stroke-width="6" stroke-dasharray="0 12"/>
+  }
+  if grade == :grand {
+    <path d="M-24-56v-18h48v18z" fill={marble}/>
+    <path d="M-16-65h34" stroke={paint} stroke-width="7" stroke-dasharray="0 10.7"/>
+    <g transform="translate(0 -74) scale(1.1)"><Dome/></g>
+  }
 }
 
 // The horses on one side of the carousel's column.
