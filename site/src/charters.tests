@@ -103,15 +103,22 @@ test "when he keeps resting, the page says that's why no spell ends" {
 
 test "the fine town becomes a Borough, and the grand town a City" {
   set_time_limit(120s)
-  (plan, rank, title, duty) = each(
-    (fine_town(), Rank.market_town, "Borough", "are waiting for seven grand machines."),
-    (grand_town(), Rank.borough, "City", "have gone home, and he works on."),
+  (plan, rank, title, landmark, duty) = each(
+    (
+      fine_town(),
+      Rank.market_town,
+      "Borough",
+      ".town_hall",
+      "are waiting for seven grand machines.",
+    ),
+    (grand_town(), Rank.borough, "City", ".cathedral", "have gone home, and he works on."),
   )
 
   tab = resume(plan, 0, rank: rank)
   skip(tab, 299.5s)
-  expect news(tab) == ""
+  expect news(tab) == "" and tab.count(css(landmark)) == 0
   wait(1s)
+  expect tab.count(css(landmark)) == 1
   expect news(tab) == "The town is now a {title}!"
   tab.click("Hurrah!")
   expect rank_of(tab) == title and shown(tab, ".duty") == "The judges {duty}"

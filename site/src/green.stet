@@ -3,7 +3,7 @@ import extra/zoomable { Zoom, Zoomable }
 import ./hand
 import ./picture/donkey { Donkey, Track }
 import ./picture/landmarks
-import ./picture/scenery { Scenery }
+import ./picture/scenery { Landmarks, Scenery }
 import ./picture/teeth { Spin }
 import ./picture/villagers { Bunting }
 import ./picture/wheels { Cog, Flywheel, GreatCog, move_to }
@@ -42,13 +42,14 @@ pub view Green() {
 }
 
 view Layers() {
-  live standing = landmarks.standing(state.works.plan)
+  live standing = landmarks.standing(state.works.plan, state.rank)
 
-  <Scenery landmarks={@standing}/>
+  <Scenery rank={state.rank}/>
   <g transform={move_to(great_wheel.at)}><Track beat={state.beat}/></g>
   for machine in Machine.all { <Footing machine={machine}/> }
   <Gearing/>
   if state.has_flags { <Bunting/> }
+  <Landmarks landmarks={@standing}/>
   for machine in Machine.all { <House machine={machine}/> }
   <g transform={move_to(great_wheel.at)}>
     <Donkey laps={state.laps} is_resting={state.is_resting} is_straining={state.is_overloaded}/>

@@ -1,6 +1,7 @@
 // The donkey, and the track that he walks.
 import math { tau }
 import ../rules/village { Beat, beat_count }
+import ./colors { gold }
 import ./teeth
 
 const track_radius = 62.0
@@ -62,6 +63,18 @@ pub view Donkey(laps: F64, is_resting: Bool, is_straining: Bool) {
         <path d="M8-34q-7 10 0 11q7-1 0-11z" fill="#8fd0ee" stroke-width="1"/>
       }
     </g>
+  </g>
+}
+
+// His statue.
+pub view GoldenDonkey() {
+  <g fill={gold}>
+    for index, (x, swing) in [(-15, 12.0), (14, -40.0), (-15, -8.0), (14, 4.0)] key index {
+      <Leg x={x} swing={swing} coat={gold}/>
+    }
+    <path d="M-24-5q-10 3-9 20l5-2z"/>
+    <rect x="-26" y="-13" width="50" height="28" rx="14"/>
+    <g transform="translate(15 -3)"><Head is_asleep={false}/></g>
   </g>
 }
 

@@ -1,14 +1,19 @@
 // The ground, and what stands on it: grass, fields, a stream, trees and cottages.
+import ../rules/rank { Rank }
 import ../rules/village
 import ./landmarks { Landmark }
+import ./town
 import ./wheels { move_to }
 
 const stream = "M1090-20C1080 70 1175 110 1160 230S1215 330 1220 380"
 
+// In a City, this is paved over for the cathedral.
+const field = "M0 0H240Q225 130 0 215Z"
+
 const lane = "M-20 440C120 430 150 400 260 420S420 440 500 400M700 400C800 400 860 560 980 540S1150 530 1220 560"
   + "M620 300C640 200 700 120 680-20M640 490C700 580 740 660 725 800"
 
-pub view Scenery(landmarks: [Landmark]) {
+pub view Scenery(rank: Rank) {
   <defs>
     <pattern id="meadow" width="190" height="150" patternUnits="userSpaceOnUse">
       <path
@@ -26,27 +31,43 @@ pub view Scenery(landmarks: [Landmark]) {
     >
       <path d="M9 21V6m0 5l-3-4m3 4l3-4m-3 9l-3-4m3 4l3-4" stroke="#c79d3b" stroke-width="1.3"/>
     </pattern>
+    <pattern id="cobbles" width="20" height="16" patternUnits="userSpaceOnUse">
+      <rect width="20" height="16" fill="#e2dcc6" stroke="none"/>
+      <path d="M3 4h4M13 12h4" stroke="#cdc4a8" stroke-width="5.5"/>
+    </pattern>
   </defs>
   <g stroke="none">
     <rect width={village.width} height={village.height} fill="#b8cd87"/>
     <ellipse cx="600" cy="390" rx="500" ry="330" fill="#c4d694"/>
     <rect width={village.width} height={village.height} fill="url(#meadow)"/>
-    <path d="M0 0H240Q225 130 0 215Z" fill="#ecd07a"/>
-    <path d="M0 0H240Q225 130 0 215Z" fill="url(#wheat)"/>
+    <path d={field} fill="#ecd07a"/>
+    <path d={field} fill={if rank == :city { "url(#cobbles)" } else { "url(#wheat)" }}/>
   </g>
   <g fill="none">
     <path d="M244 0Q229 133 0 219" stroke="#7d9b55" stroke-width="13" stroke-dasharray="0 10"/>
-    <path d={lane} stroke="#d9dba2" stroke-width="30"/>
+    if rank.charters >= 2 { <path d={lane} stroke="#b3ab92" stroke-width="40"/> }
+    <path d={lane} stroke={if rank == :village { "#d9dba2" } else { "url(#cobbles)" }} stroke-width="32"/>
     <path d={stream} stroke="#dfe3b0" stroke-width="50"/>
     <path d={stream} stroke="#8cc3d4" stroke-width="38"/>
     <path d={stream} stroke="#d6eff3" stroke-width="2.5" stroke-dasharray="14 38"/>
   </g>
+}
+
+pub view Landmarks(landmarks: [Landmark]) {
   for landmark in landmarks {
     <g class="landmark {landmark.kind.name}" transform={move_to(landmark.at)}>
       match landmark.kind {
         :tree => <Tree leaves="#6f9a50"/>
         :olive => <Tree leaves="#93a877"/>
         :home => <Cottage/>
+        :stall => <town.Stall kind={landmark.at.x}/>
+        :well => <town.Well/>
+        :town_hall => <town.TownHall/>
+        :townhouse => <town.Townhouses/>
+        :lamp => <town.Lamp/>
+        :cathedral => <town.Cathedral/>
+        :statue => <town.Statue/>
+        :boat => <town.Boat/>
       }
     </g>
   }
