@@ -140,7 +140,7 @@ main, .desk { display: flex; flex-direction: column; gap: 8px }
 /* The machines */
 
 .machines { margin: 0; padding: 0; list-style: none }
-.machine, .offer { margin: 0; padding: 3px 0; border-top: 1px solid var(--rule); line-height: 1.3 }
+.machine, .offer { margin: 0; padding: clamp(3px, (100dvh - 740px) / 20, 7px) 0; border-top: 1px solid var(--rule); line-height: 1.3 }
 .machines header { display: flex; grid-column: 1 / -1; align-items: center; justify-content: space-between; gap: 8px }
 .machines h3 { font-size: 1.05rem; overflow-wrap: anywhere }
 .unconnected { color: var(--faded-ink) }
@@ -214,9 +214,22 @@ main, .desk { display: flex; flex-direction: column; gap: 8px }
 .seals > .won { border: .15em double var(--gold); background: var(--bad); outline: 1px solid var(--bad) }
 
 dialog.proclamation { width: min(34rem, 100vw - 2rem); max-width: none; border: 6px double #86600d; background: var(--sheet); color: var(--ink); text-align: center }
+.festival { display: block; margin-bottom: 16px; border-radius: 8px; stroke: var(--ink); stroke-width: 1.4; stroke-linecap: round; stroke-linejoin: round }
 .proclamation h2 { margin: 10px 0; font: 700 1.7rem var(--font-heading); outline: none }
+.proclamation .toasts { text-align: start }
 .proclamation p { margin: 0 0 16px }
 .proclamation .seals { justify-content: center; font-size: 1.8rem }
+
+@media (prefers-reduced-motion: no-preference) {
+  .burst { animation: burst 2.4s ease-out infinite }
+  .festival .villager { animation: hop .3s ease-out infinite alternate }
+}
+
+@keyframes burst {
+  from { scale: 0 }
+  40% { scale: 1; opacity: 1 }
+  70%, to { scale: 1.15; opacity: 0 }
+}
 
 /* The handbook */
 

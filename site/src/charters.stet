@@ -1,5 +1,6 @@
 // The town's rank, what the judges are doing, and the announcement of a charter.
 import widgets/dialog
+import ./picture/festival { Festival }
 import ./rules/judges { passing_percent }
 import ./rules/rank { Rank }
 import ./state
@@ -48,8 +49,9 @@ fn duty_words() -> Text {
 // It stays up until it's been seen, since a charter tends to come while nobody is at the works.
 pub view Proclamation(rank: Rank) {
   <dialog.Dialog class="proclamation" aria-label="A charter" on.close={state.acknowledge_rank()}>
+    <Festival rank={rank}/>
     <Seals count={rank.charters}/>
-    <h2 tabindex="-1" autofocus>"The town is now a {rank.title}!"</h2>
+    <h2 tabindex="-1" autofocus>"Now we're a {rank.title}!"</h2>
     <p>"You've won {wording.charter(rank)}. "{privilege(rank)}</p>
     <button class="primary" on.click={state.acknowledge_rank()}>"Hurrah!"</button>
   </dialog.Dialog>

@@ -33,7 +33,7 @@ test "the whole town falls short at 5:00, and wins at 10:00 despite a reload and
   skip(tab, 119s)
   expect rank_of(tab) == "Village" and news(tab) == ""
   wait(1s)
-  expect rank_of(tab) == "Market town" and news(tab) == "The town is now a Market town!"
+  expect rank_of(tab) == "Market town" and news(tab) == "Now we're a Market town!"
   expect shown(tab, ".shortfalls") == "" and tab.count(css(".standing .won")) == 1
 
   // It was saved at once, so it isn't won and announced a second time.
@@ -70,7 +70,7 @@ test "a charter that's won while the page is closed is announced on return" {
   wait(1h)
   tab = open_game()
   wait(11s)
-  expect news(tab) == "The town is now a Market town!"
+  expect news(tab) == "Now we're a Market town!"
   expect shown(tab, ".proclamation p")
     == "You've won the first charter. Your machines may now be rebuilt fine."
   tab.click("Hurrah!")
@@ -116,10 +116,10 @@ test "the fine town becomes a Borough, and the grand town a City" {
 
   tab = resume(plan, 0, rank: rank)
   skip(tab, 299.5s)
-  expect news(tab) == "" and tab.count(css(landmark)) == 0
+  expect news(tab) == "" and tab.count(css(".green {landmark}")) == 0
   wait(1s)
-  expect tab.count(css(landmark)) == 1
-  expect news(tab) == "The town is now a {title}!"
+  expect tab.count(css(".green {landmark}")) == 1
+  expect news(tab) == "Now we're a {title}!"
   tab.click("Hurrah!")
   expect rank_of(tab) == title and shown(tab, ".duty") == "The judges {duty}"
 }
@@ -155,5 +155,17 @@ test "two tabs share one spell and one charter, and announce it again after a fr
   first.close()
   second.store(:local, save_key, save_text(whole_town(), 0))
   skip(second, 600.5s)
-  expect news(second) == "The town is now a Market town!"
+  expect news(second) == "Now we're a Market town!"
+}
+
+test "a City is celebrated with fireworks and a crown, and a Borough isn't" {
+  set_time_limit(120s)
+  tab = resume(grand_town(), 0, rank: :borough)
+  expect tab.count(css(".fireworks, .crown")) == 0
+  skip(tab, 301s)
+  expect tab.count(css(".proclamation :is(.fireworks, .crown)")) == 2
+  tab.click("Hurrah!")
+  expect tab.count(css(".green :is(.fireworks, .crown)")) == 2
+  tab.click("Sell")
+  expect tab.count(css(".fireworks")) == 0
 }

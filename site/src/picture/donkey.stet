@@ -36,7 +36,7 @@ fn placement(laps: F64) -> Text {
   "translate({x.to_fixed(1)} {y.to_fixed(1)}) scale({facing.to_fixed(2)} 1)"
 }
 
-pub view Donkey(laps: F64, is_resting: Bool, is_straining: Bool) {
+pub view Donkey(laps: F64, is_resting: Bool, is_straining: Bool, is_crowned: Bool) {
   live swing = 24.0 * (laps.floor_mod(1.0) * steps_a_lap * tau).sin()
   live nod = if is_resting { 26.0 } else if is_straining { 34.0 } else { @swing / 8.0 }
 
@@ -57,7 +57,10 @@ pub view Donkey(laps: F64, is_resting: Bool, is_straining: Bool) {
       <path d="M-12 13q11-8 24 0z" fill="#e9e2d8" stroke="none"/>
       <path d="M-12-13h19v15q-9 4-19 0z" fill="#c8452f"/>
       <path d="M-10-2q7 3 15 0" fill="none" stroke="#f6c945"/>
-      <g transform="translate(15 -3) rotate({@nod})"><Head is_asleep={is_resting}/></g>
+      <g transform="translate(15 -3) rotate({@nod})">
+        <Head is_asleep={is_resting}/>
+        if is_crowned { <path class="crown" d="M5-23l-1-13l6 5l5-8l3 9l7-3l-5 13z" fill={gold}/> }
+      </g>
       if is_resting { <path d="M-19 11h14v6h-14zM9 11h17v6H9z"/><Dream/> }
       if is_straining {
         <path d="M8-34q-7 10 0 11q7-1 0-11z" fill="#8fd0ee" stroke-width="1"/>
