@@ -233,7 +233,7 @@ dialog.proclamation { width: min(34rem, 100vw - 2rem); max-width: none; border: 
 
 /* The handbook */
 
-dialog.help { width: min(52rem, 100vw - 2rem); max-width: none; background: var(--sheet); color: var(--ink) }
+dialog.help { width: min(58rem, 100vw - 2rem); max-width: none; background: var(--sheet); color: var(--ink) }
 .help :is(h2, h3) { font-family: var(--font-heading); outline: none }
 .help h2 { font-size: 1.5rem }
 .help h3 { font-size: 1.1rem }
@@ -284,7 +284,9 @@ dialog.help { width: min(52rem, 100vw - 2rem); max-width: none; background: var(
   /* The green is under a third of its size here, until it's zoomed in on. */
   .green:not(.zoomed) .small-sign { display: none }
   .green:not(.zoomed) .large-sign { display: inline }
-  .green:not(.zoomed) .caption { font-size: 28px; stroke-width: 7 }
+  .green:not(.zoomed) .caption { font-size: 22px; stroke-width: 6 }
+  .green:not(.zoomed) .shaft-price { text-anchor: start; translate: -50px 0 }
+  .green:not(.zoomed) .shaft-price.left { text-anchor: end; translate: 50px 0 }
 }
 
 /* There's no room here for a dial's speed and its words on one line. */

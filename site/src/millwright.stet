@@ -54,7 +54,7 @@ fn speech_for(advice: Advice) -> (Text, Text) {
     :connect(machine) => ("Next, the {machine.noun()}.", graded_tip(machine) else tip(machine))
     :rebuild(machine, grade) => (
       "Next, a {grade.name} {machine.noun()}.",
-      "All seven can be {state.rank.top_grade.name} now. Rebuild it in the Rebuild tab when you have the coins, and gear it afresh for {wording.aim(grade.figures(machine))}.",
+      "It has four times the takings. Buy it in the Rebuild tab, and then gear it afresh for {wording.aim(grade.figures(machine))}.",
     )
     :celebrate => (praise(state.rank), after_flags())
   }
