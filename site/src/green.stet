@@ -53,12 +53,20 @@ view Layers() {
   <Landmarks landmarks={@standing}/>
   for machine in Machine.all { <House machine={machine}/> }
   <g transform={move_to(great_wheel.at)}>
-    <Donkey laps={state.laps} is_resting={state.is_resting} is_straining={state.is_overloaded} is_crowned={state.rank == :city}/>
+    <Donkey
+      laps={state.laps}
+      is_resting={state.is_resting}
+      is_straining={state.is_overloaded}
+      is_crowned={state.rank == :city}
+    />
   </g>
 
   // They hold off while there's building to be done.
   if state.rank == :city and state.has_flags and hand.tool == :look {
-    <Fireworks places={[(240, 90), (900, 290), (600, 70), (1110, 90), (130, 440), (780, 90)]} size={1.3}/>
+    <Fireworks
+      places={[(240, 90), (900, 290), (600, 70), (1110, 90), (130, 440), (780, 90)]}
+      size={1.3}
+    />
   }
   if hand.tool != :look { <Guides/> }
   <Ghost/>

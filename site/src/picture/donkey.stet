@@ -59,7 +59,9 @@ pub view Donkey(laps: F64, is_resting: Bool, is_straining: Bool, is_crowned: Boo
       <path d="M-10-2q7 3 15 0" fill="none" stroke="#f6c945"/>
       <g transform="translate(15 -3) rotate({@nod})">
         <Head is_asleep={is_resting}/>
-        if is_crowned { <path class="crown" d="M5-23l-1-13l6 5l5-8l3 9l7-3l-5 13z" fill={gold}/> }
+        if is_crowned {
+          <path class="crown" d="M5-23l-1-13l6 5l5-8l3 9l7-3l-5 13z" fill={gold}/>
+        }
       </g>
       if is_resting { <path d="M-19 11h14v6h-14zM9 11h17v6H9z"/><Dream/> }
       if is_straining {

@@ -46,7 +46,11 @@ pub view Scenery(rank: Rank) {
   <g fill="none">
     <path d="M244 0Q229 133 0 219" stroke="#7d9b55" stroke-width="13" stroke-dasharray="0 10"/>
     if rank.charters >= 2 { <path d={lane} stroke="#b3ab92" stroke-width="40"/> }
-    <path d={lane} stroke={if rank == :village { "#d9dba2" } else { "url(#cobbles)" }} stroke-width="32"/>
+    <path
+      d={lane}
+      stroke={if rank == :village { "#d9dba2" } else { "url(#cobbles)" }}
+      stroke-width="32"
+    />
     <path d={stream} stroke="#dfe3b0" stroke-width="50"/>
     <path d={stream} stroke="#8cc3d4" stroke-width="38"/>
     <path d={stream} stroke="#d6eff3" stroke-width="2.5" stroke-dasharray="14 38"/>

@@ -1,12 +1,16 @@
 // What the charters bring to the town, each drawn round the origin.
-import ./colors { blue, brick, glass, gold, iron, marble, plaster, purple, red, shade, stone, timber }
+import ./colors {
+  blue, brick, glass, gold, iron, marble, plaster, purple, red, shade, stone, timber,
+}
 import ./donkey { GoldenDonkey }
 import ./machines { Dome, Pennant }
 import ./villagers { Villager }
 
 const awnings: List<Literal> = [red, blue, purple, "#5d9a3c"]
 
-view Shadow(y: Int, width: Int) { <ellipse cy={y} rx={width} ry="6" fill="#0002" stroke="none"/> }
+view Shadow(y: Int, width: Int) {
+  <ellipse cy={y} rx={width} ry="6" fill="#0002" stroke="none"/>
+}
 
 pub view Stall(kind: Int) {
   <Shadow y={26} width={32}/>
@@ -70,7 +74,16 @@ pub view Cathedral() {
     </g>
   }
   <circle cy="4" r="17" fill={blue}/>
-  <circle cy="4" r="10" fill={gold} stroke={red} stroke-width="7" stroke-linecap="butt" pathLength="16" stroke-dasharray="1 1"/>
+  <circle
+    cy="4"
+    r="10"
+    fill={gold}
+    stroke={red}
+    stroke-width="7"
+    stroke-linecap="butt"
+    pathLength="16"
+    stroke-dasharray="1 1"
+  />
   <path d="M-16 72V48q0-12 16-19q16 7 16 19v24zM0 29v43" fill={timber}/>
 }
 
