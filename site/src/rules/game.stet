@@ -44,6 +44,11 @@ pub fn Game.rebuild(edit self, plan: Plan) {
   // A change of grade turns that machine's orders away. Nothing else in the workshop changes.
   claim if succeeds { @workshop.is_regraded(old @workshop, plan) }
 
+  // Any change starts the spell afresh, and none wins a charter.
+  claim if succeeds {
+    @judges.ticks_left() == 5 * 60 * 10 and @judges.rank == old @judges.rank
+  }
+
   // A plan that can be built is refused only if it needs a charter, or if the purse and the old
   // parts won't pay for it.
   claim if Works(plan) returns _ {
@@ -78,6 +83,19 @@ spec fn after_ticks(workshop: Workshop, works: Works, ticks: Int) -> Workshop? {
   ticked(try after_ticks(workshop, works, ticks - 1), works)
 }
 
+fn watched(judges: Judges, works: Works, before: Workshop, after: Workshop) -> Judges? {
+  var next = judges
+  next.watch(works, before, after)
+  next
+}
+
+spec fn after_watching(judges: Judges, workshop: Workshop, works: Works, ticks: Int) -> Judges? {
+  if ticks <= 0 { return judges }
+  before = try after_ticks(workshop, works, ticks - 1)
+  after = try after_ticks(workshop, works, ticks)
+  watched(try after_watching(judges, workshop, works, ticks - 1), works, before, after)
+}
+
 pub fn Game.advance_to(edit self, now: Moment) {
   claim @purse >= old @purse
 
@@ -86,6 +104,9 @@ pub fn Game.advance_to(edit self, now: Moment) {
   claim identical(after_ticks(old @workshop, @works, due), some(@workshop))
   claim @purse == old @purse + Machine.all.sum(machine => @workshop.gain(machine, old @workshop))
   claim identical(@works, old @works)
+
+  // The judges watch each of those ticks, and no other.
+  claim identical(after_watching(old @judges, old @workshop, @works, due), some(@judges))
 
   // No tick is paid twice unless the clock goes back, and the odd part of one is kept for later.
   claim @time <= now and ticks_due(@time, now) == 0
@@ -99,6 +120,7 @@ pub fn Game.advance_to(edit self, now: Moment) {
   for done in 0..ticks {
     // Without this, the proof is found only by a long search.
     invariant identical(after_ticks(old @workshop, @works, done), some(@workshop)) and ticks == due
+    invariant identical(after_watching(old @judges, old @workshop, @works, done), some(@judges))
 
     before = copy @workshop
     @purse += @workshop.tick(@works)
@@ -106,6 +128,42 @@ pub fn Game.advance_to(edit self, now: Moment) {
   }
 
   @time = @time + Duration.from_ms(ticks * tick_ms)
+}
+
+proof fn ticks_add_up(start: Game, middle: Game, first: Int, more: Int) {
+  spec works = start.works
+
+  require first >= 0 and more >= 0
+  require identical(after_ticks(start.workshop, start.works, first), some(middle.workshop))
+  require identical(
+    after_watching(start.judges, start.workshop, start.works, first),
+    some(middle.judges),
+  )
+
+  claim identical(
+    after_ticks(start.workshop, works, first + more),
+    after_ticks(middle.workshop, works, more),
+  )
+  claim identical(
+    after_watching(start.judges, start.workshop, works, first + more),
+    after_watching(middle.judges, middle.workshop, works, more),
+  )
+
+  if more > 0 { ticks_add_up(start, middle, first, more - 1) }
+}
+
+// Looking in during the hour makes no difference to the judges, so a charter comes at the same
+// moment whether or not the page is open. This is only here to be proved.
+pub fn looking_in_changes_nothing(start: Game, visit: Moment, now: Moment) -> Bool {
+  require start.time <= visit <= now and now - start.time <= 1h
+  claim result
+
+  var visited = start, left_alone = start
+  visited.advance_to(visit)
+  proof ticks_add_up(start, visited, ticks_due(start.time, visit), ticks_due(visited.time, now))
+  visited.advance_to(now)
+  left_alone.advance_to(now)
+  visited.judges == left_alone.judges and visited.workshop == left_alone.workshop
 }
 
 pub fn Game.is_up_to(self, now: Moment) -> Bool { 0 <= (now - @time).ms() < tick_ms }

@@ -18,9 +18,11 @@ pub fn Grade.below(self) -> Grade? { Grade.all.get(@steps - 1) }
 // - `beats` is how many beats of each lap it needs, to keep up with its orders.
 // - `takings` is the most coins that those orders bring in a minute.
 pub data Figures { best_rpm: Int, strain: Int, beats: Int, takings: Int }
-  where best_rpm > 0 and strain > 0 and 1 <= beats <= beat_count and 1 <= takings <= 80_000
+  where 1 <= best_rpm <= 110 and strain > 0 and 1 <= beats <= beat_count and 1 <= takings <= 80_000
 
 pub fn Grade.figures(self, machine: Machine) -> Figures {
+  claim result.takings == machine.plain_takings * @yield
+
   (best_rpm, strain, beats) = needs(machine, self)
   Figures { best_rpm, strain, beats, takings: machine.plain_takings * @yield }
 }
@@ -52,5 +54,15 @@ table needs(machine: Machine, grade: Grade) -> (Int, Int, Int) {
 
 // What it costs to bring a machine up to this grade from plain.
 pub fn Grade.price(self, machine: Machine) -> Int { machine.plain_takings * @worth }
+
+// Each grade has four times the takings of the last. Fine costs 200 times the plain takings, and
+// grand a further 1,600 times.
+pub proof fn each_grade_pays_and_costs_more(machine: Machine) {
+  spec plain = Grade.plain.figures(machine).takings
+  claim Grade.fine.figures(machine).takings == 4 * plain
+  claim Grade.grand.figures(machine).takings == 4 * 4 * plain
+  claim Grade.plain.price(machine) == 0 and Grade.fine.price(machine) == 200 * plain
+  claim Grade.grand.price(machine) == Grade.fine.price(machine) + 1_600 * plain
+}
 
 pub Grade is Json

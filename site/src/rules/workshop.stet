@@ -38,7 +38,10 @@ fn Trade.set_grade(edit self, grade: Grade) {
 
 // What one tick's work fetches, if this many orders were waiting before it.
 spec fn price_of_work(figures: Figures, waiting: Int, speed: Amount) -> Int {
+  opaque
+
   claim result <= most_in_a_tick / Machine.all.size
+  claim if speed == 0 { result == 0 }
 
   filled = min(waiting + figures.beats, beat_count)
   filled * figures.takings * beat_count / figures.beats * quality(figures, speed)
@@ -108,6 +111,19 @@ pub spec fn Workshop.gain(self, machine: Machine, since: Workshop) -> Int {
   @earned_by(machine) - since.earned_by(machine)
 }
 
+spec fn Workshop.takes_orders_fairly(
+  self,
+  machine: Machine,
+  since: Workshop,
+  works: Works,
+) -> Bool {
+  grade = works.plan.grade(machine)
+  @trades.get(machine) == since.trades.get(machine)
+    or (@trades.get(machine) is some(trade)
+      and trade.grade == grade
+      and trade.orders <= since.orders_at(machine, grade) + works.figures(machine).beats)
+}
+
 // A claim can't make calls that edit, so this makes them on a copy.
 fn after_pulling(start: Drive, works: Works, beat: Beat?) -> Drive? {
   var next = start
@@ -140,6 +156,9 @@ pub fn Workshop.tick(edit self, works: Works) -> Amount {
 
   claim result == Machine.all.sum(machine => @gain(machine, old self))
 
+  // Orders come in only at a machine's present grade, and never pass from one grade to another.
+  claim every machine: Machine { @takes_orders_fairly(machine, old self, works) }
+
   // No machine ever earns without using some of his energy.
   claim every machine: Machine {
     if @gain(machine, old self) > 0 {
@@ -166,7 +185,8 @@ pub fn Workshop.tick(edit self, works: Works) -> Amount {
       if Int(it) < done {
         waiting = (old self).orders_at(it, works.plan.grade(it))
         @gain(it, old self)
-          == price_of_work(works.figures(it), waiting, works.speed_of(it, beat, @drive.pace))
+            == price_of_work(works.figures(it), waiting, works.speed_of(it, beat, @drive.pace))
+          and @takes_orders_fairly(it, old self, works)
       } else {
         @trades.get(it) == old @trades.get(it)
       }
@@ -176,13 +196,27 @@ pub fn Workshop.tick(edit self, works: Works) -> Amount {
 
     if not works.drives(machine) { continue }
     speed = works.speed_of(machine, beat, @drive.pace)
-    grade = works.plan.grade(machine)
-    edit trade = @trades.get_or_insert(machine, Trade {})
-    trade.set_grade(grade)
-    pay += trade.tick(grade.figures(machine), speed)
+    pay += @serve(machine, works, speed)
   }
 
   pay
+}
+
+// Runs one machine's trade for a tick, at its present grade, and returns the pay.
+fn Workshop.serve(edit self, machine: Machine, works: Works, speed: Amount) -> Amount {
+  spec waiting = (old self).orders_at(machine, works.plan.grade(machine))
+  claim result == price_of_work(works.figures(machine), waiting, speed)
+  claim @gain(machine, old self) == result and @takes_orders_fairly(machine, old self, works)
+  claim every other: Machine {
+    other == machine or @trades.get(other) == old @trades.get(other)
+  }
+
+  claim identical(@drive, old @drive) and @is_under_way == old @is_under_way
+
+  grade = works.plan.grade(machine)
+  edit trade = @trades.get_or_insert(machine, Trade {})
+  trade.set_grade(grade)
+  trade.tick(grade.figures(machine), speed)
 }
 
 // Whether this is `before`, less just the orders that were placed at another grade than the plan's.
@@ -199,7 +233,16 @@ pub spec fn Workshop.is_regraded(self, before: Workshop, plan: Plan) -> Bool {
 pub fn Workshop.set_grades(edit self, plan: Plan) {
   claim @is_regraded(old self, plan)
 
-  for machine, edit trade in @trades { trade.set_grade(plan.grade(machine)) }
+  for done, machine in Machine.all {
+    invariant every it: Machine {
+      @earned_by(it) == old @earned_by(it) and every grade: Grade {
+        is_kept = Int(it) >= done or grade == plan.grade(it)
+        @orders_at(it, grade) == if is_kept { (old self).orders_at(it, grade) } else { 0 }
+      }
+    }
+
+    if edit @trades.get(machine) is some(trade) { trade.set_grade(plan.grade(machine)) }
+  }
 }
 
 pub fn Workshop.turn_orders_away(edit self) {
