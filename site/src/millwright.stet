@@ -96,15 +96,16 @@ table tip(machine: Machine) -> Str {
 // one that this drives.
 type Recipe = single(Teeth) | stack(Teeth, Teeth, Teeth)
 
-// These are for the fine machine, and for the grand one.
+// These are for the fine machine, and for the grand one. They're geared a little high, since a
+// whole town slows him to about 4.2 rpm.
 table recipes(machine: Machine) -> (Recipe, Recipe) {
-  :mill     => (:single(8), :stack(12, 40, 12))
-  :press    => (:stack(48, 15, 40), :single(24))
-  :saw      => (:stack(12, 40, 8), :single(15))
+  :mill     => (:single(8), :stack(12, 30, 8))
+  :press    => (:stack(48, 15, 40), :single(20))
+  :saw      => (:stack(12, 40, 8), :single(12))
   :loom     => (:stack(12, 40, 15), :single(30))
-  :clock    => (:stack(48, 20, 40), :single(30))
+  :clock    => (:stack(48, 8, 15), :single(24))
   :forge    => (:single(20), :stack(12, 48, 15))
-  :carousel => (:stack(40, 48, 40), :stack(48, 8, 48))
+  :carousel => (:stack(40, 48, 40), :stack(48, 8, 40))
 }
 
 // A plain machine has a tip of its own instead.
@@ -124,5 +125,6 @@ fn graded_tip(machine: Machine) -> Text? {
       "Try a brass of {driver} on the shaft of an oak of {oak}, driving a brass of {driven}."
   }
 
-  "It wants {wording.aim(state.works.figures(machine))}. {how}"
+  figures = state.works.figures(machine)
+  "It wants {figures.best_rpm} rpm, or a bit over {wording.best_ratio(figures)}. {how}"
 }

@@ -75,13 +75,13 @@ test "what he says goes by the rank and the grades" {
     (
       fine_mill,
       Rank.market_town,
-      "Next, the millstone. It wants 35 rpm, or about ×7. Try an oak of 8 teeth",
+      "Next, the millstone. It wants 35 rpm, or a bit over ×7. Try an oak of 8 teeth",
     ),
     (Plan { ..fine_mill, wheels: to_mill }, Rank.market_town, "best speed. It wants 35 rpm"),
     (
       grand_mill,
       Rank.borough,
-      "×16. Try a brass of 40 on the shaft of an oak of 12, driving a brass of 12.",
+      "×16. Try a brass of 30 on the shaft of an oak of 12, driving a brass of 8.",
     ),
     (fine_town(), Rank.market_town, "the judges may grant the second charter."),
     (grand_town(), Rank.borough, "the judges may grant the third charter."),
@@ -92,7 +92,7 @@ test "what he says goes by the rank and the grades" {
 }
 
 test "each recipe is from the tray, and earns well at a busy donkey's pace" {
-  grade = each(Grade.fine, :grand)
+  (grade, pace) = (each(Grade.fine, :grand), each(42_000, 45_000))
   for machine in Machine.all {
     (oak, driver, driven) = match recipe_for(machine, grade)
         else panic("both grades have recipes") {
@@ -101,7 +101,7 @@ test "each recipe is from the tray, and earns well at a busy donkey's pace" {
     }
 
     expect [oak, driver, driven].all(teeth => hand.sizes.has(teeth))
-    speed = 45_000 * 60 * driver / (oak * driven)
+    speed = pace * 60 * driver / (oak * driven)
     expect quality(grade.figures(machine), speed) >= 90
   }
 }

@@ -26,9 +26,9 @@ pub fn machine_title(machine: Machine, grade: Grade) -> Text {
 }
 
 // A machine's best speed, and the ratio that gives it.
-pub fn aim(figures: Figures) -> Text {
-  "{figures.best_rpm} rpm, or about ×{F64(figures.best_rpm) / F64(usual_rpm)}"
-}
+pub fn aim(figures: Figures) -> Text { "{figures.best_rpm} rpm, or about {best_ratio(figures)}" }
+
+pub fn best_ratio(figures: Figures) -> Text { "×{F64(figures.best_rpm) / F64(usual_rpm)}" }
 
 pub fn wheel_name(wheel: Wheel) -> Text { "{wheel.teeth}-tooth {wheel.material.name} wheel" }
 
