@@ -225,6 +225,11 @@ dialog.proclamation { width: min(34rem, 100vw - 2rem); max-width: none; border: 
   .festival .villager { animation: hop .3s ease-out infinite alternate }
 }
 
+/* Standing still, they would only hide the town. */
+@media (prefers-reduced-motion: reduce) {
+  .green .fireworks { display: none }
+}
+
 @keyframes burst {
   from { scale: 0 }
   40% { scale: 1; opacity: 1 }

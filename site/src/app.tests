@@ -1,7 +1,7 @@
 import test_tabs { BrowserTab, css, open_tab, wait }
 import ./playing { resume }
 import ./rules/plan { Plan }
-import ./rules/samples { oak, to_mill, whole_town }
+import ./rules/samples { fine_town, oak, to_mill, whole_town }
 
 with test_tabs
 
@@ -47,4 +47,11 @@ test "the wheels are drawn turning at their ratios" {
 test "the whole town stands up to clicking at random" {
   set_time_limit(120s)
   resume(whole_town(), 500).run_random_steps(60)
+}
+
+test "so does a Borough with coins to rebuild its machines" {
+  set_time_limit(120s)
+  tab = resume(fine_town(), 10_000_000, rank: :borough)
+  tab.click("Rebuild")
+  tab.run_random_steps(40)
 }

@@ -148,6 +148,7 @@ test "an old save of the whole town comes back with its parts, its coins and its
   expect purse(tab) == "100,509" and tab.count(css(".bunting")) == 1
   expect tab.count(css(".part")) == 1 + 19 + 2 and tab.count(css(".part .flywheel")) == 2
   expect tab.count(css(".coupling .beats")) == 6
+  expect shown(tab, ".rank") == "Village" and shown(tab, ".mill h3") == "Millstone ×3"
 }
 
 test "a saved game runs on with huge totals, unless they're about to overflow" {
