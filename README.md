@@ -2,7 +2,7 @@
 
 An idle workshop in a web page. The village has one donkey, and will never have two. Gear him to a
 millstone, an oil press, a saw, a loom, a clock, a forge and a carousel, until the whole town runs
-on one axle.
+on one axle. Then win three charters, and rebuild every machine fine and grand.
 
 It's written in Stet, whose pages are experimental, and has been tried only in Chromium.
 
@@ -24,12 +24,14 @@ The millwright says what to try next, and the book button opens his handbook, wh
   Orders wait for 20 seconds, so machines lose little by taking turns.
 - A flywheel carries him through a beat that's too heavy, such as the forge's.
 - Everything sells for what it cost, and building can be undone.
-- The flags go up once all seven machines earn three quarters of their best, with no rests.
+- The flags go up once all seven machines earn three quarters of their best, with no rests. They go
+  by the forecast and the judges by real takings, so a spell with a slow start can fail under them.
+- Trees and the town's buildings are never in a wheel's way. One vanishes while a wheel is over it.
 
 ### Grades
 
 A machine starts plain, and can be rebuilt fine and then grand, whether or not it's connected. It
-sells back at cost, a grade at a time.
+sells back at cost, a grade at a time. Both are done in the Rebuild tab.
 
 - Each grade has four times the takings of the last, and its own best speed, strain and beats. All
   that the page says of a machine goes by its present grade.
@@ -50,7 +52,7 @@ and the second grand ones. They pay no coins, and only starting over takes one a
   rest that begins on the spell's very last tick. A refused change or a reload doesn't.
 - The machines that fell short stay named until another whole spell ends, even after a change.
 - The judges watch for as long as he works while you're away. A charter is announced when it's won,
-  or on your return.
+  or on your return, and the announcement stays up until it's closed.
 
 ### Saving
 
@@ -73,8 +75,8 @@ misses, as set out below.
 
 ## The rules that it keeps
 
-The rules are in site/src/rules, which has no vars or views. The proofs cover calls that return, so
-that the page never panics is only tested.
+The rules are in site/src/rules, which has no vars or views. The proofs cover every grade. They're
+about calls that return, so that the page never panics is only tested.
 
 **Shaft speeds follow exact ratios of whole tooth counts, and a loop that would jam is refused.**
 - Checked on every change and every saved game: wheels on one shaft turn as one, and wheels that
@@ -91,12 +93,12 @@ that the page never panics is only tested.
 
 **Every addition brings friction, and the donkey slows under strain.**
 - Proved: each wheel and flywheel that's been bought, and that he turns, takes at least 0.3% of his
-  full pull. Each clutch takes exactly 0.3%, and each cam another 0.3%, whenever their machine's shaft
-  is geared to him: in or out, on every beat, and while the cams are lifted. A part on a shaft that he
-  doesn't turn takes nothing. Each tick charges all of that friction over his stride. From the same
-  start, a tick with more load never leaves him faster. Apart from rests, the axle stands still only
-  when the load takes all of his pull and its momentum. A new flywheel slows it by just sharing that
-  momentum.
+  full pull. Each clutch takes exactly 0.3%, and each cam another 0.3%, whenever their machine's
+  shaft is geared to him: in or out, on every beat, and while the cams are lifted. So does each
+  grade above plain. A part on a shaft that he doesn't turn takes nothing. Each tick charges all of
+  that friction over his stride. From the same start, a tick with more load never leaves him faster.
+  Apart from rests, the axle stands still only when the load takes all of his pull and its momentum.
+  A new flywheel slows it by just sharing that momentum.
 - Only tested: the figures for how heavy each machine, wheel and flywheel is.
 
 **The machines never use more energy than the donkey has supplied.**
@@ -130,14 +132,39 @@ and no momentum is keeping him at 4 rpm.
 
 **Building neither makes nor loses coins.**
 - Proved: a change costs the difference in the parts' prices, a refused one changes nothing, and one
-  that can be built and paid for is accepted. Within a game, coins come only from the machines.
-  Starting over asks first, though proofs about a page's handlers are experimental.
+  that can be built, is allowed by the charters and can be paid for is accepted. Within a game,
+  coins come only from the machines. Starting over asks first, though proofs about a page's handlers
+  are experimental.
 - Only tested: the prices, and undo.
 
+**No machine has a grade that the charters don't allow, and no order is paid at another grade than
+the one it was placed at.**
+- Proved: no game, played or loaded, has a fine machine before the first charter or a grand one
+  before the second. Each tick pays at a machine's present grade, and only for orders that came in
+  at that grade. A change of grade turns away that machine's orders, and no other's. Each grade has
+  four times the takings of the last, and is priced at 200 and then a further 1,600 times the plain
+  takings.
+- Only tested: each grade's best speed, strain and beats, and that the page offers one grade at a
+  time.
+
+**A charter is won only by a whole spell of real takings, with no rest or change.**
+- Proved: the judges watch just when all seven machines are geared to him at the grade that's needed,
+  and never in a City. Every accepted change starts the spell afresh, and a refused one doesn't. From
+  then on, a charter comes only at the end of five whole minutes in which he never rested, and each
+  machine was paid three quarters of its best takings. A spell that's that good always wins the next
+  charter, and one that isn't names just the machines that fell short, with their percents rounded
+  down. Within a game, no charter is ever taken away.
+- Proved: the judges watch each tick that he works. Within an hour, stopping to look makes no
+  difference to them, so a charter comes on the same tick whether or not the page is open.
+- Only tested: that the page catches up with the clock before a change, that a spell comes through
+  the text of a save, and the announcement. What a saved spell has seen so far is taken on trust.
+
 **A saved game meets the same rules as one that's being played.**
-- Checked as it's loaded: its plan, its energy, his tiredness, the queues and the size of its totals.
-- Proved: once it's been read, it's refused only for its plan or its totals, and otherwise comes back
-  unchanged. Its totals then have room for a year of ticks.
+- Checked as it's loaded: its plan, its grades, its energy, his tiredness, the queues, the judges'
+  figures and the size of its totals.
+- Proved: once it's been read, it's refused only for its plan, its grades or its totals, or for a
+  spell that began with more earned than there is now. Otherwise it comes back unchanged. Its totals
+  then have room for a year of ticks.
 - Only tested: that no total is left out of the check, writing and reading the text, when it's saved,
   setting a bad one aside, and sharing it between tabs.
 
@@ -156,5 +183,6 @@ shows are only tested. The sound is tested to play without a fault, but nobody h
 
 The page uses the starter's look, icons, dialog, toasts, tabs, tooltips, shortcuts,
 extra/data_table, extra/zoomable and extra/undo. The Machines tab doesn't use data_table, since it's
-a panel of dials and cams that have to line up under the chart of beats. The Ledger tab has the same
+a panel of dials and cams that have to line up under the chart of beats. The Rebuild tab doesn't
+either, since it's a list of offers, each a sentence with its buttons. The Ledger tab has the same
 machines as a table.
