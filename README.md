@@ -173,7 +173,8 @@ several hours. With the whole town's flywheels moved and up to five lobes change
 right about whether he rests at least 98 times in 100. With every clutch and cam set at random, that
 was measured at about 96 in 100. It can miss by much more when works change their rhythm late, or
 need a rest less often than about once an hour, since the trial has ended by then. The millwright's
-advice and the flags go by the forecast, so they share its misses.
+advice and the flags go by the forecast, so they share its misses. Those rates are for plain machines.
+The fine and grand sample towns are each tested against an hour's run.
 
 It's proved that the millwright calls the hammer too much only when it's at work, and would overload
 him with just the friction. The rest of the advice, the snapping of wheels and all that the page
