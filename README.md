@@ -28,6 +28,23 @@ The millwright says what to try next, and the book button opens his handbook, wh
   by the forecast and the judges by real takings, so a spell with a slow start can fail under them.
 - Trees and the town's buildings are never in a wheel's way. One vanishes while a wheel is over it.
 
+### Moving a flywheel
+
+With the Move tool, one click lifts a flywheel and a second sets it on another shaft. Until then it
+goes on working where it was.
+
+- A move is free, and is one change, for undo and for the judges. The cams stay as they were, and no
+  orders are lost.
+- He keeps his pace, unless the flywheel goes to a faster shaft. There it would hold more energy at
+  the same pace, and nobody would have supplied that. So he slows just enough for the wheels to hold
+  what they held before, and the page warns of it first. If a heavy beat comes before he's picked up
+  again, he may have to rest.
+- Undoing or redoing a move is a move too, so going back to a faster shaft also slows him.
+- A refused move leaves the flywheel lifted. Its own shaft, Escape, another tool or a reload puts it
+  down, and that's no change. Escape and the key M put the tool down too.
+- Once a lifted flywheel has left its shaft, by an undo or in another tab, nothing is lifted, even if
+  it comes back.
+
 ### Grades
 
 A machine starts plain, and can be rebuilt fine and then grand, whether or not it's connected. It
