@@ -75,6 +75,7 @@ fn offer(change: Change, cost: Int, ratio: Ratio?) -> Text {
     :add_flywheel(_) => "Buy a flywheel for {sum}. {motion(ratio)}"
     :remove_wheel(wheel) => "Sell this {wording.wheel_name(wheel)} for {sum}."
     :remove_flywheel(_) => "Sell this flywheel for {sum}."
+    :move_flywheel(_, _) => "Move the flywheel here. {motion(ratio)}"
     :couple(_, _) | :regrade(_, _) => panic("no tool changes a machine")
   }
 }

@@ -219,4 +219,15 @@ pub fn Drive.set_inertia(edit self, inertia: Inertia) {
   @inertia = inertia
 }
 
+// A flywheel that's moved is already spinning, so it slows the axle less than a new one. He keeps
+// as much of his pace as he can without the wheels gaining energy that he never supplied.
+pub fn Drive.move_flywheel(edit self, inertia: Inertia) {
+  claim identical(self, Drive { ..old self, inertia, pace: @pace })
+  claim @stored() <= old @stored() and @pace <= old @pace
+  claim @pace == old @pace or inertia * (@pace + 1) * (@pace + 1) > old @stored()
+
+  if inertia > @inertia { @pace = (@stored() / inertia).isqrt() }
+  @inertia = inertia
+}
+
 pub Drive is Json

@@ -4,6 +4,7 @@ import ./drive { Amount }
 import ./judges { Judges }
 import ./plan { Plan }
 import ./village { Machine }
+import ./wheel { Point }
 import ./works { Refusal, Works }
 import ./workshop { Workshop, coin, most_in_a_tick }
 
@@ -41,8 +42,15 @@ pub fn Game.rebuild(edit self, plan: Plan) {
   claim @purse + @works.plan.price() * coin == old @purse + old @works.plan.price() * coin
   claim @time == old @time
 
-  // A change of grade turns that machine's orders away. Nothing else in the workshop changes.
+  // A change of grade turns that machine's orders away, and a flywheel that's moved to a faster
+  // shaft has to be spun up. Nothing else in the workshop changes.
   claim if succeeds { @workshop.is_regraded(old @workshop, plan) }
+  claim identical(@workshop.drive, old @workshop.drive)
+    or (plan.is_move_from(old @works.plan) and @works.inertia > old @works.inertia)
+
+  // No change puts energy into the wheels, or credits him with any.
+  claim @workshop.drive.stored() <= old @workshop.drive.stored()
+  claim @workshop.drive.supplied == old @workshop.drive.supplied
 
   // Any change starts the spell afresh, and none wins a charter.
   claim if succeeds {
@@ -61,9 +69,31 @@ pub fn Game.rebuild(edit self, plan: Plan) {
   cost = plan.price() - @works.plan.price()
   if cost > @coins() { fail Refusal.too_dear(cost - @coins()) }
   @purse -= cost * coin
+  if plan.is_move_from(@works.plan) and works.inertia > @works.inertia {
+    @workshop.move_flywheel(works.inertia)
+  }
+
   @works = works
   @workshop.set_grades(plan)
   @judges.see_change()
+}
+
+// A move is free, keeps every flywheel and every order, and doesn't stop the works. This is only
+// here to be proved.
+pub fn a_move_costs_nothing(start: Game, from: Point, to: Point) -> Bool {
+  claim result
+
+  var game = start
+  game.rebuild(start.works.plan.after(:move_flywheel(from, to))) catch why {
+    return game == start and why is not :too_dear(_) and why is not :needs_charter(_)
+  }
+
+  (before, after) = (start.workshop.drive, game.workshop.drive)
+  game.purse == start.purse
+    and game.works.plan.flywheels.size == start.works.plan.flywheels.size
+    and game.workshop.cam_beat() == start.workshop.cam_beat()
+    and after.rest_left == before.rest_left
+    and (after.pace == before.pace or game.works.inertia > start.works.inertia)
 }
 
 // Ten ticks fall due in each second, for up to an hour. None does if the clock has gone back.

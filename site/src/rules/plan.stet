@@ -42,6 +42,7 @@ pub type Change =
   | remove_wheel(Wheel)
   | add_flywheel(Point)
   | remove_flywheel(Point)
+  | move_flywheel(from: Point, to: Point)
   | couple(Machine, Coupling)
   | regrade(Machine, Grade)
 
@@ -57,11 +58,20 @@ pub fn Plan.after(self, change: Change) -> Plan {
     }
     :add_flywheel(at) => plan.flywheels.push(at)
     :remove_flywheel(at) => plan.flywheels.retain(other => other != at)
+    :move_flywheel(from, to) =>
+      plan.flywheels = @flywheels.map(at => if at == from { to } else { at })
     :couple(machine, coupling) => plan.couplings[machine] = coupling
     :regrade(machine, grade) => plan.grades[machine] = grade
   }
 
   plan
+}
+
+// Whether this is `before` with a flywheel on another shaft. Undoing a move is a move too.
+pub fn Plan.is_move_from(self, before: Plan) -> Bool {
+  @wheels == before.wheels
+    and @flywheels.size == before.flywheels.size
+    and @flywheels != before.flywheels
 }
 
 pub fn Plan.has_shaft(self, at: Point) -> Bool { @wheels.any(wheel => wheel.at == at) }

@@ -1,6 +1,6 @@
 // The works in motion: the donkey turns the cams and the machines, and the machines fill orders.
 import json { Json }
-import ./drive { Amount, Drive, Load }
+import ./drive { Amount, Drive, Inertia, Load }
 import ./grade { Figures, Grade }
 import ./plan { Plan }
 import ./village { Beat, Machine, beat_count }
@@ -219,9 +219,10 @@ fn Workshop.serve(edit self, machine: Machine, works: Works, speed: Amount) -> A
   trade.tick(grade.figures(machine), speed)
 }
 
-// Whether this is `before`, less just the orders that were placed at another grade than the plan's.
+// Whether this has the cams, the takings and the orders of `before`, less just the orders that were
+// placed at another grade than the plan's.
 pub spec fn Workshop.is_regraded(self, before: Workshop, plan: Plan) -> Bool {
-  identical(@drive, before.drive) and @cam_beat() == before.cam_beat() and every machine: Machine {
+  @cam_beat() == before.cam_beat() and every machine: Machine {
     @earned_by(machine) == before.earned_by(machine) and every grade: Grade {
       @orders_at(machine, grade)
         == if grade == plan.grade(machine) { before.orders_at(machine, grade) } else { 0 }
@@ -231,7 +232,7 @@ pub spec fn Workshop.is_regraded(self, before: Workshop, plan: Plan) -> Bool {
 
 // Turns away the orders of each machine whose grade has changed, even if it isn't connected.
 pub fn Workshop.set_grades(edit self, plan: Plan) {
-  claim @is_regraded(old self, plan)
+  claim @is_regraded(old self, plan) and identical(@drive, old @drive)
 
   for done, machine in Machine.all {
     invariant every it: Machine {
@@ -244,6 +245,8 @@ pub fn Workshop.set_grades(edit self, plan: Plan) {
     if edit @trades.get(machine) is some(trade) { trade.set_grade(plan.grade(machine)) }
   }
 }
+
+pub fn Workshop.move_flywheel(edit self, inertia: Inertia) { @drive.move_flywheel(inertia) }
 
 pub fn Workshop.turn_orders_away(edit self) {
   for _, edit trade in @trades { trade.orders = 0 }
