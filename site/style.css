@@ -84,6 +84,8 @@ main, .desk { display: flex; flex-direction: column; gap: 8px }
 .ghost-part { opacity: .8; pointer-events: none }
 .halo { fill: #fff3; stroke: #fff; stroke-width: 2.5; stroke-dasharray: 6 6 }
 .refused .halo, .halo.sold { fill: #d8402680; stroke: var(--bad) }
+.lifted { fill: #fff6; stroke: #1f6fa8; stroke-width: 7 }
+.move-line { stroke: #1f6fa8; stroke-width: 4; stroke-dasharray: 2 10 }
 .bridge { fill: #fffc; stroke: #1f6fa8; stroke-width: 4 }
 
 /* The tray */

@@ -14,6 +14,7 @@ pub const all: List<Command<Action>> = List.filled_by(
     Command { id: Action.choose_material(:oak), label: "Oak", keys: "o" },
     Command { id: Action.choose_material(:brass), label: "Brass", keys: "b" },
     Command { id: Action.choose(:flywheel), label: "Flywheel", keys: "f" },
+    Command { id: Action.choose(:move), label: "Move", keys: "m" },
     Command { id: Action.choose(:sell), label: "Sell", keys: "s" },
     Command { id: Action.choose(:look), label: "Put down", keys: "escape" },
     Command { id: Action.undo, label: "Undo", keys: "mod+z" },

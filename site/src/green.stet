@@ -68,6 +68,7 @@ view Layers() {
       size={1.3}
     />
   }
+  if hand.lifted is some(at) { <circle class="lifted" transform={move_to(at)} r="40"/> }
   if hand.tool != :look { <Guides/> }
   <Ghost/>
 }
@@ -100,7 +101,7 @@ view Guides() {
   for index, at in hand.bridges key index { <circle class="bridge" cx={at.x} cy={at.y} r="10"/> }
 }
 
-// The part that a click would add, or a ring round the one that it would sell.
+// The part that a click would add or move, or a ring round the one that it would sell or lift.
 view Ghost() {
   <g class="ghost-part" class.refused={hand.outlook is some(:refused(_))}>
     match hand.proposal {
@@ -115,12 +116,23 @@ view Ghost() {
       some(:add_flywheel(at)) => <g transform={move_to(at)}>
         <Flywheel/><circle class="halo" r="38"/>
       </g>
+      some(:move_flywheel(from, to)) => {
+        <path class="move-line" d="M{from.x} {from.y}L{to.x} {to.y}"/>
+        <g transform={move_to(to)}>
+          <Flywheel/>
+          <circle class="halo" r="38"/>
+          if hand.outlook is some(:allowed(_, some(ratio))) {
+            <text class="caption" y="5">{ratio.label()}</text>
+          }
+        </g>
+      }
       some(:remove_wheel(wheel)) => <circle
         class="halo sold"
         transform={move_to(wheel.at)}
         r={wheel.radius() + 7}
       />
       some(:remove_flywheel(at)) => <circle class="halo sold" transform={move_to(at)} r="38"/>
+      _ if hand.liftable is some(at) => <circle class="halo" transform={move_to(at)} r="38"/>
       else => if hand.aim is some(at) { <circle class="halo" transform={move_to(at)} r="10"/> }
     }
   </g>

@@ -8,7 +8,7 @@ import ./rules/works { Refusal, Works }
 import ./state
 import ./wording
 
-pub type Tool = look | wheel(Teeth) | flywheel | sell
+pub type Tool = look | wheel(Teeth) | flywheel | move | sell
 
 pub const sizes: List<Teeth> = [8, 12, 15, 20, 24, 30, 40, 48]
 
@@ -19,8 +19,30 @@ pub var aim: Point? = none
 // The arrow keys go on from here, even while no aim is shown.
 var last_aim = great_wheel.at
 
+// The shaft whose flywheel was picked up. That's only in the hand, and the game knows nothing of
+// it.
+pub var lifted: Point? = none
+
+// A move, an undo, another tab or a fresh start can each take it off that shaft.
+task let_go_of_missing_flywheel {
+  run while @lifted is some(at) and not state.works.plan.flywheels.has(at)
+
+  @lifted = none
+}
+
+// The flywheel that a click would lift.
+pub live liftable: Point? = if @tool == :move and @lifted is none and @aim is some(at) {
+  snap.flywheel_under(state.works.plan, at)
+} else {
+  none
+}
+
 pub live proposal: Change? = if @aim is some(at) { change_at(at) } else { none }
 pub live outlook = @proposal.map(change => outlook_for(change))
+
+// A flywheel that's moved to a faster shaft has to be spun up.
+pub live would_slow_him = @proposal is some(:move_flywheel(from, to))
+  and state.works.inertia_at(to) > state.works.inertia_at(from)
 
 pub live bridges: List<Point> = match @tool {
   :wheel(teeth) => snap.bridges(state.works, wheel_of(teeth))
@@ -33,6 +55,7 @@ pub type Outlook = allowed(cost: Int, ratio: Ratio?) | refused(Refusal)
 // Choosing the tool that's already in hand puts it down.
 pub fn choose(chosen: Tool) {
   @tool = if @tool == chosen { :look } else { chosen }
+  @lifted = none
 }
 
 pub fn choose_material(chosen: Material) { @material = chosen }
@@ -52,7 +75,11 @@ pub fn move_aim(across: Int, down: Int) {
 }
 
 pub fn use_tool() {
-  change = @proposal else return
+  change = @proposal else {
+    // With no move on offer, a click lifts a flywheel, or puts one down on its own shaft.
+    if @aim is not none { @lifted = @liftable }
+    return
+  }
 
   // With the aim left on a new wheel, the next one would at once be shown as in its way.
   if state.make(change) { stop_aiming() }
@@ -68,6 +95,10 @@ fn change_at(at: Point) -> Change? {
     :wheel(teeth) =>
       :add_wheel(wheel_of(teeth, at: snap.settle(state.works, wheel_of(teeth, at: at))))
     :flywheel => :add_flywheel(snap.wheel_under(state.works.plan.wheels, at)?.at else at)
+    :move => {
+      (from, to) = (try @lifted, snap.shaft_under(state.works.plan, at) else at)
+      if to == from { none } else { :move_flywheel(from, to) }
+    }
     :sell => snap.sale_at(state.works.plan, at)
   }
 }
@@ -78,7 +109,7 @@ fn outlook_for(change: Change) -> Outlook {
   if cost > state.coins { return :refused(:too_dear(cost - state.coins)) }
   match change {
     :add_wheel(added) => :allowed(cost, changed.ratio_at(added.at))
-    :add_flywheel(at) => :allowed(cost, changed.ratio_at(at))
+    :add_flywheel(at) | :move_flywheel(_, at) => :allowed(cost, changed.ratio_at(at))
     else => :allowed(cost, none)
   }
 }

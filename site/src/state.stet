@@ -66,6 +66,9 @@ pub fn speed_of(machine: Machine) -> Int {
 pub fn make(change: Change) -> ignorable Bool {
   keep_up()
   before = @works.plan
+
+  // Catching up may have brought news that another tab has taken the flywheel away.
+  if change is :move_flywheel(from, _) and not before.flywheels.has(from) { return false }
   if not build(before.after(change)) { return false }
   @history.record(before)
   true

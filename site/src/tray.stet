@@ -34,6 +34,7 @@ pub view Tray() {
     <Slot tool={:flywheel} label="Flywheel" price={plan.flywheel_price}>
       <svg viewBox="-40 -40 80 80" aria-hidden="true"><Flywheel/></svg>
     </Slot>
+    <Slot tool={:move} label="Move" price={none}><Icon name={icons.move}/></Slot>
     <Slot tool={:sell} label="Sell" price={none}><Icon name={icons.hand_coins}/></Slot>
   </div>
 }
@@ -50,7 +51,7 @@ view Slot(tool: Tool, label: Str, price: Int?, children: view()) {
     if price is some(coins) {
       <small class="price" class.dear={coins > state.coins}>"{coins}"</small>
     } else {
-      <small>"at cost"</small>
+      <small>if tool == :move { "free" } else { "at cost" }</small>
     }
   </button>
 }
@@ -59,6 +60,8 @@ pub view Prospect() {
   live words = match (hand.proposal, hand.outlook) {
     (_, some(:refused(why))) => wording.refusal(why)
     (some(change), some(:allowed(cost, ratio))) => offer(change, cost, ratio)
+    _ if hand.lifted is not none => "It's lifted. Pick another shaft, or its own to put it down."
+    _ if hand.liftable is some(at) => "Lift this flywheel. {motion(state.works.ratio_at(at))}"
     else => inspection() else instruction(hand.tool)
   }
 
@@ -75,7 +78,8 @@ fn offer(change: Change, cost: Int, ratio: Ratio?) -> Text {
     :add_flywheel(_) => "Buy a flywheel for {sum}. {motion(ratio)}"
     :remove_wheel(wheel) => "Sell this {wording.wheel_name(wheel)} for {sum}."
     :remove_flywheel(_) => "Sell this flywheel for {sum}."
-    :move_flywheel(_, _) => "Move the flywheel here. {motion(ratio)}"
+    :move_flywheel(_, _) =>
+      "Move it here. {motion(ratio)}{if hand.would_slow_him { " Spinning it up will slow him." } else { "" }}"
     :couple(_, _) | :regrade(_, _) => panic("no tool changes a machine")
   }
 }
@@ -94,5 +98,6 @@ table instruction(tool: Tool) -> Str {
   :look     => "Pick a part from the tray, or point at a wheel to see how it's geared."
   :wheel(_) => "Put it on a shaft, or against a wheel of its own kind."
   :flywheel => "Put it on a shaft. The faster that turns, the more it stores."
+  :move     => "Pick one of your flywheels to lift, and then a shaft to set it on."
   :sell     => "Pick one of your wheels or flywheels to sell."
 }

@@ -47,6 +47,17 @@ pub fn sale_at(plan: Plan, pointer: Point) -> Change? {
   if plan.flywheels.has(sold.at) { :remove_flywheel(sold.at) } else { :remove_wheel(sold) }
 }
 
+// A flywheel is lifted by whatever would sell it.
+pub fn flywheel_under(plan: Plan, pointer: Point) -> Point? {
+  if sale_at(plan, pointer) is some(:remove_flywheel(at)) { at } else { none }
+}
+
+// A flywheel's tire counts as its shaft, unless the hub of a wheel that's under it is nearer.
+pub fn shaft_under(plan: Plan, pointer: Point) -> Point? {
+  shafts = [nearest(plan.flywheels, pointer, flywheel_reach), wheel_under(plan.wheels, pointer)?.at]
+  shafts.filter_map(at => at).min_by(at => at.squared_distance(pointer))
+}
+
 fn nearest(points: [Point], pointer: Point, reach: Int) -> Point? {
   points.filter(at => at.is_within(reach, pointer)).min_by(at => at.squared_distance(pointer))
 }

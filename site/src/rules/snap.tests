@@ -68,3 +68,15 @@ test "a flywheel is sold by any point of its tire, on any shaft of the town" {
     }
   }
 }
+
+test "a flywheel is lifted and put down by its tire, which doesn't hide the next shaft" {
+  (own, next) = (oak(8, 100, 100), oak(8, 132, 100))
+  plan = Plan { wheels: [own, next], flywheels: [own.at] }
+  tire = Point { x: 70, y: 100 }
+  expect flywheel_under(plan, tire) == own.at and shaft_under(plan, tire) == own.at
+  expect shaft_under(plan, next.at) == next.at
+
+  beyond = Point { x: 145, y: 100 }
+  expect flywheel_under(plan, beyond) is none and shaft_under(plan, beyond) == next.at
+  expect shaft_under(plan, great_wheel.at) is none
+}

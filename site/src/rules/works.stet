@@ -185,6 +185,9 @@ pub fn Works.ratio_of(self, machine: Machine) -> Ratio? {
   @machine_ratios[Int(machine)]
 }
 
+// What a flywheel on this shaft adds to the inertia.
+pub fn Works.inertia_at(self, at: Point) -> Int { flywheel_inertia(@ratio_at(at) else return 0) }
+
 pub fn Works.drives(self, machine: Machine) -> Bool { @ratio_of(machine) is not none }
 
 // A machine's figures at its present grade.
