@@ -86,7 +86,7 @@ test "the handbook opens and closes" {
   tab = open_game()
   tab.click("How it works")
   expect tab.is_visible("Clutches and cams")
-  expect ["Grades", "Charters", "The judges"].all(
+  expect ["Moving a flywheel", "Grades", "Charters", "The judges"].all(
     topic => tab.is_visible(css(".help h3", text: topic))
   )
   tab.click("Back to work")

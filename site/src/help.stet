@@ -33,6 +33,11 @@ pub view Help(on.close) {
         "One stores his spare pull on light beats, and gives it back on heavy ones. On a shaft that's "
         "twice as fast, it holds four times as much."
       </Topic>
+      <Topic title="Moving a flywheel">
+        "With Move, click a flywheel to lift it, and another shaft to set it there. Its own shaft or "
+        "Escape puts it down. A move is free, and he keeps his pace, unless the new shaft is faster. "
+        "Then spinning it up slows him for a while."
+      </Topic>
       <Topic title="Grades">
         "In the Rebuild tab, a plain machine can be made fine and then grand, or sold back at cost. "
         "Each grade has four times the takings of the last, needs new gearing, and adds 0.3% "
