@@ -46,8 +46,8 @@ main, .desk { display: flex; flex-direction: column; gap: 8px }
   user-select: none;
 }
 
-/* The bunting is along the top, so it can't reach these at any zoom. */
-.yard .zoomable-buttons { inset: auto auto 8px 8px }
+/* These sit below the picture, in the prospect's margin, so they cover none of it at any zoom. */
+.yard .zoomable-buttons { inset: 100% auto auto 6px; margin-top: 3px; scale: .8; transform-origin: 0 0 }
 
 /* The boxes that Zoomable puts round the picture would otherwise shrink to fit it. */
 .yard :has(.green) { width: 100% }
@@ -90,7 +90,7 @@ main, .desk { display: flex; flex-direction: column; gap: 8px }
 
 /* The tray */
 
-.prospect { min-height: 2rem; padding: 5px 12px; border-block: 1px solid var(--rule); text-align: center }
+.prospect { min-height: 2rem; padding: 5px 12px 5px 96px; border-block: 1px solid var(--rule); text-align: center }
 .prospect.refused { color: var(--bad); font-weight: 600 }
 
 .tray { display: grid; grid-template-columns: repeat(auto-fit, minmax(52px, 1fr)); gap: 4px; padding: 6px }
@@ -272,6 +272,8 @@ dialog.help { width: min(58rem, 100vw - 2rem); max-width: none; background: var(
   .yard { display: grid; grid-template-columns: 150px minmax(0, 1fr) }
   .millwright { grid-column: 1 / -1 }
   .tray { grid-row: 2 / 4; border-right: 1px solid var(--rule) }
+  .slot { padding: 0 }
+  .slot svg { width: 35px; height: 35px }
   .materials { grid-column: 1 / -1; grid-auto-flow: column; min-height: 32px }
 }
 
@@ -282,9 +284,8 @@ dialog.help { width: min(58rem, 100vw - 2rem); max-width: none; background: var(
   .masthead p { order: 1 }
   .commands { margin-left: -14px; flex: 1; justify-content: end }
   .millwright { min-height: 92px; padding-inline: 8px; font-size: .85rem }
-  .prospect { min-height: 3.3rem }
+  .prospect { min-height: 4.2rem; padding-right: 6px; font-size: .85rem; line-height: 1.35 }
   .standing { order: -1; min-height: 84px; align-content: start }
-  .yard .zoomable-buttons { inset: auto auto 2px 2px; scale: .8; transform-origin: 0 100% }
   .lobe, .coupling button.small { height: 30px }
   .machine, .offer { padding: 6px 0 }
 

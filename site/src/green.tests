@@ -112,3 +112,37 @@ test "a tree gives way to a wheel, and is back when the wheel goes" {
   tab.click("Undo")
   expect tab.count(css(".tree")) == trees
 }
+
+test "the zoom buttons cover none of the green, the town hall included, and no part of the tray" {
+  set_time_limit(120s)
+  tab = resume(grand_town(), 0, rank: :borough)
+  for (width, height) in [(360, 740), (800, 900), (1280, 800), (1366, 700)] {
+    tab.resize(width, height)
+    (buttons, green) = (tab.bounding_box(css(".zoomable-buttons")), tab.bounding_box(css(".green")))
+    (hall, line) = (tab.bounding_box(css(".town_hall")), tab.bounding_box(css(".prospect")))
+    expect hall.y + hall.height < green.y + green.height <= buttons.y
+    expect buttons.y + buttons.height <= line.y + line.height
+  }
+}
+
+test "on a phone, each sign is below its machine" {
+  set_time_limit(120s)
+  tab = resume(whole_town(), 0)
+  tab.resize(390, 800)
+  expect shown(tab, ":nth-child(4 of .house) .large-sign") == "Loom · 24 rpm"
+  for place in 1..=7 {
+    // A machine stands on the middle of its shadow.
+    house = ":nth-child({place} of .house)"
+    shadow = tab.bounding_box(css("{house} > ellipse:first-child"))
+    board = tab.bounding_box(css("{house} .large-sign rect"))
+    expect board.y >= shadow.y + shadow.height / 2.0 - 1.0
+  }
+}
+
+test "at 1280×800 the tray is one row" {
+  tab = open_game()
+  tab.resize(1280, 800)
+  expect ["8 teeth", "Move", "Sell"].all(
+    slot => tab.bounding_box(slot).y == tab.bounding_box(css(".materials")).y
+  )
+}

@@ -53,10 +53,10 @@ pub view Help(on.close) {
         "you're away. To win a charter, each machine must be paid three quarters of its best takings "
         "in one whole spell. A rest or any change starts the spell afresh."
       </Topic>
+      <Topic title="Keys">
+        "When the green has the focus, the arrow keys aim, finely with Shift, and Enter uses what's in your hand."
+      </Topic>
     </div>
-    <Topic title="Keys">
-      "When the green has the focus, the arrow keys aim, finely with Shift, and Enter uses what's in your hand."
-    </Topic>
     <shortcuts.Sheet commands={commands.all}/>
     <footer><button class="primary" on.click={on.close()}>"Back to work"</button></footer>
   </dialog.Dialog>

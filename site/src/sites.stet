@@ -44,23 +44,29 @@ pub view House(machine: Machine) {
   </g>
 }
 
+const house_foot = 42
 const large_sign_height = 78
 
 // The style sheet shows one of these two, by how large the green is on the screen.
 view Sign(machine: Machine) {
   live speed = "{state.works.figures(machine).best_rpm} rpm"
 
-  // The loom's would otherwise hang over the edge of the green.
-  top = min(42, village.height - village.house(machine).y - large_sign_height)
+  // Between the loom and the edge of the green, there's room for only one line.
+  has_room = village.house(machine).y + house_foot + large_sign_height <= village.height
 
   <g class="small-sign">
     <rect class="sign" x="-76" y="50" width="152" height="25" rx="6"/>
     <text class="sign-words" y="68">"{machine.title} · {@speed}"</text>
   </g>
-  <g class="large-sign" transform="translate(0 {top})">
-    <rect class="sign" x="-90" width="180" height={large_sign_height} rx="12"/>
-    <text y="33">{machine.title}</text>
-    <text y="68">{@speed}</text>
+  <g class="large-sign" transform="translate(0 {house_foot})">
+    if has_room {
+      <rect class="sign" x="-90" width="180" height={large_sign_height} rx="12"/>
+      <text y="33">{machine.title}</text>
+      <text y="68">{@speed}</text>
+    } else {
+      <rect class="sign" x="-135" width="270" height="46" rx="12"/>
+      <text y="34">"{machine.title} · {@speed}"</text>
+    }
   </g>
 }
 
