@@ -51,7 +51,9 @@ view Slot(tool: Tool, label: Str, price: Int?, children: view()) {
     if price is some(coins) {
       <small class="price" class.dear={coins > state.coins}>"{coins}"</small>
     } else {
-      <small>if tool == :move { "free" } else { "at cost" }</small>
+      <small>
+        if tool == :move { "free" } else { "at cost" }
+      </small>
     }
   </button>
 }
@@ -78,8 +80,10 @@ fn offer(change: Change, cost: Int, ratio: Ratio?) -> Text {
     :add_flywheel(_) => "Buy a flywheel for {sum}. {motion(ratio)}"
     :remove_wheel(wheel) => "Sell this {wording.wheel_name(wheel)} for {sum}."
     :remove_flywheel(_) => "Sell this flywheel for {sum}."
-    :move_flywheel(_, _) =>
-      "Move it here. {motion(ratio)}{if hand.would_slow_him { " Spinning it up will slow him." } else { "" }}"
+    :move_flywheel(_, _) => {
+      warning = if hand.would_slow_him { " Spinning it up will slow him." } else { "" }
+      "Move it here. {motion(ratio)}{warning}"
+    }
     :couple(_, _) | :regrade(_, _) => panic("no tool changes a machine")
   }
 }

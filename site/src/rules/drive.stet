@@ -219,11 +219,17 @@ pub fn Drive.set_inertia(edit self, inertia: Inertia) {
   @inertia = inertia
 }
 
+// Whether this is `before` with only its pace and inertia changed, and no more speed or energy.
+pub spec fn Drive.is_slowed_from(self, before: Drive) -> Bool {
+  identical(self, Drive { ..before, inertia: @inertia, pace: @pace })
+    and @pace <= before.pace
+    and @stored() <= before.stored()
+}
+
 // A flywheel that's moved is already spinning, so it slows the axle less than a new one. He keeps
 // as much of his pace as he can without the wheels gaining energy that he never supplied.
 pub fn Drive.move_flywheel(edit self, inertia: Inertia) {
-  claim identical(self, Drive { ..old self, inertia, pace: @pace })
-  claim @stored() <= old @stored() and @pace <= old @pace
+  claim @is_slowed_from(old self) and @inertia == inertia
   claim @pace == old @pace or inertia * (@pace + 1) * (@pace + 1) > old @stored()
 
   if inertia > @inertia { @pace = (@stored() / inertia).isqrt() }

@@ -48,9 +48,11 @@ pub fn Game.rebuild(edit self, plan: Plan) {
   claim identical(@workshop.drive, old @workshop.drive)
     or (plan.is_move_from(old @works.plan) and @works.inertia > old @works.inertia)
 
-  // No change puts energy into the wheels, or credits him with any.
-  claim @workshop.drive.stored() <= old @workshop.drive.stored()
-  claim @workshop.drive.supplied == old @workshop.drive.supplied
+  // No change puts energy into the wheels, or slows him more than it has to for that.
+  spec was = old @workshop.drive
+  claim @workshop.drive.is_slowed_from(was)
+  claim @workshop.drive.pace == was.pace
+    or @works.inertia * (@workshop.drive.pace + 1) * (@workshop.drive.pace + 1) > was.stored()
 
   // Any change starts the spell afresh, and none wins a charter.
   claim if succeeds {
@@ -78,22 +80,26 @@ pub fn Game.rebuild(edit self, plan: Plan) {
   @judges.see_change()
 }
 
-// A move is free, keeps every flywheel and every order, and doesn't stop the works. This is only
-// here to be proved.
+// A move is free, and loses no flywheel and no order. It slows him only if the wheels would
+// otherwise gain energy, and then no more than it has to. This is only here to be proved.
 pub fn a_move_costs_nothing(start: Game, from: Point, to: Point) -> Bool {
   claim result
 
   var game = start
-  game.rebuild(start.works.plan.after(:move_flywheel(from, to))) catch why {
+  plan = start.works.plan
+  game.rebuild(plan.after(:move_flywheel(from, to))) catch why {
     return game == start and why is not :too_dear(_) and why is not :needs_charter(_)
   }
 
+  prove game.workshop.is_regraded(start.workshop, plan)
+
   (before, after) = (start.workshop.drive, game.workshop.drive)
+  would_gain = game.works.inertia * (after.pace + 1) * (after.pace + 1) > before.stored()
   game.purse == start.purse
-    and game.works.plan.flywheels.size == start.works.plan.flywheels.size
-    and game.workshop.cam_beat() == start.workshop.cam_beat()
-    and after.rest_left == before.rest_left
-    and (after.pace == before.pace or game.works.inertia > start.works.inertia)
+    and game.works.plan.flywheels.size == plan.flywheels.size
+    and (game.works.plan.flywheels.has(to) or not plan.flywheels.has(from))
+    and (after.fatigue, after.rest_left) == (before.fatigue, before.rest_left)
+    and (after.pace == before.pace or (game.works.inertia > start.works.inertia and would_gain))
 }
 
 // Ten ticks fall due in each second, for up to an hour. None does if the clock has gone back.
