@@ -37,9 +37,10 @@ goes on working where it was.
   orders are lost.
 - He keeps his pace, unless the flywheel goes to a faster shaft. There it would hold more energy at
   the same pace, and nobody would have supplied that. So he slows just enough for the wheels to hold
-  what they held before, and the page warns of it first. If a heavy beat comes before he's picked up
-  again, he may have to rest.
-- Undoing or redoing a move is a move too, so going back to a faster shaft also slows him.
+  what they held before, and the page warns of it first. In a busy town, a heavy beat usually comes
+  before he's picked up again, and he has to rest.
+- Undoing or redoing a move is a move too, with no warning. What a flywheel gave up on a slower shaft
+  is lost, so going back to the faster one also slows him.
 - A refused move leaves the flywheel lifted. Its own shaft, Escape, another tool or a reload puts it
   down, and that's no change. Escape and the key M put the tool down too.
 - Once a lifted flywheel has left its shaft, by an undo or in another tab, nothing is lifted, even if
@@ -120,8 +121,9 @@ about calls that return, so that the page never panics is only tested.
 
 **The machines never use more energy than the donkey has supplied.**
 - Proved: what the machines have used, what friction has taken and what's still spinning never add
-  up to more than he has supplied, even as flywheels are fitted and sold. Each tick credits him with
-  just his pull times his stride, and charges the machines for their load over the same stride.
+  up to more than he has supplied, even as flywheels are fitted, moved and sold. No change adds to
+  what's spinning. Each tick credits him with just his pull times his stride, and charges the
+  machines for their load over the same stride.
 - Only tested: how hard he pulls at each pace, though it's proved never to pass 150% of his full
   pull.
 
@@ -153,6 +155,14 @@ and no momentum is keeping him at 4 rpm.
   coins come only from the machines. Starting over asks first, though proofs about a page's handlers
   are experimental.
 - Only tested: the prices, and undo.
+
+**A move never changes the purse or the number of flywheels.**
+- Proved: that, and that a move is never refused for coins or a charter. A refused one changes
+  nothing. One that's accepted leaves the cams, the orders and his tiredness as they were. His pace
+  changes only if the flywheels are now heavier to spin, and then it's the fastest at which the
+  wheels gain no energy.
+- Only tested: that any free shaft is accepted, that lifting a flywheel and putting it down leaves
+  the game untouched, and that one which is taken away is no longer lifted.
 
 **No machine has a grade that the charters don't allow, and no order is paid at another grade than
 the one it was placed at.**
