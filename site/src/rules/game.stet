@@ -48,6 +48,11 @@ pub fn Game.rebuild(edit self, plan: Plan) {
   claim identical(@workshop.drive, old @workshop.drive)
     or (plan.is_move_from(old @works.plan) and @works.inertia > old @works.inertia)
 
+  // That's done at once, or the next tick would slow him as it does for a new flywheel.
+  claim if succeeds and plan.is_move_from(old @works.plan) and @works.inertia > old @works.inertia {
+    @workshop.drive.inertia == @works.inertia
+  }
+
   // No change puts energy into the wheels, or slows him more than it has to for that.
   spec was = old @workshop.drive
   claim @workshop.drive.is_slowed_from(was)
@@ -91,7 +96,13 @@ pub fn a_move_costs_nothing(start: Game, from: Point, to: Point) -> Bool {
     return game == start and why is not :too_dear(_) and why is not :needs_charter(_)
   }
 
+  // The cams and the orders are as they were, and `rebuild` takes any real move for one.
   prove game.workshop.is_regraded(start.workshop, plan)
+  prove game.works.plan.flywheels == plan.flywheels or game.works.plan.is_move_from(plan)
+
+  // Without these, the proof is found only by a long search.
+  prove game.works.plan.price() == plan.price()
+  prove game.works.plan.flywheels.has(to) or not plan.flywheels.has(from)
 
   (before, after) = (start.workshop.drive, game.workshop.drive)
   would_gain = game.works.inertia * (after.pace + 1) * (after.pace + 1) > before.stored()
