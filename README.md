@@ -93,8 +93,13 @@ misses, as set out below.
 
 ## The rules that it keeps
 
-The rules are in site/src/rules, which has no vars or views. The proofs cover every grade. They're
-about calls that return, so that the page never panics is only tested.
+The rules are in site/src/rules, and the proofs cover every grade. The game moves in ticks of a tenth
+of a second. His full pull is the most that he can keep up all day.
+
+Three things are only tested, for all of the rules below:
+- That a click changes just the part that was meant. The proofs hold for whatever change is made.
+- That the page shows what the rules have worked out.
+- That the page never panics.
 
 **Shaft speeds follow exact ratios of whole tooth counts, and a loop that would jam is refused.**
 - Checked on every change and every saved game: wheels on one shaft turn as one, and wheels that
@@ -103,9 +108,9 @@ about calls that return, so that the page never panics is only tested.
   that's geared down some hundred million to one, a sale can be refused as too intricate. Sell its
   wheels from the far end.
 - Proved: works that break this can't get past the check, which covers every wheel bought. Wheels
-  mesh just when they're of one kind and their rims meet. The great wheel turns at his pace, and a
-  turning wheel turns all that it meshes with. A machine's speed and load come from the ratio of the
-  shaft on its own post, and are nothing while its clutch is out.
+  mesh exactly when they're of one kind and their rims meet. The great wheel turns at his pace, and a
+  turning wheel turns all that it meshes with. A machine's speed and load come from the ratio of its
+  own shaft, and are nothing while its clutch is out.
 - Only tested: that a loop which could turn isn't called a jam, that wheels which aren't connected
   to him stand still, and where there's room for a wheel.
 
@@ -113,24 +118,25 @@ about calls that return, so that the page never panics is only tested.
 - Proved: each wheel and flywheel that's been bought, and that he turns, takes at least 0.3% of his
   full pull. Each clutch takes exactly 0.3%, and each cam another 0.3%, whenever their machine's
   shaft is geared to him: in or out, on every beat, and while the cams are lifted. So does each
-  grade above plain. A part on a shaft that he doesn't turn takes nothing. Each tick charges all of
-  that friction over his stride. From the same start, a tick with more load never leaves him faster.
-  Apart from rests, the axle stands still only when the load takes all of his pull and its momentum.
-  A new flywheel slows it by just sharing that momentum.
-- Only tested: the figures for how heavy each machine, wheel and flywheel is.
+  grade above plain. A part on a shaft that he doesn't turn takes nothing.
+- Proved: he feels all of that friction on every tick. From the same start, a tick with more load
+  never leaves him faster. Apart from rests, the axle stands still only when the load takes all of
+  his pull and its momentum.
+- Only tested: the figures for how heavy each machine, wheel and flywheel is, and that a new flywheel
+  slows the axle by sharing its momentum.
 
 **The machines never use more energy than the donkey has supplied.**
 - Proved: what the machines have used, what friction has taken and what's still spinning never add
   up to more than he has supplied, even as flywheels are fitted, moved and sold. No change adds to
-  what's spinning. Each tick credits him with just his pull times his stride, and charges the
-  machines for their load over the same stride.
+  what's spinning. On each tick, he supplies his pull times the distance that he walks, and the
+  machines use their load times the same distance.
 - Only tested: how hard he pulls at each pace, though it's proved never to pass 150% of his full
   pull.
 
 **A machine earns only while he's pulling it.**
 - Proved: a machine that earns on a tick had its clutch in, and used some of his energy, on that
-  tick. It's paid for the orders that it fills, at the speed of its shaft. The works run ten ticks
-  for each second that passes, for up to an hour at once, and the purse gets just what they earn.
+  tick. Its pay goes by the orders that it fills and the speed of its shaft. The works run for just
+  the time that passes, up to an hour at once, and the purse gets exactly what they earn.
 - Only tested: the figures for the takings, how the pay falls away from the best speed, and which
   beat of the lap it is.
 
@@ -138,15 +144,15 @@ about calls that return, so that the page never panics is only tested.
 - Proved: they're the first of these that fits: "stopped" when that speed is nothing, "switched out"
   when its clutch is out or its cam has no lobes, "cam lifted" when it has a cam and the cams are
   lifted, and otherwise words on its speed, even between a cam's lobes. A machine that reads "just
-  right" is running, or else the cams are down and it has a lobe.
+  right" is running, or is waiting for its turn on the cam.
 - Only tested: which speeds count as slow, just right or fast, and how the page spells the words.
 
 **An overloaded donkey stops and rests.** He's overloaded when the load is more than his full pull,
-and no momentum is keeping him at 4 rpm.
-- Proved: each overloaded tick tires him by one, and each light tick makes up for just one. He stops
-  as soon as he's two seconds' worth behind, however the light ticks were spread, and nothing else
-  brings on a rest. He neither moves nor supplies anything during its six seconds, and then starts
-  fresh. Once the cams are down, they lift for a rest and for nothing else.
+and he's below 4 rpm.
+- Proved: each overloaded tick adds one to his tiredness, and each other tick takes one off. He rests
+  as soon as it reaches 20, or two seconds' worth, and at no other time. For six seconds he neither
+  moves nor supplies anything, and then he starts fresh. Once the cams are down, they lift for a rest
+  and for nothing else.
 - Only tested: that they come down again.
 
 **Building neither makes nor loses coins.**
@@ -157,12 +163,13 @@ and no momentum is keeping him at 4 rpm.
 - Only tested: the prices, and undo.
 
 **A move never changes the purse or the number of flywheels.**
-- Proved: that, and that a move is never refused for coins or a charter. A refused one changes
-  nothing. One that's accepted leaves the cams, the orders and his tiredness as they were. His pace
-  changes only if the flywheels are now heavier to spin, and then it's the fastest at which the
-  wheels gain no energy.
-- Only tested: that any free shaft is accepted, that lifting a flywheel and putting it down leaves
-  the game untouched, and that one which is taken away is no longer lifted.
+- Proved: the purse and the number of flywheels stay the same, and a move is never refused for coins
+  or a charter. A refused move changes nothing. An accepted one puts a flywheel on the chosen shaft,
+  neither lifts nor lowers the cams, and keeps the orders and his tiredness. He slows only if the
+  flywheels are now heavier to spin, and then just enough for the wheels to gain no energy.
+- Only tested: that the other flywheels and the cams' lobes stay as they were, and that any free
+  shaft is accepted. So is all of lifting: putting a flywheel down again leaves the game untouched,
+  and one that's taken away is no longer lifted.
 
 **No machine has a grade that the charters don't allow, and no order is paid at another grade than
 the one it was placed at.**
@@ -175,25 +182,25 @@ the one it was placed at.**
   time.
 
 **A charter is won only by a whole spell of real takings, with no rest or change.**
-- Proved: the judges watch just when all seven machines are geared to him at the grade that's needed,
-  and never in a City. Every accepted change starts the spell afresh, and a refused one doesn't. From
-  then on, a charter comes only at the end of five whole minutes in which he never rested, and each
-  machine was paid three quarters of its best takings. A spell that's that good always wins the next
-  charter, and one that isn't names just the machines that fell short, with their percents rounded
-  down. Within a game, no charter is ever taken away.
-- Proved: the judges watch each tick that he works. Within an hour, stopping to look makes no
-  difference to them, so a charter comes on the same tick whether or not the page is open.
+- Proved: the judges watch exactly when all seven machines are geared to him at the grade that's
+  needed, and never in a City. Every accepted change starts the spell afresh, and a refused one
+  doesn't. A charter comes only at the end of five whole minutes in which he never rested, and each
+  machine was paid three quarters of its best takings. Such a spell always wins the next charter.
+  After any other whole spell, just the machines that fell short are named, with their percents
+  rounded down. Within a game, no charter is ever taken away.
+- Proved: if you're away for up to an hour, a charter comes on the same tick as if you'd watched.
 - Only tested: that the page catches up with the clock before a change, that a spell comes through
   the text of a save, and the announcement. What a saved spell has seen so far is taken on trust.
 
 **A saved game meets the same rules as one that's being played.**
-- Checked as it's loaded: its plan, its grades, its energy, his tiredness, the queues, the judges'
+- Checked as it's loaded: its works, its grades, its energy, his tiredness, the queues, the judges'
   figures and the size of its totals.
-- Proved: once it's been read, it's refused only for its plan, its grades or its totals, or for a
-  spell that began with more earned than there is now. Otherwise it comes back unchanged. Its totals
-  then have room for a year of ticks.
-- Only tested: that no total is left out of the check, writing and reading the text, when it's saved,
-  setting a bad one aside, and sharing it between tabs.
+- Proved: a save whose text has been read comes back unchanged, unless its works can't be built, a
+  grade lacks its charter, a total is too large, or the judges' figures don't fit its takings. It can
+  then run for a year with no total overflowing.
+- Only tested: that a game which you've played always loads again, and that no total is left out of
+  the check. So are writing and reading the text, when it's saved, setting a bad one aside, and
+  sharing it between tabs.
 
 **The forecast is what the works earn once they've settled.** This is only tested, against runs of
 several hours. With the whole town's flywheels moved and up to five lobes changed, it's within 2% and
@@ -203,9 +210,9 @@ need a rest less often than about once an hour, since the trial has ended by the
 advice and the flags go by the forecast, so they share its misses. Those rates are for plain machines.
 The fine and grand sample towns are each tested against an hour's run.
 
-It's proved that the millwright calls the hammer too much only when it's at work, and would overload
-him with just the friction. The rest of the advice, the snapping of wheels and all that the page
-shows are only tested. The sound is tested to play without a fault, but nobody has listened to it.
+It's proved that the millwright blames the forge's hammer only when the forge is at work, and it and
+the friction together are more than his full pull. The rest of the advice and the snapping of wheels
+are only tested. The sound is tested to play without a fault, but nobody has listened to it.
 
 ## Stet's parts
 
