@@ -65,3 +65,60 @@ All of this was on the built page, in Chromium.
 - Greens of up to 1,370 wheels, which load after an hour away in under two seconds. Windows from
   320×568 to 1920×1080.
 - A train geared down too far to sell from its near end. It sells from the far end, as README.md says.
+
+## 2027-01-08, second review, of c63cec7
+
+This looked where the review above didn't. The code is the same, so that one's three bugs stand. Two
+more small ones were found, and neither loses a game, coins or a charter.
+
+### Bugs, worst first
+
+1. **The millwright tells the player to build what's already there.**
+   - Input: the fine town, with one charter, at 2:00. Click the forge's beats 3 and 6, the loom's
+     beat 4 and the millstone's beat 5.
+   - Right: advice that would change something. README.md says that he "says what to try next".
+   - Seen: "The saw is well off its best speed. It wants 110 rpm, or a bit over ×22. Try a brass of
+     40 on the shaft of an oak of 12, driving a brass of 8." The saw has just those wheels, at ×25.
+     He said the same 20 minutes later, with the judges failing the saw at 74% and the loom at 62%.
+     It's rare: 6 of 3,000 fine towns with a few random changes, and none of 3,000 grand ones.
+
+2. **The latest unreadable save isn't where README.md says.**
+   - Input: cut the saved text short at 900 bytes, open the game, and wait six seconds. Then do the
+     same with a save that's cut at 1,200.
+   - Right: README.md says that the page "keeps the latest such text" under `one-donkey-power.unread`.
+   - Seen: that key still has the first text, so someone who follows README.md recovers the wrong
+     game. The second is under `one-donkey-power.unread.2`. After twelve, all twelve were kept.
+
+### For the owner to decide
+
+README.md names the first two.
+
+- **The page never says that he stops after an hour away.** That goes for a tab that's open behind
+  another, too. After eight hours so, the whole town showed "+8,435 a minute" and "While you were
+  away, he earned 502,308 coins", which is an eighth of what a player would expect. The handbook says
+  only that the judges watch "even when you're away".
+- **The forecast can be more than a machine can earn.** Start the grand town from a standstill, with
+  the millstone's lobe and the saw's beat 1 off. The clock reads "19,222 of 19,200 a minute". In 9,000
+  random towns there were 57 such readings, at most 0.7% over, which is within README.md's 2%.
+- **On a phone, refusals cover the tray.** Each refused tap adds a notice for about five seconds,
+  though the line under the green says the same. At 390×664, one covers 6 of the tray's 13 buttons,
+  and three cover them all.
+- **With forced colors, as in Windows' high contrast, the gauges are blank.** The strain bar, the
+  dials, and the chart's columns and line vanish, and nothing marks the present beat in the list. The
+  figures remain.
+
+### Also tried, with nothing found
+
+The random towns were run through the rules in a scratch test. The rest was on the built page, in
+Chromium, with its clock put forward to pass the time.
+
+- Old games, with totals from just under 2^53 up to 7 × 10^18. In all three towns, an hour brought
+  exactly the same coins, energy and charter as in a young game, in under half a second.
+- Eight hours of game time in the City, with the sound on. Memory and the page's size stayed level.
+- Saves that were empty, doubled, overflowing, or dated 1970, 2099 or 9999. Blocked storage, which
+  the page warns of. A damaged save with storage full, which isn't written over.
+- 84 blue rings, each by mouse and by touch. Every one bought a wheel that set a still one turning.
+- A lifted flywheel in a hidden tab, while another tab sold it and undid that.
+- A charter arriving over the handbook, and over "Start over?". Enter held down on Start over.
+  Shortcuts with Caps Lock, and after the focused button has gone. Double clicks with Sell and Move.
+- Sorting the ledger while it runs, dark mode, and scrolling a phone on its side.
