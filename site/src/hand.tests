@@ -1,9 +1,11 @@
 import json
 import test_tabs { BrowserTab, becomes_true, css, wait }
-import ./playing { build_mill, click_at, open_game, point_at, purse, resume, save_key, shown, skip }
+import ./playing {
+  build_mill, click_at, open_game, point_at, purse, resume, save_key, shown, skip, tap_at,
+}
 import ./rules/game { Game, Saved }
 import ./rules/plan { Plan }
-import ./rules/samples { grand_town, oak, to_mill, to_saw, whole_town }
+import ./rules/samples { fine_town, grand_town, oak, to_mill, to_saw, whole_town }
 
 with test_tabs
 
@@ -175,9 +177,7 @@ test "on a phone, two taps move a flywheel" {
   tab.resize(390, 800)
   tab.tap("Move")
   for (x, y, lifted) in [(370.0, 335.0, 1), (445.0, 400.0, 0)] {
-    tab.finger_down(css(".green"), x, y)
-    tab.finger_up()
-    wait(0.4s)
+    tap_at(tab, x, y)
     expect lifted_on(tab).size == lifted
   }
 
@@ -317,4 +317,99 @@ test "an unwise move in the grand town brings the flags down" {
   click_at(tab, 445.0, 179.0)
   expect shown(tab, ".pace") == "3.8 rpm" and tab.count(css(".bunting")) == 0
   expect becomes_true(10s, () => shown(tab, ".mood").starts_with("Resting"))
+}
+
+const saw_warning = "Move it here. It turns at ×25 the donkey's pace. Spinning it up will slow him."
+
+fn fine_town_at_two_minutes() -> BrowserTab {
+  tab = resume(fine_town(), 0, rank: :market_town)
+  tab.resize(390, 800)
+  skip(tab, 2m)
+  tab
+}
+
+// Lifts the loom's flywheel, and taps the saw's shaft once.
+fn warned_on_a_phone() -> BrowserTab {
+  tab = fine_town_at_two_minutes()
+  tab.tap("Move")
+  tap_at(tab, 560.0, 665.0)
+  tap_at(tab, 850.0, 170.0)
+  expect shown(tab, ".prospect") == saw_warning and flywheels(tab) == ["560 665"]
+  tab
+}
+
+test "a first tap on a faster shaft only warns, and a second makes the move" {
+  set_time_limit(120s)
+  tab = warned_on_a_phone()
+  wait(10s)
+  expect shown(tab, ".prospect") == saw_warning and places(tab, ".ghost-part > g") == ["850 170"]
+  line = tab.bounding_box(css(".prospect"))
+  expect line.y + line.height <= 800.0 and not tab.overflows_horizontally(css(".prospect"))
+  expect flywheels(tab) == ["560 665"] and tab.is_disabled("Undo")
+
+  tap_at(tab, 850.0, 170.0)
+  expect flywheels(tab) == ["850 170"] and lifted_on(tab) == []
+  tab.tap("Undo")
+  expect flywheels(tab) == ["560 665"] and tab.is_disabled("Undo")
+}
+
+test "a mouse moves the flywheel to the saw with one click" {
+  set_time_limit(120s)
+  tab = fine_town_at_two_minutes()
+  lift(tab, 560.0, 665.0)
+  click_at(tab, 850.0, 170.0)
+  expect flywheels(tab) == ["850 170"]
+}
+
+test "after the warning, one tap on a slower shaft moves it there, and he keeps his pace" {
+  set_time_limit(120s)
+  tab = warned_on_a_phone()
+  var untouched = saved_game(tab)
+  tap_at(tab, 378.0, 340.0)
+  expect flywheels(tab) == ["378 340"]
+  moved = saved_game(tab)
+  untouched.advance_to(moved.time)
+  expect moved.workshop == untouched.workshop
+}
+
+test "after the warning, a tap on its own shaft puts it down, and the saw needs two taps again" {
+  set_time_limit(120s)
+  tab = warned_on_a_phone()
+  tap_at(tab, 560.0, 665.0)
+  expect lifted_on(tab) == [] and tab.is_disabled("Undo")
+
+  tap_at(tab, 560.0, 665.0)
+  tap_at(tab, 850.0, 170.0)
+  expect shown(tab, ".prospect") == saw_warning and flywheels(tab) == ["560 665"]
+
+  // Those five taps took two seconds.
+  skip(tab, 177.5s)
+  expect shown(tab, ".rank") == "Market town"
+  wait(1s)
+  expect shown(tab, ".rank") == "Borough"
+}
+
+test "a tap off the green takes the warning away, and the saw needs two taps again" {
+  set_time_limit(120s)
+  tab = warned_on_a_phone()
+  tab.tap("Brass")
+  expect shown(tab, ".prospect") == "It's lifted. Pick another shaft, or its own to put it down."
+  tap_at(tab, 850.0, 170.0)
+  expect shown(tab, ".prospect") == saw_warning and flywheels(tab) == ["560 665"]
+}
+
+test "two quick taps on the faster shaft move the flywheel there, and don't zoom" {
+  set_time_limit(120s)
+  tab = fine_town_at_two_minutes()
+  width = tab.bounding_box(css(".green")).width
+  tab.tap("Move")
+  tap_at(tab, 560.0, 665.0)
+  for expected in ["560 665", "850 170"] {
+    tab.finger_down(css(".green"), 850.0, 170.0)
+    tab.finger_up()
+    expect flywheels(tab) == [expected]
+  }
+
+  wait(1s)
+  expect tab.bounding_box(css(".green")).width == width
 }

@@ -53,6 +53,12 @@ pub fn click_at(tab: BrowserTab, x: F64, y: F64) {
   tab.pointer_up()
 }
 
+pub fn tap_at(tab: BrowserTab, x: F64, y: F64) {
+  tab.finger_down(css(".green"), x, y)
+  tab.finger_up()
+  wait(0.4s)
+}
+
 pub fn build_mill(tab: BrowserTab) {
   tab.click("20 teeth")
   click_at(tab, 378.0, 340.0)
