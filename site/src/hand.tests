@@ -1,7 +1,9 @@
 import json
+import random
 import test_tabs { BrowserTab, becomes_true, css, wait }
 import ./playing {
-  build_mill, click_at, open_game, point_at, purse, resume, save_key, shown, skip, tap_at,
+  build_mill, click_at, click_in_place, open_game, point_at, purse, resume, save_key, shown, skip,
+  tap_at,
 }
 import ./rules/game { Game, Saved }
 import ./rules/plan { Plan }
@@ -412,4 +414,54 @@ test "two quick taps on the faster shaft move the flywheel there, and don't zoom
 
   wait(1s)
   expect tab.bounding_box(css(".green")).width == width
+}
+
+type Press = tap | click | click_in_place | enter
+
+test "however it's asked for, a move slows him only after its warning, and needs no other press" {
+  set_time_limit(120s)
+  var rng = random.new(each(1, 2, 3))
+  speeds = [(378, 340, 3), (440, 390, 3), (769, 258, 5), (850, 170, 10), (700, 60, 0)]
+  plan = Plan {
+    wheels: to_mill + to_saw + [oak(12, 700, 60)],
+    flywheels: [to_mill[0].at, to_saw[1].at],
+  }
+
+  tab = resume(plan, 0)
+  skip(tab, 1m)
+  tab.click("Move")
+  click_at(tab, 378.0, 340.0)
+  var slowings = 0, target = speeds[0]
+  for _ in 0..60 {
+    if rng.chance(0.6) { target = speeds[rng.below(speeds.size)] }
+    (x, y, speed) = target
+    press = [Press.tap, :tap, :tap, :click, :click_in_place, :enter][rng.below(6)]
+    if press == :click { point_at(tab, F64(x), F64(y)) }
+
+    var untouched = saved_game(tab)
+    (held, was_free) = (lifted_on(tab), not flywheels(tab).has("{x} {y}"))
+    is_warning = shown(tab, ".prospect").ends_with("Spinning it up will slow him.")
+    warned_of = if is_warning { places(tab, ".ghost-part > g") } else { List<Text>() }
+    match press {
+      :tap => tap_at(tab, F64(x), F64(y))
+      :click | :click_in_place => click_in_place(tab)
+      :enter => tab.press_in("The village green", "enter")
+    }
+
+    played = saved_game(tab)
+    untouched.advance_to(played.time)
+    if played.workshop.drive.pace < untouched.workshop.drive.pace {
+      moved_to =
+        played.works.plan.flywheels.filter(at => not untouched.works.plan.flywheels.has(at))
+      expect warned_of == moved_to.map(at => "{at.x} {at.y}")
+      slowings += 1
+    }
+
+    from = speeds.first_where(it => held.has("{it.0} {it.1}")) else continue
+    if was_free and press is :tap | :click {
+      expect flywheels(tab).has("{x} {y}") == (speed <= from.2 or warned_of.has("{x} {y}"))
+    }
+  }
+
+  expect slowings > 0
 }

@@ -49,6 +49,10 @@ pub fn point_at(tab: BrowserTab, x: F64, y: F64) { tab.point_at(css(".green"), x
 
 pub fn click_at(tab: BrowserTab, x: F64, y: F64) {
   point_at(tab, x, y)
+  click_in_place(tab)
+}
+
+pub fn click_in_place(tab: BrowserTab) {
   tab.pointer_down()
   tab.pointer_up()
 }
