@@ -39,6 +39,8 @@ goes on working where it was.
   the same pace, and nobody would have supplied that. So he slows just enough for the wheels to hold
   what they held before, and the page warns of it first. In a busy town, a heavy beat usually comes
   before he's picked up again, and he has to rest.
+- By touch, the first tap on such a shaft only shows the outline and the warning, and a second makes
+  the move. They stay until you do something else, and a tap elsewhere is a first tap there.
 - Undoing or redoing a move is a move too, with no warning. What a flywheel gave up on a slower shaft
   is lost, so going back to the faster one also slows him.
 - A refused move leaves the flywheel lifted. Its own shaft, Escape, another tool or a reload puts it

@@ -7,6 +7,7 @@ import ./charters { Proclamation, Standing }
 import ./commands
 import ./gauges { DonkeyGauge }
 import ./green { Green }
+import ./hand
 import ./ledger { Ledger }
 import ./machine_list { MachineList }
 import ./masthead { Masthead }
@@ -19,7 +20,11 @@ import ./tray { Prospect, Tray }
 claim before state.start_over() { dialog.confirm returned true }
 
 view Page() {
-  <div class="page light" on.keydown={commands.press(event)}>
+  <div
+    class="page light"
+    on.keydown={commands.press(event)}
+    on.pointerup={if event.touch { hand.drop_warning() }}
+  >
     <Masthead/>
     <main>
       <div class="yard"><Millwright/><Green/><Prospect/><Tray/></div>

@@ -16,12 +16,17 @@ import ./state
 pub view Green() {
   var zoom = Zoom()
   var zoom_at_press = Zoom()
+  var warning_at_press: Point? = none
+
+  fn press() {
+    @zoom_at_press = @zoom
+    @warning_at_press = hand.warning
+  }
 
   fn click(event: PointerEvent) {
     // Two quick clicks with a tool in hand aren't a request to zoom.
     if hand.tool != :look { @zoom = @zoom_at_press }
-    hand.aim_at(point_of(event))
-    hand.use_tool()
+    hand.tap(point_of(event), @warning_at_press)
   }
 
   <Zoomable label="Map" most={4.0} zoom={edit @zoom}>
@@ -33,7 +38,7 @@ pub view Green() {
         role="presentation"
         on.pointermove={hand.aim_at(point_of(event))}
         on.pointerleave={hand.stop_aiming()}
-        on.pointerdown={@zoom_at_press = @zoom}
+        on.pointerdown={press()}
         on.click={click(event)}
       >
         <Layers/>

@@ -40,9 +40,12 @@ pub live liftable: Point? = if @tool == :move and @lifted is none and @aim is so
 pub live proposal: Change? = if @aim is some(at) { change_at(at) } else { none }
 pub live outlook = @proposal.map(change => outlook_for(change))
 
-// A flywheel that's moved to a faster shaft has to be spun up.
-pub live would_slow_him = @proposal is some(:move_flywheel(from, to))
-  and state.works.inertia_at(to) > state.works.inertia_at(from)
+// The shaft that the page is warning of. A flywheel that's moved to a faster one has to be spun up.
+pub live warning: Point? = match (@proposal, @outlook) {
+  (some(:move_flywheel(from, to)), some(:allowed(_, _)))
+    if state.works.inertia_at(to) > state.works.inertia_at(from) => to
+  else => none
+}
 
 pub live bridges: List<Point> = match @tool {
   :wheel(teeth) => snap.bridges(state.works, wheel_of(teeth))
@@ -72,6 +75,17 @@ pub fn move_aim(across: Int, down: Int) {
     x: (@last_aim.x + across).clamp(0, village.width),
     y: (@last_aim.y + down).clamp(0, village.height),
   })
+}
+
+// A finger can't point without pressing. So a tap that would slow him only brings up the warning,
+// unless that was already showing for the same shaft as the finger came down.
+pub fn tap(at: Point, warned_of: Point?) {
+  aim_at(at)
+  if @warning is none or @warning == warned_of { use_tool() }
+}
+
+pub fn drop_warning() {
+  if @warning is not none { stop_aiming() }
 }
 
 pub fn use_tool() {

@@ -81,7 +81,7 @@ fn offer(change: Change, cost: Int, ratio: Ratio?) -> Text {
     :remove_wheel(wheel) => "Sell this {wording.wheel_name(wheel)} for {sum}."
     :remove_flywheel(_) => "Sell this flywheel for {sum}."
     :move_flywheel(_, _) => {
-      warning = if hand.would_slow_him { " Spinning it up will slow him." } else { "" }
+      warning = if hand.warning is none { "" } else { " Spinning it up will slow him." }
       "Move it here. {motion(ratio)}{warning}"
     }
     :couple(_, _) | :regrade(_, _) => panic("no tool changes a machine")
