@@ -92,3 +92,11 @@ test "the handbook opens and closes" {
   tab.click("Back to work")
   expect not tab.is_visible("Clutches and cams")
 }
+
+test "the handbook gives the hour's limit, for the takings and the judges alike" {
+  tab = open_game()
+  tab.click("How it works")
+  expect tab.texts(css(".help section", showing: "While you're away")) == [
+    "While you're away With the page closed or hidden, he works on for up to an hour, and then stops until you're back. The takings and the judges' watch both end with that hour.",
+  ]
+}

@@ -38,6 +38,30 @@ test "what he earned while you were away is kept after a short visit" {
 
 type Leaving = close | hide | reload
 
+// Leaves a game as he sets off, and gives the notice that's there on coming back.
+fn notice_after(away: Duration, leaving: Leaving, plan: Plan) -> Text {
+  var tab = resume(plan, 0)
+  if leaving == :close { tab.close() } else { tab.hide() }
+  wait(away)
+  if leaving == :close { tab = open_game() } else { tab.show() }
+  if leaving == :reload { tab.reload() }
+  wait(0.3s)
+  shown(tab, ".toast").replace(" ×", "")
+}
+
+test "after more than an hour away, the notice says that he stopped" {
+  set_time_limit(120s)
+  stopped = "504,192 coins. He stopped after the first hour."
+  (away, leaving, words) = each(
+    (59m, Leaving.close, "495,732 coins."),
+    (61m, Leaving.close, stopped),
+    (8h, Leaving.close, stopped),
+    (8h, Leaving.hide, stopped),
+  )
+
+  expect notice_after(away, leaving, whole_town()) == "While you were away, he earned {words}"
+}
+
 fn unsaved_time(tab: BrowserTab) -> Duration {
   Clock.now() - json.decode<Saved>(tab.stored(:local, save_key) else "").time
 }
