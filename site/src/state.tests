@@ -1,4 +1,5 @@
 import json
+import random
 import test_tabs { BrowserTab, css, wait }
 import ./playing { build_mill, click_at, open_game, purse, resume, save_key, save_text, shown }
 import ./rules/game { Saved }
@@ -60,6 +61,19 @@ test "after more than an hour away, the notice says that he stopped" {
   )
 
   expect notice_after(away, leaving, whole_town()) == "While you were away, he earned {words}"
+}
+
+test "however you leave and for however long, the notice accounts for all of the time away" {
+  set_time_limit(120s)
+  (leaving, seed) = (each(Leaving.close, :hide, :reload), each(0..2))
+  var rng = random.stream(seed, Int(leaving))
+  seconds = each(rng.between(120, 3_590), 3_599, 3_601, rng.between(3_610, 200_000))
+  notice = notice_after(1s * seconds, leaving, Plan { wheels: to_mill })
+
+  // The mill earns a coin a second, so the sum says how long he worked.
+  worked = number_in(notice)
+  expect (worked - min(seconds, 3_600)).abs() <= 1
+  expect notice.contains("He stopped after the first hour.") == (seconds > 3_600)
 }
 
 fn unsaved_time(tab: BrowserTab) -> Duration {
