@@ -80,9 +80,12 @@ A game from before the charters loads as a Village with plain machines. A save w
 charters don't allow breaks the rules, and is set aside.
 
 The game is saved in the browser after each change, and after every five seconds of his work. He
-works on for up to an hour while you're away. The game trusts the device's clock, so setting that
-back an hour and forward again brings an hour's takings. Tabs share one game, but a browser has no
-lock on it, so a change can be lost if another tab saves within a few milliseconds.
+works on for up to an hour while the page is closed or hidden. After any longer, the notice of what
+he earned also says that he stopped. For a closed page, the hour runs from the last save.
+
+The game trusts the device's clock, so setting that back an hour and forward again brings an hour's
+takings. Tabs share one game, but a browser has no lock on it, so a change can be lost if another tab
+saves within a few milliseconds.
 
 A saved game that can't be read, that breaks the rules, or that has a total too near to overflowing,
 gives way to a new one. The page says so, and keeps the latest such text in local storage, under

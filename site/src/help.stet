@@ -49,9 +49,13 @@ pub view Help(on.close) {
         "for the third, grand. Only starting over takes one away."
       </Topic>
       <Topic title="The judges">
-        "While all seven machines are geared to him, they watch in spells of five minutes, even when "
-        "you're away. To win a charter, each machine must be paid three quarters of its best takings "
-        "in one whole spell. A rest or any change starts the spell afresh."
+        "While all seven machines are geared to him, they watch in spells of five minutes, even for "
+        "the first hour that you're away. To win a charter, each machine must be paid three quarters "
+        "of its best takings in one whole spell. A rest or any change starts the spell afresh."
+      </Topic>
+      <Topic title="While you're away">
+        "With the page closed or hidden, he works on for up to an hour, and then stops until you're "
+        "back. The takings and the judges' watch both end with that hour."
       </Topic>
       <Topic title="Keys">
         "When the green has the focus, the arrow keys aim, finely with Shift, and Enter uses what's in your hand."

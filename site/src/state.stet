@@ -166,9 +166,10 @@ fn catch_up(now: Moment) {
   if is_save_due { @slot.read_again() }
 
   (was_away, coins_before, rank_before) = (now - @current.time > 1m, @coins, @rank)
+  stop = if @current.stops_before(now) { " He stopped after the first hour." } else { "" }
   @current.advance_to(now)
   if was_away and @coins > coins_before {
-    toasts.show("While you were away, he earned {wording.coins(@coins - coins_before)}.")
+    toasts.show("While you were away, he earned {wording.coins(@coins - coins_before)}.{stop}")
   }
 
   if is_save_due or @rank != rank_before { save() }

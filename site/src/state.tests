@@ -44,8 +44,8 @@ fn notice_after(away: Duration, leaving: Leaving, plan: Plan) -> Text {
   var tab = resume(plan, 0)
   if leaving == :close { tab.close() } else { tab.hide() }
   wait(away)
-  if leaving == :close { tab = open_game() } else { tab.show() }
   if leaving == :reload { tab.reload() }
+  if leaving == :close { tab = open_game() } else { tab.show() }
   wait(0.3s)
   shown(tab, ".toast").replace(" ×", "")
 }

@@ -213,6 +213,13 @@ pub fn looking_in_changes_nothing(start: Game, visit: Moment, now: Moment) -> Bo
   visited.judges == left_alone.judges and visited.workshop == left_alone.workshop
 }
 
+// Whether he'd stop short of `now`, so that some of the ticks until then would never be worked.
+pub fn Game.stops_before(self, now: Moment) -> Bool {
+  claim result == (ticks_due(@time, now) < (now.micros() - @time.micros()) / 100_000)
+
+  now - @time >= longest_absence + Duration.from_ms(tick_ms)
+}
+
 pub fn Game.is_up_to(self, now: Moment) -> Bool { 0 <= (now - @time).ms() < tick_ms }
 
 // The laps that he's walked, for drawing. It plays the latest stride out between ticks.
