@@ -1,5 +1,7 @@
+import json
 import test_tabs { BrowserTab, css, wait }
-import ./playing { open_game, purse, resume, save_key, save_text, shown, skip }
+import ./playing { click_in_place, open_game, purse, resume, save_key, save_text, shown, skip }
+import ./rules/plan { Plan }
 import ./rules/samples { cam, fine_town, grand_town, whole_town }
 
 with test_tabs
@@ -168,4 +170,110 @@ test "a City is celebrated with fireworks and a crown, and a Borough isn't" {
   expect tab.count(css(".green :is(.fireworks, .crown)")) == 2
   tab.click("Sell")
   expect tab.count(css(".fireworks")) == 0
+}
+
+const first_news = "Now we're a Market town!"
+
+fn reopen(tab: BrowserTab, after: Duration) -> BrowserTab {
+  tab.close()
+  wait(after)
+  again = open_game()
+  wait(0.3s)
+  again
+}
+
+test "the announcement comes back until it's closed, by its button or by Escape" {
+  set_time_limit(120s)
+  var tab = resume(whole_town(), 0)
+  if each(false, true) { tab = reopen(tab, 601s) } else { skip(tab, 601s) }
+  expect news(tab) == first_news
+  tab.reload()
+  expect news(tab) == first_news
+  tab = reopen(tab, 24h)
+  expect news(tab) == first_news
+
+  if each(false, true) { tab.press("escape") } else { tab.click("Hurrah!") }
+  expect news(tab) == "" and tab.is_disabled("Undo")
+  tab.reload()
+  wait(1s)
+  expect rank_of(tab) == "Market town" and news(tab) == ""
+}
+
+test "a stray click beside the announcement doesn't close it" {
+  set_time_limit(120s)
+  tab = resume(whole_town(), 0)
+  playing.point_at(tab, 100.0, 400.0)
+  skip(tab, 601s)
+  click_in_place(tab)
+  expect news(tab) == first_news
+}
+
+test "closing the announcement in one tab closes it in the other, even after a reload" {
+  set_time_limit(120s)
+  (first, second) = (resume(whole_town(), 0), open_game())
+  second.hide()
+  skip(first, 601s)
+  second.show()
+  expect news(first) == first_news and news(second) == first_news
+  if each(false, true) { second.hide() }
+  first.click("Hurrah!")
+  second.show()
+  expect news(second) == ""
+
+  wait(6s)
+  for tab in [second, first] {
+    tab.reload()
+    expect rank_of(tab) == "Market town" and news(tab) == ""
+  }
+}
+
+test "a tab that slept through a charter and its closing doesn't announce it" {
+  set_time_limit(120s)
+  tab = resume(fine_town(), 0, rank: :market_town)
+  skip(tab, 299s)
+  tab.hide()
+  wait(3s)
+  tab.store(:local, save_key, save_text(fine_town(), 0, rank: :borough), is_heard: false)
+  tab.show()
+  wait(0.4s)
+  expect rank_of(tab) == "Borough" and news(tab) == ""
+}
+
+test "a fresh start in another tab clears the announcement" {
+  set_time_limit(120s)
+  tab = resume(whole_town(), 0)
+  skip(tab, 601s)
+  expect news(tab) == first_news
+  tab.store(:local, save_key, save_text(Plan {}, 30))
+  expect rank_of(tab) == "Village" and news(tab) == ""
+  tab.reload()
+  expect news(tab) == ""
+}
+
+// This is how a Market town was saved when the announcement wasn't.
+fn old_market_town() -> Text {
+  `{"plan":`
+    + json.encode(fine_town())
+    + `,"workshop":{"drive":{"pace":0,"inertia":3,"stride":0,"walked":0,"fatigue":0,"rest_left":0,`
+    + `"supplied":0,"to_machines":0,"to_friction":0},"trades":[],"is_under_way":false},`
+    + `"judges":{"rank":"market_town","watched":0,"opening":[],"shortfalls":[],"saw_rest":false},`
+    + `"purse":180000000,"time":`
+    + json.encode(Clock.now())
+    + `}`
+}
+
+test "an old save's charter counts as announced, and its next one is announced until it's closed" {
+  set_time_limit(120s)
+  tab = open_game()
+  tab.store(:local, save_key, old_market_town())
+  tab.reload()
+  expect rank_of(tab) == "Market town" and news(tab) == ""
+  expect purse(tab) == "500" and tab.count(css(".green .part")) == 1 + 24 + 1
+
+  skip(tab, 301s)
+  tab.reload()
+  expect news(tab) == "Now we're a Borough!"
+  tab.click("Hurrah!")
+  tab.reload()
+  expect rank_of(tab) == "Borough" and news(tab) == ""
 }
