@@ -1,4 +1,5 @@
 import json
+import random
 import test_tabs { BrowserTab, css, wait }
 import ./playing { click_in_place, open_game, purse, resume, save_key, save_text, shown, skip }
 import ./rules/plan { Plan }
@@ -276,4 +277,46 @@ test "an old save's charter counts as announced, and its next one is announced u
   tab.click("Hurrah!")
   tab.reload()
   expect rank_of(tab) == "Borough" and news(tab) == ""
+}
+
+type Step = pass_time | reload | reopen | close_by_button | close_by_escape | fresh_town
+
+test "whatever two tabs do, both announce a charter from when it's won until it's closed" {
+  set_time_limit(120s)
+  var rng = random.new(each(1, 2, 3))
+  var tabs = [resume(fine_town(), 0, rank: :market_town), open_game()]
+  var known_rank = "Market town", announcements = 0
+  for tab in tabs { tab.hide() }
+  for _ in 0..25 {
+    which = rng.below(2)
+    tab = tabs[which]
+    tab.show()
+    is_up = news(tab) != ""
+    match Step.all[rng.below(Step.all.size)] {
+      :reload => tab.reload()
+      :reopen => tabs[which] = reopen(tab, 1s * rng.between(1, 600))
+      :close_by_button if is_up => {
+        known_rank = rank_of(tab)
+        tab.click("Hurrah!")
+      }
+      :close_by_escape if is_up => {
+        known_rank = rank_of(tab)
+        tab.press("escape")
+      }
+      :fresh_town => {
+        tab.store(:local, save_key, save_text(fine_town(), 0, rank: :market_town))
+        known_rank = "Market town"
+      }
+      else => skip(tab, 1s * rng.between(1, 600))
+    }
+
+    tabs[which].hide()
+    for each_tab in tabs {
+      rank = rank_of(each_tab)
+      expect news(each_tab) == if rank == known_rank { "" } else { "Now we're a {rank}!" }
+      if rank != known_rank { announcements += 1 }
+    }
+  }
+
+  expect announcements > 0
 }
