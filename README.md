@@ -72,12 +72,16 @@ and the second grand ones. They pay no coins, and only starting over takes one a
   rest that begins on the spell's very last tick. A refused change or a reload doesn't.
 - The machines that fell short stay named until another whole spell ends, even after a change.
 - The judges watch for as long as he works while you're away. A charter is announced when it's won,
-  or on your return, and the announcement stays up until it's closed.
+  or on your return.
+- The announcement is saved with the game, and stays up in every tab until it's closed in one, by its
+  button or by Escape. A click beside it does nothing. Closing it is no change, for undo or for the
+  judges, and starting over clears it.
 
 ### Saving
 
-A game from before the charters loads as a Village with plain machines. A save with a grade that its
-charters don't allow breaks the rules, and is set aside.
+A game from before the charters loads as a Village with plain machines. In one from before the
+announcement was saved, the charters count as announced. A save with a grade that its charters don't
+allow breaks the rules, and is set aside.
 
 The game is saved in the browser after each change, and after every five seconds of his work. He
 works on for up to an hour while the page is closed or hidden. After any longer, the notice of what

@@ -30,7 +30,7 @@ view Page() {
       <div class="yard"><Millwright/><Green/><Prospect/><Tray/></div>
       <Desk/>
     </main>
-    if state.new_rank is some(rank) { <Proclamation rank={rank}/> }
+    if state.announcement is some(rank) { <Proclamation rank={rank}/> }
     <dialog.ConfirmDialog/>
     <toasts.ToastList/>
     <tooltips.Tooltips/>

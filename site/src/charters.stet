@@ -46,15 +46,21 @@ fn duty_words() -> Text {
   }
 }
 
-// It stays up until it's been seen, since a charter tends to come while nobody is at the works.
+// Only its button or Escape closes it, since a charter can come while nobody is at the works, or
+// just ahead of a click that was meant for them.
 pub view Proclamation(rank: Rank) {
-  <dialog.Dialog class="proclamation" aria-label="A charter" on.close={state.acknowledge_rank()}>
+  <dialog.AlertDialog
+    class="proclamation"
+    role="dialog"
+    aria-label="A charter"
+    on.close={state.close_announcement(rank)}
+  >
     <Festival rank={rank}/>
     <Seals count={rank.charters}/>
     <h2 tabindex="-1" autofocus>"Now we're a {rank.title}!"</h2>
     <p>"You've won {wording.charter(rank)}. "{privilege(rank)}</p>
-    <button class="primary" on.click={state.acknowledge_rank()}>"Hurrah!"</button>
-  </dialog.Dialog>
+    <button class="primary" on.click={state.close_announcement(rank)}>"Hurrah!"</button>
+  </dialog.AlertDialog>
 }
 
 fn privilege(rank: Rank) -> Text {

@@ -150,7 +150,8 @@ test "two tabs share one spell and one charter, and announce it again after a fr
   expect rank_of(first) == "Village"
   wait(1s)
   second.show()
-  for tab in [first, second] { tab.click("Hurrah!") }
+  expect news(second) == "Now we're a Market town!"
+  first.click("Hurrah!")
 
   first.click("Start over")
   first.click("Clear the green")

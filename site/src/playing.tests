@@ -31,9 +31,6 @@ pub fn save_text(plan: Plan, coins: Int, rank: Rank = :village) -> Text {
 pub fn resume(plan: Plan, coins: Int, rank: Rank = :village) -> BrowserTab {
   tab = open_game()
   tab.store(:local, save_key, save_text(plan, coins, rank: rank))
-
-  // The page would otherwise announce the charter, as one that another tab has just won.
-  if rank != :village { tab.reload() }
   tab
 }
 

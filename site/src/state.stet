@@ -29,9 +29,6 @@ var saved_at = @current.time
 // How the works were moving when they were last changed or loaded. The forecast goes on from there.
 var forecast_start = @current.workshop
 
-// The rank that the player knows the town to have. A higher one is announced.
-var known_rank = @current.judges.rank
-
 // How far the donkey has walked. Every wheel's angle follows from this one number.
 pub var laps = 0.0
 
@@ -48,7 +45,7 @@ pub live workshop = @current.workshop
 pub live judges = @current.judges
 pub live rank = @judges.rank
 pub live duty = @judges.duty(@works)
-pub live new_rank: Rank? = if @rank.charters > @known_rank.charters { @rank } else { none }
+pub live announcement = @judges.announcement()
 pub live coins = @current.coins()
 pub live beat = @workshop.beat()
 pub live cam_beat = @workshop.cam_beat()
@@ -98,11 +95,16 @@ fn build(wanted: Plan) -> Bool {
   true
 }
 
-pub fn acknowledge_rank() { @known_rank = @rank }
+// Catching up may bring a later charter than the one that was shown, and that's still to be seen.
+pub fn close_announcement(shown: Rank) {
+  keep_up()
+  if @announcement != shown { return }
+  @current.close_announcement()
+  save()
+}
 
 pub fn start_over() {
   @current = Game(Clock.now())
-  acknowledge_rank()
   @forecast_start = @current.workshop
   @history.clear()
   save()
@@ -140,7 +142,6 @@ fn follow_other_tab() {
   }
 
   @current = theirs
-  if @new_rank is none { acknowledge_rank() }  // They may have started over.
 }
 
 task keep_time {
@@ -163,7 +164,7 @@ fn catch_up(now: Moment) {
   is_save_due = not (0s <= now - @saved_at < saving_interval)
 
   // A tab that's been asleep may not have heard yet what another has saved.
-  if is_save_due { @slot.read_again() }
+  if is_save_due or now - @current.time > 1s { @slot.read_again() }
 
   (was_away, coins_before, rank_before) = (now - @current.time > 1m, @coins, @rank)
   stop = if @current.stops_before(now) { " He stopped after the first hour." } else { "" }

@@ -28,6 +28,12 @@ pub type Game {
   claim @judges.rank.allows(@works.plan)
   claim every method { @judges.rank.charters >= old @judges.rank.charters }
 
+  // A charter is announced from when it's won until the announcement is closed, and never after.
+  claim every method except [close_announcement] {
+    @judges.announcement()
+      == if @judges.rank == old @judges.rank { old @judges.announcement() } else { some(@judges.rank) }
+  }
+
 spec fn Game.unearned_wealth(self) -> Int {
   @purse + @works.plan.price() * coin - Machine.all.sum(machine => @workshop.earned_by(machine))
 }
@@ -35,6 +41,13 @@ spec fn Game.unearned_wealth(self) -> Int {
 pub fn Game.new(now: Moment) -> Game { Game { time: now } }
 
 pub fn Game.coins(self) -> Int { @purse / coin }
+
+pub fn Game.close_announcement(edit self) {
+  claim @judges.announcement() is none and @judges.is_quieted_from(old @judges)
+  claim identical(self, Game { ..old self, judges: @judges })
+
+  @judges.close_announcement()
+}
 
 // Replaces the works, buying the parts that are new and selling those that are left over.
 pub fn Game.rebuild(edit self, plan: Plan) {

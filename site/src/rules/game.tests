@@ -337,6 +337,8 @@ test "a save is refused if its judges' figures are impossible" {
     (`{"watched":9,"opening":[["mill",-1]]}`, false),
     (`{"shortfalls":[["saw",75]]}`, false),
     (`{"rank":"empire"}`, false),
+    (`{"rank":"market_town","is_announcing":true}`, true),
+    (`{"is_announcing":true}`, false),
   )
 
   loaded = json.try_decode<Judges>(text)

@@ -28,11 +28,31 @@ pub type Judges {
 
   // Whether it was a rest that last started the spell afresh.
   pub readonly saw_rest: Bool = false,
+
+  // Whether the latest charter's announcement has yet to be closed.
+  is_announcing: Bool = false,
 }
+  claim if @is_announcing { @rank != :village }
+
+  // Winning a charter announces it. Nothing else does, and only closing ends the announcement.
+  claim every method except [close_announcement] {
+    @announcement() == if @rank == old @rank { old @announcement() } else { some(@rank) }
+  }
 
 pub fn Judges.new(rank: Rank = :village) -> Judges { Judges { rank } }
 
 pub fn Judges.ticks_left(self) -> Int { spell_ticks - @watched }
+
+pub fn Judges.announcement(self) -> Rank? {
+  if @is_announcing { @rank } else { none }
+}
+
+pub fn Judges.close_announcement(edit self) { @is_announcing = false }
+
+// Whether this is `before` with no announcement, and with the charters and the spell untouched.
+pub spec fn Judges.is_quieted_from(self, before: Judges) -> Bool {
+  identical(self, Judges { ..before, is_announcing: false })
+}
 
 fn Judges.opening_of(self, machine: Machine) -> Amount { @opening.get(machine) else 0 }
 
@@ -154,7 +174,11 @@ fn Judges.end_spell(edit self, works: Works, workshop: Workshop) {
     if percent < passing_percent { shortfalls[machine] = percent }
   }
 
-  if shortfalls.is_empty() { @rank = @rank.next() else panic("a City isn't judged") }
+  if shortfalls.is_empty() {
+    @rank = @rank.next() else panic("a City isn't judged")
+    @is_announcing = true
+  }
+
   @shortfalls = shortfalls
   @watched = 0
   @saw_rest = false
