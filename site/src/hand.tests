@@ -465,3 +465,42 @@ test "however it's asked for, a move slows him only after its warning, and needs
 
   expect slowings > 0
 }
+
+test "between pixels, a click buys the wheel that's offered, or is refused for the jam that's shown" {
+  set_time_limit(120s)
+  tab = resume(Plan { wheels: to_mill + [oak(20, 760, 390)] }, 100)
+  tab.click("20 teeth")
+  (x, y, offer, coins) = each(
+    (739.42, 477.53, "Buy this 20-tooth oak wheel and its shaft for 9 coins.", "91"),
+    (739.9, 477.53, "That would jam", "100"),
+    (740.3, 477.6, "That would jam", "100"),
+  )
+
+  point_at(tab, x, y)
+  expect shown(tab, ".prospect").starts_with(offer)
+  click_in_place(tab)
+  expect purse(tab) == coins and shown(tab, ".toast").contains("That would jam") == (coins == "100")
+}
+
+test "after a sale, a click on the same spot offers the next before it sells it" {
+  set_time_limit(120s)
+  tab = resume(mill_with_flywheel(), 0)
+  tab.click("Sell")
+  click_at(tab, 378.0, 340.0)
+  expect shown(tab, ".prospect") == "Pick one of your wheels or flywheels to sell."
+  click_in_place(tab)
+  expect purse(tab) == "600"
+    and shown(tab, ".prospect") == "Sell this 20-tooth oak wheel for 12 coins."
+  click_in_place(tab)
+  expect purse(tab) == "612"
+}
+
+test "a click goes to the outline, even if the arrow keys have moved that from the mouse" {
+  set_time_limit(120s)
+  tab = open_game()
+  tab.click("20 teeth")
+  point_at(tab, 700.0, 700.0)
+  tab.press_in("The village green", "left")
+  click_in_place(tab)
+  expect places(tab, ".part") == ["600 390", "680 700"]
+}

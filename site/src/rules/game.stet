@@ -31,7 +31,11 @@ pub type Game {
   // A charter is announced from when it's won until the announcement is closed, and never after.
   claim every method except [close_announcement] {
     @judges.announcement()
-      == if @judges.rank == old @judges.rank { old @judges.announcement() } else { some(@judges.rank) }
+      == if @judges.rank == old @judges.rank {
+        old @judges.announcement()
+      } else {
+        some(@judges.rank)
+      }
   }
 
 spec fn Game.unearned_wealth(self) -> Int {
