@@ -504,3 +504,59 @@ test "a click goes to the outline, even if the arrow keys have moved that from t
   click_in_place(tab)
   expect places(tab, ".part") == ["600 390", "680 700"]
 }
+
+// What a click is to do to the works, going only by the words of the line and the outline's place.
+fn promised_by(line: Str, outline: Point, held: Point?, plan: Plan) -> Change? {
+  teeth = line.cut('-').0.cut_last(' ').1?.to_int()
+  wheel = Wheel {
+    at: outline,
+    teeth: teeth else 1,
+    material: if line.contains("brass") { :brass } else { :oak },
+  }
+
+  if line.starts_with("Buy this") { return :add_wheel(wheel) }
+  if line.starts_with("Buy a flywheel") { return :add_flywheel(outline) }
+  if line.starts_with("Sell this flywheel") { return :remove_flywheel(outline) }
+  if line.starts_with("Sell this") { return :remove_wheel(wheel) }
+  if line.starts_with("Move it here") { :move_flywheel(try held, outline) } else { none }
+}
+
+fn point_named(place: Str) -> Point {
+  [x, y] = place.words().list().filter_map(word => word.to_int()) else panic("it's two numbers")
+  Point { x, y }
+}
+
+test "with any tool and anywhere, a click does just what the line said, where the outline was" {
+  set_time_limit(120s)
+  (seed, label) = each((1, "20 teeth"), (2, "Flywheel"), (3, "Move"), (4, "Sell"))
+  var rng = random.new(seed), changes = 0
+  tab = resume(Plan { wheels: to_mill + to_saw, flywheels: [to_mill[0].at, to_saw[1].at] }, 1_300)
+  tab.click(label)
+  for _ in 0..30 {
+    plan = saved_game(tab).works.plan
+    near = rng.choice(plan.shafts()) else great_wheel.at
+    reach = if label == "20 teeth" { 90.0 } else { 35.0 }
+    (x, y) = (F64(near.x), F64(near.y))
+    match rng.below(6) {
+      0 if changes > 0 => {}
+      1 if changes > 0 => tab.press_in("The village green", "down")
+      else => point_at(tab, x + reach * rng.normal() / 2.0, y + reach * rng.normal() / 2.0)
+    }
+
+    (line, is_refused) = (shown(tab, ".prospect"), tab.count(css(".prospect.refused")) == 1)
+    outline = places(tab, ".ghost-part > [transform]").map(point_named).first()
+    held = lifted_on(tab).map(point_named).first()
+    click_in_place(tab)
+
+    change = promised_by(line, outline else great_wheel.at, held, plan)
+    expect saved_game(tab).works.plan == if change is some(it) { plan.after(it) } else { plan }
+    if change is not none { changes += 1 }
+    if is_refused { expect shown(tab, ".toast").contains(line) }
+    if held is none {
+      expect lifted_on(tab).map(point_named).first()
+        == if line.starts_with("Lift this flywheel") { outline } else { none }
+    }
+  }
+
+  expect changes > 0
+}
