@@ -23,6 +23,8 @@ The millwright says what to try next, and the book button opens his handbook, wh
 - A clutch takes a machine off him. A cam works the clutch on the beats of his lap that you choose.
   Orders wait for 20 seconds, so machines lose little by taking turns.
 - A flywheel carries him through a beat that's too heavy, such as the forge's.
+- A mouse click does what the line under the green says, where the outline is. After a change nothing
+  is on offer until the mouse moves, so a second click on the same spot only brings up the next offer.
 - Everything sells for what it cost, and building can be undone.
 - The flags go up once all seven machines earn three quarters of their best, with no rests. They go
   by the forecast and the judges by real takings, so a spell with a slow start can fail under them.
@@ -89,7 +91,8 @@ he earned also says that he stopped. For a closed page, the hour runs from the l
 
 The game trusts the device's clock, so setting that back an hour and forward again brings an hour's
 takings. Tabs share one game, but a browser has no lock on it, so a change can be lost if another tab
-saves within a few milliseconds.
+saves within a few milliseconds. A click does nothing if the page learns only then that another tab
+has changed the works.
 
 A saved game that can't be read, that breaks the rules, or that has a total too near to overflowing,
 gives way to a new one. The page says so, and keeps the latest such text in local storage, under

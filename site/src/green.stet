@@ -13,20 +13,28 @@ import ./rules/wheel { Point, great_wheel }
 import ./sites { Footing, House }
 import ./state
 
+// How things stood when the pointer came down. Not every browser's click says what made it.
+data Press {
+  zoom: Zoom = Zoom(),
+  warning: Point? = none,
+  is_finger: Bool = false,
+  is_pen: Bool = false,
+}
+
 pub view Green() {
   var zoom = Zoom()
-  var zoom_at_press = Zoom()
-  var warning_at_press: Point? = none
-
-  fn press() {
-    @zoom_at_press = @zoom
-    @warning_at_press = hand.warning
-  }
+  var press = Press {}
 
   fn click(event: PointerEvent) {
     // Two quick clicks with a tool in hand aren't a request to zoom.
-    if hand.tool != :look { @zoom = @zoom_at_press }
-    hand.tap(point_of(event), @warning_at_press)
+    if hand.tool != :look { @zoom = @press.zoom }
+
+    // A pen that can't hover has aimed at nothing, and is like a finger.
+    if @press.is_finger or (@press.is_pen and hand.aim is none) {
+      hand.tap(point_of(event), @press.warning)
+    } else {
+      hand.click(point_of(event))
+    }
   }
 
   <Zoomable label="Map" most={4.0} zoom={edit @zoom}>
@@ -38,7 +46,12 @@ pub view Green() {
         role="presentation"
         on.pointermove={hand.aim_at(point_of(event))}
         on.pointerleave={hand.stop_aiming()}
-        on.pointerdown={press()}
+        on.pointerdown={@press = Press {
+          zoom: @zoom,
+          warning: hand.warning,
+          is_finger: event.touch,
+          is_pen: event.pen,
+        }}
         on.click={click(event)}
       >
         <Layers/>

@@ -77,6 +77,12 @@ pub fn move_aim(across: Int, down: Int) {
   })
 }
 
+// A mouse has aimed already, and more finely than a click is reported. If nothing is on offer where
+// it rests, as after a change, the click only aims.
+pub fn click(at: Point) {
+  if @aim is none { aim_at(at) } else { use_tool() }
+}
+
 // A finger can't point without pressing. So a tap that would slow him only brings up the warning,
 // unless that was already showing for the same shaft as the finger came down.
 pub fn tap(at: Point, warned_of: Point?) {
@@ -94,6 +100,9 @@ pub fn use_tool() {
     if @aim is not none { @lifted = @liftable }
     return
   }
+
+  // Coins that have come in since the refusal was shown don't turn it into a purchase.
+  if @outlook is some(:refused(why)) { return state.refuse(why) }
 
   // With the aim left on a new wheel, the next one would at once be shown as in its way.
   if state.make(change) { stop_aiming() }

@@ -430,9 +430,13 @@ test "however it's asked for, a move slows him only after its warning, and needs
   tab = resume(plan, 0)
   skip(tab, 1m)
   tab.click("Move")
-  click_at(tab, 378.0, 340.0)
   var slowings = 0, target = speeds[0]
-  for _ in 0..60 {
+  for _ in 0..30 {
+    if lifted_on(tab).is_empty() {
+      at = saved_game(tab).works.plan.flywheels[rng.below(2)]
+      click_at(tab, F64(at.x), F64(at.y))
+    }
+
     if rng.chance(0.6) { target = speeds[rng.below(speeds.size)] }
     (x, y, speed) = target
     press = [Press.tap, :tap, :tap, :click, :click_in_place, :enter][rng.below(6)]

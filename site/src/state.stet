@@ -9,6 +9,7 @@ import ./rules/game { Game, Saved }
 import ./rules/plan { Change, Plan }
 import ./rules/rank { Rank }
 import ./rules/village { Machine }
+import ./rules/works { Refusal }
 import ./wording
 
 const saving_interval = 5s
@@ -61,11 +62,11 @@ pub fn speed_of(machine: Machine) -> Int {
 
 // If the change is refused, this says why and returns false.
 pub fn make(change: Change) -> ignorable Bool {
-  keep_up()
   before = @works.plan
+  keep_up()
 
-  // Catching up may have brought news that another tab has taken the flywheel away.
-  if change is :move_flywheel(from, _) and not before.flywheels.has(from) { return false }
+  // Catching up may have brought another tab's works, and the change was chosen for the old ones.
+  if @works.plan != before { return false }
   if not build(before.after(change)) { return false }
   @history.record(before)
   true
@@ -84,9 +85,11 @@ pub fn step_forward() {
   if @history.redo(edit wanted) and not build(wanted) { @history.undo(edit wanted) }
 }
 
+pub fn refuse(why: Refusal) { toasts.show(wording.refusal(why), kind: :warning) }
+
 fn build(wanted: Plan) -> Bool {
   @current.rebuild(wanted) catch why {
-    toasts.show(wording.refusal(why), kind: :warning)
+    refuse(why)
     return false
   }
 
