@@ -2,7 +2,7 @@ import test_tabs { css, wait }
 import ./hand
 import ./playing { click_at, open_game, resume, shown, skip }
 import ./rules/plan { Plan }
-import ./rules/samples { fine_town, grand_town, to_mill, to_press, whole_town }
+import ./rules/samples { brass, cam, fine_town, grand_town, to_mill, to_press, to_saw, whole_town }
 import ./rules/workshop { quality }
 
 with test_tabs
@@ -104,4 +104,40 @@ test "each recipe is from the tray, and earns well at a busy donkey's pace" {
     speed = pace * 60 * driver / (oak * driven)
     expect quality(grade.figures(machine), speed) >= 90
   }
+}
+
+test "when the saw has his wheels and still falls short, he blames the donkey's pace" {
+  set_time_limit(120s)
+  tab = resume(fine_town(), 0, rank: :market_town)
+  skip(tab, 2m)
+  for lobe in ["Forge, beat 3", "Forge, beat 6", "Loom, beat 4", "Millstone, beat 5"] {
+    tab.click(lobe)
+  }
+
+  expect shown(tab, ".millwright")
+    == "The saw's wheels are right, but the donkey is too slow on its beats. "
+      + "Move work off them, or off the beats just before."
+
+  for lobe in ["Forge, beat 6", "Forge, beat 3"] { tab.click(lobe) }
+  expect 4 * (shown(tab, ".saw .income strong").replace(",", "").to_int() else 0) > 3 * 1_440
+  expect shown(tab, ".millwright strong") == "There's a queue at the loom."
+}
+
+test "a saw that's rebuilt fine on its old wheels still gets his recipe" {
+  set_time_limit(120s)
+  tab = resume(whole_town().after(:regrade(:saw, :fine)), 0, rank: :market_town)
+  expect shown(tab, ".millwright")
+    == "The saw is well off its best speed. It wants 110 rpm, or a bit over ×22. "
+      + "Try a brass of 40 on the shaft of an oak of 12, driving a brass of 8."
+}
+
+test "a machine that has his ratio by other wheels can be too fast, with a donkey who has little to do" {
+  // His recipe for the grand saw is an oak of 12 on its shaft, which also gives ×5.
+  wheels = to_saw[..2] + [brass(30, 769, 258), brass(30, 850, 170)]
+  plan = Plan { wheels, flywheels: [village.post(:saw)] }
+    .after(:regrade(:saw, :grand))
+    .after(:couple(:saw, cam([1, 3, 5])))
+  expect shown(resume(plan, 0, rank: :borough), ".millwright")
+    == "The saw's wheels suit a busy donkey, but he's too quick on its beats. "
+      + "Move work onto them, or gear it down a little."
 }
