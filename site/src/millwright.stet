@@ -1,9 +1,8 @@
 // The millwright, who says what to try next.
 import ./picture/villagers { Villager }
 import ./rules/advice { Advice }
-import ./rules/grade { Grade }
 import ./rules/rank { Rank }
-import ./rules/ratio { Teeth }
+import ./rules/recipe
 import ./rules/village { Machine }
 import ./state
 import ./wording
@@ -92,34 +91,8 @@ table tip(machine: Machine) -> Str {
   :carousel => "The children have waited long enough. Gear it down through brass, and find it two light beats."
 }
 
-// The teeth that suit a machine. A stack is an oak wheel, a brass one on its shaft, and the brass
-// one that this drives.
-type Recipe = single(Teeth) | stack(Teeth, Teeth, Teeth)
-
-// These are for the fine machine, and for the grand one. They're geared a little high, since a
-// whole town slows him to about 4.2 rpm.
-table recipes(machine: Machine) -> (Recipe, Recipe) {
-  :mill     => (:single(8), :stack(12, 30, 8))
-  :press    => (:stack(48, 15, 40), :single(20))
-  :saw      => (:stack(12, 40, 8), :single(12))
-  :loom     => (:stack(12, 40, 15), :single(30))
-  :clock    => (:stack(48, 8, 15), :single(24))
-  :forge    => (:single(20), :stack(12, 48, 15))
-  :carousel => (:stack(40, 48, 40), :stack(48, 8, 40))
-}
-
-// A plain machine has a tip of its own instead.
-fn recipe_for(machine: Machine, grade: Grade) -> Recipe? {
-  (fine, grand) = recipes(machine)
-  match grade {
-    :plain => none
-    :fine => fine
-    :grand => grand
-  }
-}
-
 fn graded_tip(machine: Machine) -> Text? {
-  how = match try recipe_for(machine, state.works.plan.grade(machine)) {
+  how = match try recipe.for_grade(machine, state.works.plan.grade(machine)) {
     :single(teeth) => "Try an oak of {teeth} teeth on its shaft, driven through oak alone."
     :stack(oak, driver, driven) =>
       "Try a brass of {driver} on the shaft of an oak of {oak}, driving a brass of {driven}."

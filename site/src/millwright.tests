@@ -1,6 +1,7 @@
 import test_tabs { css, wait }
 import ./hand
 import ./playing { click_at, open_game, resume, shown, skip }
+import ./rules/grade { Grade }
 import ./rules/plan { Plan }
 import ./rules/samples { brass, cam, fine_town, grand_town, to_mill, to_press, to_saw, whole_town }
 import ./rules/workshop { quality }
@@ -94,7 +95,7 @@ test "what he says goes by the rank and the grades" {
 test "each recipe is from the tray, and earns well at a busy donkey's pace" {
   (grade, pace) = (each(Grade.fine, :grand), each(42_000, 45_000))
   for machine in Machine.all {
-    (oak, driver, driven) = match recipe_for(machine, grade)
+    (oak, driver, driven) = match recipe.for_grade(machine, grade)
         else panic("both grades have recipes") {
       :single(teeth) => (teeth, teeth, teeth)
       :stack(first, second, third) => (first, second, third)

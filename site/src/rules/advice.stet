@@ -3,6 +3,7 @@ import ./drive
 import ./forecast { Forecast }
 import ./grade { Grade }
 import ./rank { Rank }
+import ./recipe
 import ./village { Beat, Machine, beat_count }
 import ./works { Works, usual_rpm }
 
@@ -40,6 +41,13 @@ pub fn for_works(works: Works, forecast: Forecast, rank: Rank) -> Advice {
     works.weight(:forge) + works.friction > drive.full_pull
       and any beat: Beat { works.engages(:forge, beat) }
   }
+
+  // These name a machine's recipe, which mustn't give it the ratio that it already has.
+  claim if result is :bridge(machine) | :regear(machine) | :connect(machine) {
+    not recipe.is_met(works, machine)
+  }
+
+  claim if result == :begin { not recipe.is_met(works, :mill) }
 
   (running, idle) =
     (Machine.all.filter(it => works.drives(it)), Machine.all.filter(it => not works.drives(it)))
