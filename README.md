@@ -28,6 +28,8 @@ The millwright says what to try next, and the book button opens his handbook, wh
 - Everything sells for what it cost, and building can be undone.
 - The flags go up once all seven machines earn three quarters of their best, with no rests. They go
   by the forecast and the judges by real takings, so a spell with a slow start can fail under them.
+- The millwright never suggests wheels for the ratio that a machine already has. If it has that ratio
+  and its beats and still falls short, he says whether the donkey is too slow or too quick on them.
 - Trees and the town's buildings are never in a wheel's way. One vanishes while a wheel is over it.
 
 ### Moving a flywheel

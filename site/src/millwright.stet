@@ -50,6 +50,14 @@ fn speech_for(advice: Advice) -> (Text, Text) {
       graded_tip(machine)
         else "Fewer teeth on its shaft make it faster, and more make it slower. Every part sells for what it cost.",
     )
+    :lighten_beats(machine) => (
+      "The {machine.noun()}'s wheels are right, but the donkey is too slow on its beats.",
+      "Move work off them, or off the beats just before.",
+    )
+    :fill_beats(machine) => (
+      "The {machine.noun()}'s wheels suit a busy donkey, but he's too quick on its beats.",
+      "Move work onto them, or gear it down a little.",
+    )
     :connect(machine) => ("Next, the {machine.noun()}.", graded_tip(machine) else tip(machine))
     :rebuild(machine, grade) => (
       "Next, a {grade.name} {machine.noun()}.",

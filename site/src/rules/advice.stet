@@ -15,6 +15,8 @@ pub type Advice =
   | lighten
   | give_beats(Machine)
   | regear(Machine)
+  | lighten_beats(Machine)
+  | fill_beats(Machine)
   | connect(Machine)
   | rebuild(Machine, Grade)
   | celebrate
@@ -49,6 +51,11 @@ pub fn for_works(works: Works, forecast: Forecast, rank: Rank) -> Advice {
 
   claim if result == :begin { not recipe.is_met(works, :mill) }
 
+  // He says that its wheels are right only when they are.
+  claim if result is :lighten_beats(machine) | :fill_beats(machine) {
+    recipe.is_met(works, machine)
+  }
+
   (running, idle) =
     (Machine.all.filter(it => works.drives(it)), Machine.all.filter(it => not works.drives(it)))
   if forecast.has_rests { return for_overload(works, running, rank) }
@@ -63,12 +70,20 @@ pub fn for_works(works: Works, forecast: Forecast, rank: Rank) -> Advice {
   good_percent = if idle.is_empty() and outdated.is_empty() { 75 } else { 50 }
   for machine in running {
     if earns_at_least(good_percent, machine, works, forecast) { continue }
-    return if is_short_of_beats(works, machine) { :give_beats(machine) } else { :regear(machine) }
+    return for_shortfall(machine, works, forecast)
   }
 
   if idle.first() is some(machine) { return :connect(machine) }
   machine = outdated.first() else return :celebrate
   :rebuild(machine, works.plan.grade(machine).above() else panic("it's below the top grade"))
+}
+
+fn for_shortfall(machine: Machine, works: Works, forecast: Forecast) -> Advice {
+  if is_short_of_beats(works, machine) { return :give_beats(machine) }
+  if not recipe.is_met(works, machine) { return :regear(machine) }
+
+  // With the right wheels and enough beats, all that's left is his pace on them.
+  if forecast.is_too_slow(machine, works) { :lighten_beats(machine) } else { :fill_beats(machine) }
 }
 
 fn for_overload(works: Works, running: [Machine], rank: Rank) -> Advice {
@@ -88,6 +103,8 @@ fn for_overload(works: Works, running: [Machine], rank: Rank) -> Advice {
 
 // Whether it's at work on wheels that would turn it at over one and a half times its best speed.
 fn is_overgeared(works: Works, machine: Machine) -> Bool {
+  claim if result { not recipe.is_met(works, machine) }
+
   ratio = works.ratio_of(machine) else return false
   working_beats(works, machine) > 0
     and 2 * usual_rpm * ratio.turns > 3 * works.figures(machine).best_rpm * ratio.per

@@ -89,3 +89,26 @@ test "the flags go by each machine's present grade" {
   expect not flags(whole_town().after(:remove_wheel(to_mill[0])))
   expect not flags(samples.slowly_tiring_town()) and not flags(Plan {})
 }
+
+fn saw_income(plan: Plan) -> Int { Forecast(Works(plan), Workshop()).income_of(:saw) }
+
+test "when he's too slow on the saw's beats, moving work off them does help" {
+  plan = fine_town()
+    .after(:couple(:forge, cam([6])))
+    .after(:couple(:loom, cam([2, 3, 6])))
+    .after(:couple(:mill, cam([3, 4, 5, 6])))
+  expect advice(plan, rank: :market_town) == :lighten_beats(:saw)
+  expect saw_income(plan.after(:couple(:forge, cam([3])))) > saw_income(plan)
+}
+
+test "when he's too quick on the saw's beats, more work on them or a lower ratio does help" {
+  wheels = to_saw[..2] + [brass(30, 769, 258), brass(30, 850, 170)]
+  plan = Plan { wheels, flywheels: [village.post(:saw)] }
+    .after(:regrade(:saw, :grand))
+    .after(:couple(:saw, cam([1, 3, 5])))
+  expect advice(plan, rank: :borough) == :fill_beats(:saw)
+
+  busier = Plan { ..plan, wheels: wheels + to_mill }.after(:couple(:mill, cam([1, 3, 5])))
+  lower = Plan { ..plan, wheels: to_saw[..2] + [brass(26, 769, 258), brass(34, 850, 170)] }
+  expect saw_income(each(busier, lower)) > saw_income(plan)
+}

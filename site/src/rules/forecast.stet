@@ -2,7 +2,7 @@
 import ./drive
 import ./village { Machine }
 import ./works { Works }
-import ./workshop { Workshop, coin }
+import ./workshop { Workshop, coin, quality }
 
 const settling_laps = 12
 
@@ -20,7 +20,7 @@ const enough_rests = 30
 const longest_lap = drive.ticks_a_minute
 const longest_walk = 60 * drive.ticks_a_minute
 
-pub type Forecast { incomes: List<Int>, pub readonly has_rests: Bool }
+pub type Forecast { incomes: List<Int>, pub readonly has_rests: Bool, settled: Workshop }
 
 // The same works can fall into different rhythms, so it matters how they're moving at the start.
 pub fn Forecast.new(works: Works, start: Workshop) -> Forecast {
@@ -42,12 +42,30 @@ pub fn Forecast.new(works: Works, start: Workshop) -> Forecast {
     incomes_between(first, Mark { ticks: measured.ticks, workshop: trial })
   }
 
-  Forecast { incomes, has_rests: not rests.is_empty() }
+  Forecast { incomes, has_rests: not rests.is_empty(), settled: trial }
 }
 
 // These are in coins a minute.
 pub fn Forecast.income_of(self, machine: Machine) -> Int { @incomes[Int(machine)] }
 pub fn Forecast.income(self) -> Int { @incomes.sum() }
+
+// Whether a machine loses more pay by turning below its best speed than by turning above it, in the
+// minute after the trial. It can do both in one lap.
+pub fn Forecast.is_too_slow(self, machine: Machine, works: Works) -> Bool {
+  figures = works.figures(machine)
+  var trial = @settled, lost_below = 0, lost_above = 0
+  for _ in 0..drive.ticks_a_minute {
+    (beat, earned) = (trial.cam_beat(), trial.earned_by(machine))
+    _ = trial.tick(works)
+    speed = works.speed_of(machine, beat, trial.drive.pace)
+    percent = quality(figures, speed)
+    if percent == 0 { continue }
+    lost = (trial.earned_by(machine) - earned) * (100 - percent) / percent
+    if speed < figures.best_rpm * drive.one_rpm { lost_below += lost } else { lost_above += lost }
+  }
+
+  lost_below > lost_above
+}
 
 // How things stood, so many ticks into a walk.
 data Mark { ticks: Int, workshop: Workshop }
