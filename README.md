@@ -97,8 +97,9 @@ saves within a few milliseconds. A click does nothing if the page learns only th
 has changed the works.
 
 A saved game that can't be read, that breaks the rules, or that has a total too near to overflowing,
-gives way to a new one. The page says so, and keeps the latest such text in local storage, under
-`one-donkey-power.unread`. He'd have to work for 13 years without a break to reach such a total.
+gives way to a new one. The page says so, and keeps the text in local storage. The first is under
+`one-donkey-power.unread`, and later ones under `one-donkey-power.unread.2` and so on. He'd have to
+work for 13 years without a break to reach such a total.
 
 The takings "a minute" are a forecast of what the works earn once they've settled. It comes from a
 trial run, which starts from how they were moving when they were last changed or loaded. That
@@ -111,7 +112,9 @@ The rules are in site/src/rules, and the proofs cover every grade. The game move
 of a second. His full pull is the most that he can keep up all day.
 
 Three things are only tested, for all of the rules below:
-- That a click changes just the part that was meant. The proofs hold for whatever change is made.
+- That a click changes just the part that was meant, and that a mouse's does what the line under the
+  green was offering. The proofs hold for whatever change is made. A pen, and a click that comes
+  before the page has caught up with the clock, were only tried by hand.
 - That the page shows what the rules have worked out.
 - That the page never panics.
 
@@ -152,7 +155,7 @@ Three things are only tested, for all of the rules below:
   tick. Its pay goes by the orders that it fills and the speed of its shaft. The works run for just
   the time that passes, up to an hour at once, and the purse gets exactly what they earn.
 - Only tested: the figures for the takings, how the pay falls away from the best speed, and which
-  beat of the lap it is.
+  beat of the lap it is. So is the notice that he stopped after an hour.
 
 **An idle machine says so.** Its dial gives the speed of its shaft, and then a few words.
 - Proved: they're the first of these that fits: "stopped" when that speed is nothing, "switched out"
@@ -184,6 +187,8 @@ and he's below 4 rpm.
 - Only tested: that the other flywheels and the cams' lobes stay as they were, and that any free
   shaft is accepted. So is all of lifting: putting a flywheel down again leaves the game untouched,
   and one that's taken away is no longer lifted.
+- Only tested: that apart from undo and redo, no move slows him unless the page was showing the
+  warning for that shaft, by mouse, finger or keyboard.
 
 **No machine has a grade that the charters don't allow, and no order is paid at another grade than
 the one it was placed at.**
@@ -203,8 +208,15 @@ the one it was placed at.**
   After any other whole spell, just the machines that fell short are named, with their percents
   rounded down. Within a game, no charter is ever taken away.
 - Proved: if you're away for up to an hour, a charter comes on the same tick as if you'd watched.
-- Only tested: that the page catches up with the clock before a change, that a spell comes through
-  the text of a save, and the announcement. What a saved spell has seen so far is taken on trust.
+- Only tested: that the page catches up with the clock before a change, and that a spell comes
+  through the text of a save. What a saved spell has seen so far is taken on trust.
+
+**A charter is announced from when it's won until the announcement is closed, and never after.**
+- Proved: within a game, winning a charter puts up its announcement, and nothing else does. Only
+  closing it or a later charter takes it down. Closing changes nothing else in the game, not even the
+  judges' spell.
+- Only tested: that the page shows it, that just its button and Escape close it, and that it comes
+  through reloads, other tabs and old saves as it should.
 
 **A saved game meets the same rules as one that's being played.**
 - Checked as it's loaded: its works, its grades, its energy, his tiredness, the queues, the judges'
@@ -225,8 +237,11 @@ advice and the flags go by the forecast, so they share its misses. Those rates a
 The fine and grand sample towns are each tested against an hour's run.
 
 It's proved that the millwright blames the forge's hammer only when the forge is at work, and it and
-the friction together are more than his full pull. The rest of the advice and the snapping of wheels
-are only tested. The sound is tested to play without a fault, but nobody has listened to it.
+the friction together are more than his full pull. It's also proved that he never tells you to gear
+a fine or grand machine that already has his recipe's ratio, and calls its wheels right only when it
+has. Working out a recipe's ratio is only tested, and so is whether the donkey is too slow or too
+quick. The rest of the advice and the snapping of wheels are only tested too. The sound is tested to
+play without a fault, but nobody has listened to it.
 
 ## Stet's parts
 
