@@ -237,11 +237,11 @@ advice and the flags go by the forecast, so they share its misses. Those rates a
 The fine and grand sample towns are each tested against an hour's run.
 
 It's proved that the millwright blames the forge's hammer only when the forge is at work, and it and
-the friction together are more than his full pull. It's also proved that he never tells you to gear
-a fine or grand machine that already has his recipe's ratio, and calls its wheels right only when it
-has. Working out a recipe's ratio is only tested, and so is whether the donkey is too slow or too
-quick. The rest of the advice and the snapping of wheels are only tested too. The sound is tested to
-play without a fault, but nobody has listened to it.
+the friction together are more than his full pull. It's also proved that he never offers his wheels
+for a fine or grand machine that already has their ratio, and calls its own wheels right only when it
+has. Working out that ratio is only tested, and so are his words, and whether the donkey is too slow
+or too quick. The rest of the advice and the snapping of wheels are only tested too. The sound is
+tested to play without a fault, but nobody has listened to it.
 
 ## Stet's parts
 

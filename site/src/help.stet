@@ -36,7 +36,7 @@ pub view Help(on.close) {
       <Topic title="Moving a flywheel">
         "With Move, click a flywheel to lift it, and another shaft to set it there. Its own shaft or "
         "Escape puts it down. A move is free, and he keeps his pace, unless the new shaft is faster. "
-        "Then spinning it up slows him, and he may need a rest, so by touch it takes a second tap."
+        "Then spinning it up slows him, and he may need a rest. By touch, that takes a second tap."
       </Topic>
       <Topic title="Grades">
         "In the Rebuild tab, a plain machine can be made fine and then grand, or sold back at cost. "
