@@ -18,7 +18,7 @@ fn after_last_tick(workshop: Workshop) -> Judges {
 }
 
 test "just three quarters is enough" {
-  expect after_last_tick(paid_just_enough()) == Judges { rank: :market_town }
+  expect after_last_tick(paid_just_enough()) == Judges { rank: :market_town, is_announcing: true }
 }
 
 test "the least part of a coin less isn't, and is rounded down" {
