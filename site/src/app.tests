@@ -1,5 +1,5 @@
 import test_tabs { BrowserTab, css, open_tab, wait }
-import ./playing { resume }
+import ./playing { poses, resume }
 import ./rules/plan { Plan }
 import ./rules/samples { fine_town, oak, to_mill, whole_town }
 
@@ -22,10 +22,7 @@ test "each machine's sign gives its best speed" {
 
 // The angle that each wheel is drawn at, in the order that they were built.
 fn angles(tab: BrowserTab) -> List<F64> {
-  List.filled_by(tab.count(css(".part")), index => {
-    transform = tab.attribute(css(":nth-child({index + 1} of .part)"), "transform") else ""
-    transform.cut_last('(').1?.replace(")", "").to_float() else panic("every wheel has an angle")
-  })
+  poses(tab, ".part").map(pose => pose.degrees else panic("every wheel has an angle"))
 }
 
 test "the wheels are drawn turning at their ratios" {

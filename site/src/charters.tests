@@ -1,9 +1,12 @@
 import json
 import random
 import test_tabs { BrowserTab, css, wait }
-import ./playing { click_in_place, open_game, purse, resume, save_key, save_text, shown, skip }
+import ./playing {
+  Absence, click_in_place, come_back, load, open_game, purse, resume, save_elsewhere, save_key,
+  shown, skip,
+}
 import ./rules/plan { Plan }
-import ./rules/samples { cam, fine_town, grand_town, whole_town }
+import ./rules/samples { cam, fine_town, grand_town, save_of, whole_town }
 
 with test_tabs
 
@@ -69,9 +72,7 @@ test "a change that's made before the page has caught up starts the spell from t
 }
 
 test "a charter that's won while the page is closed is announced on return" {
-  resume(whole_town(), 0).close()
-  wait(1h)
-  tab = open_game()
+  tab = come_back(resume(whole_town(), 0), 1h, :closed)
   wait(11s)
   expect news(tab) == "Now we're a Market town!"
   expect shown(tab, ".proclamation p")
@@ -128,10 +129,8 @@ test "the fine town becomes a Borough, and the grand town a City" {
 }
 
 test "the fine town's save is set aside if it has no charter" {
-  text = save_text(fine_town(), 500)
-  tab = open_game()
-  tab.store(:local, save_key, text)
-  tab.reload()
+  text = json.encode(save_of(fine_town(), 500))
+  tab = load(text)
   wait(5.6s)
   expect purse(tab) == "30" and tab.stored(:local, "{save_key}.unread") == text
   expect shown(tab, ".toast").contains("couldn't be loaded")
@@ -157,7 +156,7 @@ test "two tabs share one spell and one charter, and announce it again after a fr
   first.click("Clear the green")
   expect rank_of(second) == "Village"
   first.close()
-  second.store(:local, save_key, save_text(whole_town(), 0))
+  save_elsewhere(second, save_of(whole_town(), 0))
   skip(second, 600.5s)
   expect news(second) == "Now we're a Market town!"
 }
@@ -176,22 +175,15 @@ test "a City is celebrated with fireworks and a crown, and a Borough isn't" {
 
 const first_news = "Now we're a Market town!"
 
-fn reopen(tab: BrowserTab, after: Duration) -> BrowserTab {
-  tab.close()
-  wait(after)
-  again = open_game()
-  wait(0.3s)
-  again
-}
-
 test "the announcement comes back until it's closed, by its button or by Escape" {
   set_time_limit(120s)
-  var tab = resume(whole_town(), 0)
-  if each(false, true) { tab = reopen(tab, 601s) } else { skip(tab, 601s) }
+  var tab = come_back(resume(whole_town(), 0), 601s, each(Absence.hidden, :closed))
+  wait(0.3s)
   expect news(tab) == first_news
   tab.reload()
   expect news(tab) == first_news
-  tab = reopen(tab, 24h)
+  tab = come_back(tab, 24h, :closed)
+  wait(0.3s)
   expect news(tab) == first_news
 
   if each(false, true) { tab.press("escape") } else { tab.click("Hurrah!") }
@@ -235,7 +227,7 @@ test "a tab that slept through a charter and its closing doesn't announce it" {
   skip(tab, 299s)
   tab.hide()
   wait(3s)
-  tab.store(:local, save_key, save_text(fine_town(), 0, rank: :borough), is_heard: false)
+  save_elsewhere(tab, save_of(fine_town(), 0, rank: :borough), is_heard: false)
   tab.show()
   wait(0.4s)
   expect rank_of(tab) == "Borough" and news(tab) == ""
@@ -246,7 +238,7 @@ test "a fresh start in another tab clears the announcement" {
   tab = resume(whole_town(), 0)
   skip(tab, 601s)
   expect news(tab) == first_news
-  tab.store(:local, save_key, save_text(Plan {}, 30))
+  save_elsewhere(tab, save_of(Plan {}, 30))
   expect rank_of(tab) == "Village" and news(tab) == ""
   tab.reload()
   expect news(tab) == ""
@@ -266,9 +258,7 @@ fn old_market_town() -> Text {
 
 test "an old save's charter counts as announced, and its next one is announced until it's closed" {
   set_time_limit(120s)
-  tab = open_game()
-  tab.store(:local, save_key, old_market_town())
-  tab.reload()
+  tab = load(old_market_town())
   expect rank_of(tab) == "Market town" and news(tab) == ""
   expect purse(tab) == "500" and tab.count(css(".green .part")) == 1 + 24 + 1
 
@@ -295,7 +285,10 @@ test "whatever two tabs do, both announce a charter from when it's won until it'
     is_up = news(tab) != ""
     match Step.all[rng.below(Step.all.size)] {
       :reload => tab.reload()
-      :reopen => tabs[which] = reopen(tab, 1s * rng.between(1, 600))
+      :reopen => {
+        tabs[which] = come_back(tab, 1s * rng.between(1, 600), :closed)
+        wait(0.3s)
+      }
       :close_by_button if is_up => {
         known_rank = rank_of(tab)
         tab.click("Hurrah!")
@@ -305,7 +298,7 @@ test "whatever two tabs do, both announce a charter from when it's won until it'
         tab.press("escape")
       }
       :fresh_town => {
-        tab.store(:local, save_key, save_text(fine_town(), 0, rank: :market_town))
+        save_elsewhere(tab, save_of(fine_town(), 0, rank: :market_town))
         known_rank = "Market town"
       }
       else => skip(tab, 1s * rng.between(1, 600))

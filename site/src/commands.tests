@@ -1,7 +1,7 @@
 import test_tabs { css }
-import ./playing { build_mill, click_at, open_game, purse, resume, save_key, save_text, shown }
+import ./playing { build_mill, click_at, open_game, purse, resume, save_elsewhere, shown }
 import ./rules/plan { Plan }
-import ./rules/samples { cam }
+import ./rules/samples { cam, save_of }
 
 with test_tabs
 
@@ -45,7 +45,7 @@ test "Undo doesn't reach back past a fresh start, or another tab's work" {
     tab.click("Start over")
     tab.click("Clear the green")
   } else {
-    tab.store(:local, save_key, save_text(Plan {}, 120))
+    save_elsewhere(tab, save_of(Plan {}, 120))
   }
 
   expect tab.is_disabled("Undo")
@@ -73,11 +73,11 @@ test "a refused step leaves the history alone, and can be taken once there are t
   tab.click("Fit a cam to the saw")
   tab.click(if command == "Undo" { "Sell cam of the saw" } else { "Undo" })
 
-  tab.store(:local, save_key, save_text(clutched, 79))
+  save_elsewhere(tab, save_of(clutched, 79))
   tab.click(command)
   expect purse(tab) == "79" and tab.is_disabled(opposite)
 
-  tab.store(:local, save_key, save_text(clutched, 80))
+  save_elsewhere(tab, save_of(clutched, 80))
   tab.click(command)
   expect purse(tab) == "0" and tab.is_visible("Sell cam of the saw")
 }

@@ -1,13 +1,11 @@
-import json
 import random
 import test_tabs { BrowserTab, becomes_true, css, wait }
 import ./playing {
-  build_mill, click_at, click_in_place, open_game, point_at, purse, resume, save_key, shown, skip,
-  tap_at,
+  build_mill, click_at, click_in_place, open_game, places, point_at, purse, resume, stored_game,
+  shown, skip, tap_at,
 }
-import ./rules/game { Game, Saved }
 import ./rules/plan { Plan }
-import ./rules/samples { fine_town, grand_town, oak, to_mill, to_saw, whole_town }
+import ./rules/samples { fine_town, grand_town, oak, point, to_mill, to_saw, whole_town }
 
 with test_tabs
 
@@ -115,17 +113,9 @@ test "with the wheel put down, a click only inspects" {
 
 fn mill_with_flywheel() -> Plan { Plan { wheels: to_mill, flywheels: [to_mill[0].at] } }
 
-// Each of these gives the shafts that something is drawn on, as "378 340".
-fn places(tab: BrowserTab, selector: Str) -> List<Text> {
-  List.filled_by(tab.count(css(selector)), index => {
-    transform = tab.attribute(css(":nth-child({index + 1} of {selector})"), "transform") else ""
-    transform.replace("translate(", "").cut(')').0
-  })
-}
+fn flywheels(tab: BrowserTab) -> List<Point> { places(tab, ".part:has(.flywheel)") }
 
-fn flywheels(tab: BrowserTab) -> List<Text> { places(tab, ".part:has(.flywheel)") }
-
-fn lifted_on(tab: BrowserTab) -> List<Text> { places(tab, ".lifted") }
+fn lifted_on(tab: BrowserTab) -> List<Point> { places(tab, ".lifted") }
 
 fn lift(tab: BrowserTab, x: F64, y: F64) {
   tab.click("Move")
@@ -143,18 +133,18 @@ test "a flywheel is moved for nothing, in one step of undo" {
   point_at(tab, 440.0, 390.0)
   expect shown(tab, ".prospect") == "Move it here. It turns at ×3 the donkey's pace."
   expect shown(tab, ".ghost-part") == "×3"
-  expect lifted_on(tab) == ["378 340"] and flywheels(tab) == ["378 340"]
+  expect lifted_on(tab) == [point(378, 340)] and flywheels(tab) == [point(378, 340)]
 
   coins = purse(tab)
   click_at(tab, 440.0, 390.0)
-  expect lifted_on(tab) == [] and flywheels(tab) == ["440 390"] and purse(tab) == coins
+  expect lifted_on(tab) == [] and flywheels(tab) == [point(440, 390)] and purse(tab) == coins
   wait(0.4s)
   expect shown(tab, ".pace") == "5.2 rpm" and shown(tab, ".rate strong") == "+60"
 
   tab.click("Undo")
-  expect flywheels(tab) == ["378 340"] and lifted_on(tab) == [] and tab.is_disabled("Undo")
+  expect flywheels(tab) == [point(378, 340)] and lifted_on(tab) == [] and tab.is_disabled("Undo")
   tab.click("Redo")
-  expect flywheels(tab) == ["440 390"] and tab.is_disabled("Redo")
+  expect flywheels(tab) == [point(440, 390)] and tab.is_disabled("Redo")
 }
 
 test "a flywheel can be moved with the keyboard alone" {
@@ -166,11 +156,11 @@ test "a flywheel can be moved with the keyboard alone" {
     for _ in 0..times { tab.press(key) }
   }
 
-  expect flywheels(tab) == ["440 390"] and purse(tab) == "0"
+  expect flywheels(tab) == [point(440, 390)] and purse(tab) == "0"
   tab.press("ctrl+z")
-  expect flywheels(tab) == ["378 340"]
+  expect flywheels(tab) == [point(378, 340)]
   tab.press("ctrl+shift+z")
-  expect flywheels(tab) == ["440 390"]
+  expect flywheels(tab) == [point(440, 390)]
 }
 
 test "on a phone, two taps move a flywheel" {
@@ -183,7 +173,7 @@ test "on a phone, two taps move a flywheel" {
     expect lifted_on(tab).size == lifted
   }
 
-  expect flywheels(tab) == ["440 390"]
+  expect flywheels(tab) == [point(440, 390)]
 }
 
 test "a move to a faster shaft warns that it will slow him, and so does undoing one to a slower" {
@@ -220,11 +210,11 @@ test "a refused move says why, and leaves the flywheel lifted and the spell runn
     point_at(tab, x, y)
     expect shown(tab, ".prospect") == why
     click_at(tab, x, y)
-    expect shown(tab, ".toast").contains(why) and lifted_on(tab) == ["850 170"]
+    expect shown(tab, ".toast").contains(why) and lifted_on(tab) == [point(850, 170)]
   }
 
   click_at(tab, 850.0, 170.0)
-  expect lifted_on(tab) == [] and flywheels(tab) == ["850 170", "900 655"]
+  expect lifted_on(tab) == [] and flywheels(tab) == [point(850, 170), point(900, 655)]
   expect tab.is_disabled("Undo")
   skip(tab, 119.5s)
   expect shown(tab, ".rank") == "Village"
@@ -238,12 +228,12 @@ test "however a flywheel is put down, the game is as if it hadn't been touched" 
   set_time_limit(120s)
   way = each(PuttingDown.own_shaft, :escape, :same_tool, :other_tool, :reload)
   tab = resume(whole_town(), 0)
-  var untouched = saved_game(tab)
+  var untouched = stored_game(tab)
   skip(tab, 30s)
   lift(tab, 850.0, 170.0)
   click_at(tab, 900.0, 655.0)
   skip(tab, 20s)
-  expect lifted_on(tab) == ["850 170"]
+  expect lifted_on(tab) == [point(850, 170)]
   match way {
     :own_shaft => click_at(tab, 850.0, 170.0)
     :escape => tab.press("escape")
@@ -256,14 +246,10 @@ test "however a flywheel is put down, the game is as if it hadn't been touched" 
   if way != :own_shaft { tab.click("Move") }
   click_at(tab, 560.0, 665.0)
   skip(tab, 10s)
-  played = saved_game(tab)
+  played = stored_game(tab)
   expect played.time - untouched.time > 55s
   untouched.advance_to(played.time)
   expect played == untouched
-}
-
-fn saved_game(tab: BrowserTab) -> Game {
-  json.decode<Saved>(tab.stored(:local, save_key) else "").restore() else panic("it has to load")
 }
 
 test "a lifted flywheel that's undone leaves nothing lifted, even once it's redone" {
@@ -271,7 +257,7 @@ test "a lifted flywheel that's undone leaves nothing lifted, even once it's redo
   tab.click("Flywheel")
   click_at(tab, 378.0, 340.0)
   lift(tab, 378.0, 340.0)
-  expect purse(tab) == "0" and lifted_on(tab) == ["378 340"]
+  expect purse(tab) == "0" and lifted_on(tab) == [point(378, 340)]
   tab.click("Undo")
   expect purse(tab) == "600" and lifted_on(tab) == []
 
@@ -279,7 +265,7 @@ test "a lifted flywheel that's undone leaves nothing lifted, even once it's redo
   if is_redone { tab.click("Redo") }
   click_at(tab, 440.0, 390.0)
   expect lifted_on(tab) == [] and tab.count(css(".toast")) == 0
-  expect flywheels(tab).join("") == if is_redone { "378 340" } else { "" }
+  expect flywheels(tab) == if is_redone { mill_with_flywheel().flywheels } else { List<Point>() }
   expect purse(tab) == if is_redone { "0" } else { "600" }
 }
 
@@ -289,12 +275,12 @@ test "when two tabs lift one flywheel, the first to move it leaves the other emp
   for tab in [first, second] { lift(tab, 378.0, 340.0) }
   if each(false, true) { second.hide() }
   click_at(first, 440.0, 390.0)
-  expect flywheels(first) == ["440 390"]
+  expect flywheels(first) == [point(440, 390)]
   first.click("Undo")
   second.show()
-  expect flywheels(second) == ["378 340"] and lifted_on(second) == []
+  expect flywheels(second) == [point(378, 340)] and lifted_on(second) == []
   click_at(second, 440.0, 390.0)
-  expect flywheels(first) == ["378 340"] and second.is_disabled("Undo")
+  expect flywheels(first) == [point(378, 340)] and second.is_disabled("Undo")
 }
 
 test "a move to a still shaft says that nothing turns it" {
@@ -307,7 +293,7 @@ test "a move to a still shaft says that nothing turns it" {
   click_at(tab, 700.0, 60.0)
   expect shown(tab, ".pace") == "4.1 rpm" and shown(tab, ".spell") == "5:00 left"
   tab.reload()
-  expect flywheels(tab) == ["850 170", "700 60"]
+  expect flywheels(tab) == [point(850, 170), point(700, 60)]
 }
 
 test "an unwise move in the grand town brings the flags down" {
@@ -336,7 +322,7 @@ fn warned_on_a_phone() -> BrowserTab {
   tab.tap("Move")
   tap_at(tab, 560.0, 665.0)
   tap_at(tab, 850.0, 170.0)
-  expect shown(tab, ".prospect") == saw_warning and flywheels(tab) == ["560 665"]
+  expect shown(tab, ".prospect") == saw_warning and flywheels(tab) == [point(560, 665)]
   tab
 }
 
@@ -344,15 +330,16 @@ test "a first tap on a faster shaft only warns, and a second makes the move" {
   set_time_limit(120s)
   tab = warned_on_a_phone()
   wait(10s)
-  expect shown(tab, ".prospect") == saw_warning and places(tab, ".ghost-part > g") == ["850 170"]
+  expect shown(tab, ".prospect") == saw_warning
+    and places(tab, ".ghost-part > g") == [point(850, 170)]
   line = tab.bounding_box(css(".prospect"))
   expect line.y + line.height <= 800.0 and not tab.overflows_horizontally(css(".prospect"))
-  expect flywheels(tab) == ["560 665"] and tab.is_disabled("Undo")
+  expect flywheels(tab) == [point(560, 665)] and tab.is_disabled("Undo")
 
   tap_at(tab, 850.0, 170.0)
-  expect flywheels(tab) == ["850 170"] and lifted_on(tab) == []
+  expect flywheels(tab) == [point(850, 170)] and lifted_on(tab) == []
   tab.tap("Undo")
-  expect flywheels(tab) == ["560 665"] and tab.is_disabled("Undo")
+  expect flywheels(tab) == [point(560, 665)] and tab.is_disabled("Undo")
 }
 
 test "a mouse moves the flywheel to the saw with one click" {
@@ -360,16 +347,16 @@ test "a mouse moves the flywheel to the saw with one click" {
   tab = fine_town_at_two_minutes()
   lift(tab, 560.0, 665.0)
   click_at(tab, 850.0, 170.0)
-  expect flywheels(tab) == ["850 170"]
+  expect flywheels(tab) == [point(850, 170)]
 }
 
 test "after the warning, one tap on a slower shaft moves it there, and he keeps his pace" {
   set_time_limit(120s)
   tab = warned_on_a_phone()
-  var untouched = saved_game(tab)
+  var untouched = stored_game(tab)
   tap_at(tab, 378.0, 340.0)
-  expect flywheels(tab) == ["378 340"]
-  moved = saved_game(tab)
+  expect flywheels(tab) == [point(378, 340)]
+  moved = stored_game(tab)
   untouched.advance_to(moved.time)
   expect moved.workshop == untouched.workshop
 }
@@ -382,7 +369,7 @@ test "after the warning, a tap on its own shaft puts it down, and the saw needs 
 
   tap_at(tab, 560.0, 665.0)
   tap_at(tab, 850.0, 170.0)
-  expect shown(tab, ".prospect") == saw_warning and flywheels(tab) == ["560 665"]
+  expect shown(tab, ".prospect") == saw_warning and flywheels(tab) == [point(560, 665)]
 
   // Those five taps took two seconds.
   skip(tab, 177.5s)
@@ -397,7 +384,7 @@ test "a tap off the green takes the warning away, and the saw needs two taps aga
   tab.tap("Brass")
   expect shown(tab, ".prospect") == "It's lifted. Pick another shaft, or its own to put it down."
   tap_at(tab, 850.0, 170.0)
-  expect shown(tab, ".prospect") == saw_warning and flywheels(tab) == ["560 665"]
+  expect shown(tab, ".prospect") == saw_warning and flywheels(tab) == [point(560, 665)]
 }
 
 test "two quick taps on the faster shaft move the flywheel there, and don't zoom" {
@@ -406,7 +393,7 @@ test "two quick taps on the faster shaft move the flywheel there, and don't zoom
   width = tab.bounding_box(css(".green")).width
   tab.tap("Move")
   tap_at(tab, 560.0, 665.0)
-  for expected in ["560 665", "850 170"] {
+  for expected in [point(560, 665), point(850, 170)] {
     tab.finger_down(css(".green"), 850.0, 170.0)
     tab.finger_up()
     expect flywheels(tab) == [expected]
@@ -421,7 +408,10 @@ type Press = tap | click | click_in_place | enter
 test "however it's asked for, a move slows him only after its warning, and needs no other press" {
   set_time_limit(120s)
   var rng = random.new(each(1, 2, 3))
-  speeds = [(378, 340, 3), (440, 390, 3), (769, 258, 5), (850, 170, 10), (700, 60, 0)]
+  speeds = [
+    (point(378, 340), 3), (point(440, 390), 3), (point(769, 258), 5), (point(850, 170), 10),
+    (point(700, 60), 0),
+  ]
   plan = Plan {
     wheels: to_mill + to_saw + [oak(12, 700, 60)],
     flywheels: [to_mill[0].at, to_saw[1].at],
@@ -433,37 +423,38 @@ test "however it's asked for, a move slows him only after its warning, and needs
   var slowings = 0, target = speeds[0]
   for _ in 0..30 {
     if lifted_on(tab).is_empty() {
-      at = saved_game(tab).works.plan.flywheels[rng.below(2)]
+      at = stored_game(tab).works.plan.flywheels[rng.below(2)]
       click_at(tab, F64(at.x), F64(at.y))
     }
 
     if rng.chance(0.6) { target = speeds[rng.below(speeds.size)] }
-    (x, y, speed) = target
+    (shaft, speed) = target
+    (x, y) = (F64(shaft.x), F64(shaft.y))
     press = [Press.tap, :tap, :tap, :click, :click_in_place, :enter][rng.below(6)]
-    if press == :click { point_at(tab, F64(x), F64(y)) }
+    if press == :click { point_at(tab, x, y) }
 
-    var untouched = saved_game(tab)
-    (held, was_free) = (lifted_on(tab), not flywheels(tab).has("{x} {y}"))
+    var untouched = stored_game(tab)
+    (held, was_free) = (lifted_on(tab), not flywheels(tab).has(shaft))
     is_warning = shown(tab, ".prospect").ends_with("Spinning it up will slow him.")
-    warned_of = if is_warning { places(tab, ".ghost-part > g") } else { List<Text>() }
+    warned_of = if is_warning { places(tab, ".ghost-part > g") } else { List<Point>() }
     match press {
-      :tap => tap_at(tab, F64(x), F64(y))
+      :tap => tap_at(tab, x, y)
       :click | :click_in_place => click_in_place(tab)
       :enter => tab.press_in("The village green", "enter")
     }
 
-    played = saved_game(tab)
+    played = stored_game(tab)
     untouched.advance_to(played.time)
     if played.workshop.drive.pace < untouched.workshop.drive.pace {
       moved_to =
         played.works.plan.flywheels.filter(at => not untouched.works.plan.flywheels.has(at))
-      expect warned_of == moved_to.map(at => "{at.x} {at.y}")
+      expect warned_of == moved_to
       slowings += 1
     }
 
-    from = speeds.first_where(it => held.has("{it.0} {it.1}")) else continue
+    from = speeds.first_where(it => held.has(it.0)) else continue
     if was_free and press is :tap | :click {
-      expect flywheels(tab).has("{x} {y}") == (speed <= from.2 or warned_of.has("{x} {y}"))
+      expect flywheels(tab).has(shaft) == (speed <= from.1 or warned_of.has(shaft))
     }
   }
 
@@ -506,7 +497,7 @@ test "a click goes to the outline, even if the arrow keys have moved that from t
   point_at(tab, 700.0, 700.0)
   tab.press_in("The village green", "left")
   click_in_place(tab)
-  expect places(tab, ".part") == ["600 390", "680 700"]
+  expect places(tab, ".part") == [point(600, 390), point(680, 700)]
 }
 
 // What a click is to do to the works, going only by the words of the line and the outline's place.
@@ -525,11 +516,6 @@ fn promised_by(line: Str, outline: Point, held: Point?, plan: Plan) -> Change? {
   if line.starts_with("Move it here") { :move_flywheel(try held, outline) } else { none }
 }
 
-fn point_named(place: Str) -> Point {
-  [x, y] = place.words().list().filter_map(word => word.to_int()) else panic("it's two numbers")
-  Point { x, y }
-}
-
 test "with any tool and anywhere, a click does just what the line said, where the outline was" {
   set_time_limit(120s)
   (seed, label) = each((1, "20 teeth"), (2, "Flywheel"), (3, "Move"), (4, "Sell"))
@@ -537,7 +523,7 @@ test "with any tool and anywhere, a click does just what the line said, where th
   tab = resume(Plan { wheels: to_mill + to_saw, flywheels: [to_mill[0].at, to_saw[1].at] }, 1_300)
   tab.click(label)
   for _ in 0..30 {
-    plan = saved_game(tab).works.plan
+    plan = stored_game(tab).works.plan
     near = rng.choice(plan.shafts()) else great_wheel.at
     reach = if label == "20 teeth" { 90.0 } else { 35.0 }
     (x, y) = (F64(near.x), F64(near.y))
@@ -548,16 +534,16 @@ test "with any tool and anywhere, a click does just what the line said, where th
     }
 
     (line, is_refused) = (shown(tab, ".prospect"), tab.count(css(".prospect.refused")) == 1)
-    outline = places(tab, ".ghost-part > [transform]").map(point_named).first()
-    held = lifted_on(tab).map(point_named).first()
+    outline = places(tab, ".ghost-part > [transform]").first()
+    held = lifted_on(tab).first()
     click_in_place(tab)
 
     change = promised_by(line, outline else great_wheel.at, held, plan)
-    expect saved_game(tab).works.plan == if change is some(it) { plan.after(it) } else { plan }
+    expect stored_game(tab).works.plan == if change is some(it) { plan.after(it) } else { plan }
     if change is not none { changes += 1 }
     if is_refused { expect shown(tab, ".toast").contains(line) }
     if held is none {
-      expect lifted_on(tab).map(point_named).first()
+      expect lifted_on(tab).first()
         == if line.starts_with("Lift this flywheel") { outline } else { none }
     }
   }

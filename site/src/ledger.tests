@@ -1,22 +1,18 @@
-import test_tabs { BrowserTab, css, wait }
-import ./playing { open_game, resume, shown }
+import test_tabs { wait }
+import ./playing { numbers, open_game, resume, shown }
 import ./rules/plan { Plan }
 import ./rules/samples { to_mill, to_press }
 
 with test_tabs
-
-fn figures(tab: BrowserTab, selector: Str) -> List<Int> {
-  tab.texts(css(selector)).filter_map(it => it.replace(",", "").replace(" J", "").to_int())
-}
 
 test "the ledger accounts for a minute's energy and coins, once he's up to pace" {
   set_time_limit(120s)
   tab = resume(Plan { wheels: to_mill + to_press }, 0)
   tab.click("Ledger")
   wait(5s)
-  before = figures(tab, ".energy dd, td:last-child")
+  before = numbers(tab, ".energy dd, td:last-child")
   wait(1m)
-  after = figures(tab, ".energy dd, td:last-child")
+  after = numbers(tab, ".energy dd, td:last-child")
   gained = List.filled_by(7, index => after[index] - before[index])
 
   // His full pull at 4 rpm is 250 W. At 4.19 rpm, 88.2% of it is 231 W, and 2.25% is 5.9 W.
@@ -32,9 +28,9 @@ test "the ledger puts an idle cam's drag down to friction" {
   tab = resume(Plan { wheels: to_mill }.after(:couple(:mill, samples.cam([]))), 0)
   tab.click("Ledger")
   wait(5s)
-  before = figures(tab, ".energy dd")
+  before = numbers(tab, ".energy dd")
   wait(10s)
-  after = figures(tab, ".energy dd")
+  after = numbers(tab, ".energy dd")
 
   // At 5.96 rpm, 1.8% of his full pull is 6.7 W. The wheels alone would take 4.5.
   expect after[0] == 0 and after[1] - before[1] == 67

@@ -1,6 +1,6 @@
 import test_tabs { css, wait }
 import ./hand
-import ./playing { click_at, open_game, resume, shown, skip }
+import ./playing { click_at, numbers, open_game, resume, shown, skip }
 import ./rules/grade { Grade }
 import ./rules/plan { Plan }
 import ./rules/samples { brass, cam, fine_town, grand_town, to_mill, to_press, to_saw, whole_town }
@@ -120,7 +120,7 @@ test "when the saw has his wheels and still falls short, he blames the donkey's 
       + "Move work off them, or off the beats just before."
 
   for lobe in ["Forge, beat 6", "Forge, beat 3"] { tab.click(lobe) }
-  expect 4 * (shown(tab, ".saw .income strong").replace(",", "").to_int() else 0) > 3 * 1_440
+  expect 4 * numbers(tab, ".saw .income strong")[0] > 3 * 1_440
   expect shown(tab, ".millwright strong") == "There's a queue at the loom."
 }
 

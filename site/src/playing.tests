@@ -1,11 +1,11 @@
-// Steps that several page tests take.
+// What several page tests do to the page, and read off it.
 import json
 import test_tabs { BrowserTab, css, open_tab, wait }
-import ./rules/game { Saved }
-import ./rules/judges { Judges }
+import ./rules/game { Game, Saved }
 import ./rules/plan { Plan }
 import ./rules/rank { Rank }
-import ./rules/workshop { Workshop, coin }
+import ./rules/samples { save_of }
+import ./rules/wheel { Point }
 
 pub const save_key = "one-donkey-power"
 
@@ -17,28 +17,46 @@ pub fn open_game() -> BrowserTab {
   tab
 }
 
-pub fn save_text(plan: Plan, coins: Int, rank: Rank = :village) -> Text {
-  json.encode(Saved {
-    plan,
-    workshop: Workshop(),
-    judges: Judges(rank: rank),
-    purse: coins * coin,
-    time: Clock.now(),
-  })
+// Opens the game on whatever this saved text holds.
+pub fn load(text: Str) -> BrowserTab {
+  tab = open_game()
+  tab.store(:local, save_key, text)
+  tab.reload()
+  tab
 }
 
 // Opens a game that's already been built, with the donkey about to set off.
 pub fn resume(plan: Plan, coins: Int, rank: Rank = :village) -> BrowserTab {
   tab = open_game()
-  tab.store(:local, save_key, save_text(plan, coins, rank: rank))
+  save_elsewhere(tab, save_of(plan, coins, rank: rank))
+  tab
+}
+
+// Saves a game as another tab would.
+pub fn save_elsewhere(tab: BrowserTab, saved: Saved, is_heard: Bool = true) {
+  tab.store(:local, save_key, json.encode(saved), is_heard: is_heard)
+}
+
+pub fn stored_game(tab: BrowserTab) -> Game {
+  json.decode<Saved>(tab.stored(:local, save_key) else "").restore() else panic("it has to load")
+}
+
+pub type Absence = closed | hidden | reloaded_while_hidden | reloaded_on_return
+
+// Leaves the game for this long, and gives the tab that it's in on coming back.
+pub fn come_back(tab: BrowserTab, after: Duration, absence: Absence) -> ignorable BrowserTab {
+  if absence == :closed { tab.close() } else { tab.hide() }
+  wait(after)
+  if absence == :closed { return open_game() }
+  if absence == :reloaded_while_hidden { tab.reload() }
+  tab.show()
+  if absence == :reloaded_on_return { tab.reload() }
   tab
 }
 
 // Lets time pass without the frames, which are slow to draw, and then draws a few.
 pub fn skip(tab: BrowserTab, time: Duration) {
-  tab.hide()
-  wait(time - 0.4s)
-  tab.show()
+  come_back(tab, time - 0.4s, :hidden)
   wait(0.4s)
 }
 
@@ -69,3 +87,25 @@ pub fn build_mill(tab: BrowserTab) {
 pub fn shown(tab: BrowserTab, selector: Str) -> Text { tab.texts(css(selector)).join(" | ") }
 
 pub fn purse(tab: BrowserTab) -> Text { shown(tab, ".purse strong") }
+
+// The whole numbers among the words that these elements show.
+pub fn numbers(tab: BrowserTab, selector: Str) -> List<Int> {
+  shown(tab, selector).replace(",", "").words().list().filter_map(word => word.to_int())
+}
+
+// Where something is drawn on the green, and how far it's turned.
+pub data Pose { at: Point, degrees: F64? }
+
+// An element's pose is in its transform, as in "translate(378 340) rotate(93.00)".
+pub fn poses(tab: BrowserTab, selector: Str) -> List<Pose> {
+  List.filled_by(tab.count(css(selector)), index => {
+    transform = tab.attribute(css(":nth-child({index + 1} of {selector})"), "transform") else ""
+    words = transform.replace("(", " ").replace(")", " ").words().list()
+    figures = words.filter_map(word => word.to_float())
+    Pose { at: Point.near(figures[0], figures[1]), degrees: figures.get(2) }
+  })
+}
+
+pub fn places(tab: BrowserTab, selector: Str) -> List<Point> {
+  poses(tab, selector).map(pose => pose.at)
+}

@@ -1,5 +1,5 @@
 import test_tabs { BrowserTab, css, wait }
-import ./playing { purse, resume, shown, skip }
+import ./playing { numbers, purse, resume, shown, skip }
 import ./rules/plan { Plan }
 import ./rules/rank { Rank }
 import ./rules/samples { grand_town, oak, to_fine_mill, to_mill, whole_town }
@@ -81,7 +81,7 @@ test "rebuilding empties just that machine's order book, and so does undoing it"
 
   skip(tab, 30s)
   expect tab.texts(css(".backlog")) == [full, full]
-  before = purse(tab).replace(",", "").to_int() else panic("the purse is a number")
+  before = numbers(tab, ".purse")[0]
   tab.click("Undo")
   expect tab.texts(css(".backlog")) == [emptied, full] and shown(tab, ".mill h3") == "Millstone ×3"
   expect purse(tab) == (before + 12_000).with_commas()

@@ -1,10 +1,12 @@
 import json
 import random
-import test_tabs { BrowserTab, css, wait }
-import ./playing { build_mill, click_at, open_game, purse, resume, save_key, save_text, shown }
-import ./rules/game { Saved }
+import test_tabs { css, wait }
+import ./playing {
+  Absence, build_mill, click_at, come_back, load, numbers, open_game, purse, resume, save_key,
+  stored_game, shown,
+}
 import ./rules/plan { Plan }
-import ./rules/samples { oak, to_mill, whole_town }
+import ./rules/samples { oak, save_of, to_mill, whole_town }
 
 with test_tabs
 
@@ -19,83 +21,56 @@ test "he goes on for up to an hour while the page is closed" {
   (away, earned) = each((10m, "600"), (9h, "3,600"))
   tab = resume(Plan { wheels: to_mill }, 0)
   wait(5.6s)
-  tab.close()
-  wait(away - 0.5s)
-  again = open_game()
+  again = come_back(tab, away - 0.5s, :closed)
   wait(0.3s)
   expect shown(again, ".toast").contains("While you were away, he earned {earned} coins.")
 }
 
 test "what he earned while you were away is kept after a short visit" {
-  resume(Plan { wheels: to_mill }, 0).close()
+  var tab = resume(Plan { wheels: to_mill }, 0)
   for expected in ["3,600", "7,200"] {
-    wait(2h)
-    tab = open_game()
+    tab = come_back(tab, 2h, :closed)
     wait(0.9s)
     expect purse(tab) == expected
-    tab.close()
   }
-}
-
-type Leaving = close | hide | reload
-
-// Leaves a game as he sets off, and gives the notice that's there on coming back.
-fn notice_after(away: Duration, leaving: Leaving, plan: Plan) -> Text {
-  var tab = resume(plan, 0)
-  if leaving == :close { tab.close() } else { tab.hide() }
-  wait(away)
-  if leaving == :reload { tab.reload() }
-  if leaving == :close { tab = open_game() } else { tab.show() }
-  wait(0.3s)
-  shown(tab, ".toast").replace(" ×", "")
 }
 
 test "after more than an hour away, the notice says that he stopped" {
   set_time_limit(120s)
   stopped = "504,192 coins. He stopped after the first hour."
-  (away, leaving, words) = each(
-    (59m, Leaving.close, "495,732 coins."),
-    (61m, Leaving.close, stopped),
-    (8h, Leaving.close, stopped),
-    (8h, Leaving.hide, stopped),
+  (away, absence, words) = each(
+    (59m, Absence.closed, "495,732 coins."),
+    (61m, Absence.closed, stopped),
+    (8h, Absence.closed, stopped),
+    (8h, Absence.hidden, stopped),
   )
 
-  expect notice_after(away, leaving, whole_town()) == "While you were away, he earned {words}"
+  tab = come_back(resume(whole_town(), 0), away, absence)
+  wait(0.3s)
+  expect shown(tab, ".toast").replace(" ×", "") == "While you were away, he earned {words}"
 }
 
 test "however you leave and for however long, the notice accounts for all of the time away" {
   set_time_limit(120s)
-  (leaving, seed) = (each(Leaving.close, :hide, :reload), each(0..2))
-  var rng = random.stream(seed, Int(leaving))
+  (absence, seed) = (each(Absence.closed, :hidden, :reloaded_while_hidden), each(0..2))
+  var rng = random.stream(seed, Int(absence))
   seconds = each(rng.between(120, 3_590), 3_599, 3_601, rng.between(3_610, 200_000))
-  notice = notice_after(1s * seconds, leaving, Plan { wheels: to_mill })
+  tab = come_back(resume(Plan { wheels: to_mill }, 0), 1s * seconds, absence)
+  wait(0.3s)
 
   // The mill earns a coin a second, so the sum says how long he worked.
-  worked = number_in(notice)
+  worked = numbers(tab, ".toast")[0]
   expect (worked - min(seconds, 3_600)).abs() <= 1
-  expect notice.contains("He stopped after the first hour.") == (seconds > 3_600)
-}
-
-fn unsaved_time(tab: BrowserTab) -> Duration {
-  Clock.now() - json.decode<Saved>(tab.stored(:local, save_key) else "").time
+  expect shown(tab, ".toast").contains("He stopped after the first hour.") == (seconds > 3_600)
 }
 
 test "however you come back, under five seconds of his work is ever unsaved" {
-  (leaving, away) = (each(Leaving.close, :hide, :reload), each(3s, 30s, 9h))
-  var tab = resume(Plan { wheels: to_mill }, 0)
-  if leaving == :close { tab.close() } else { tab.hide() }
-  wait(away)
-  if leaving == :close { tab = open_game() } else { tab.show() }
-  if leaving == :reload { tab.reload() }
-
+  (absence, away) = (each(Absence.closed, :hidden, :reloaded_on_return), each(3s, 30s, 9h))
+  tab = come_back(resume(Plan { wheels: to_mill }, 0), away, absence)
   for _ in 0..30 {
     wait(0.2s)
-    expect unsaved_time(tab) < 5s + 0.2s  // A save waits for the next frame.
+    expect Clock.now() - stored_game(tab).time < 5s + 0.2s  // A save waits for the next frame.
   }
-}
-
-fn number_in(text: Str) -> Int {
-  text.replace(",", "").words().list().filter_map(word => word.to_int())[0]
 }
 
 test "the forecast after a change is what the next hour brings, in either tab" {
@@ -103,22 +78,18 @@ test "the forecast after a change is what the next hour brings, in either tab" {
 
   // These works have two rhythms, and where he is in his lap decides which they fall into.
   (away, is_poorer) = each((613.5s, false), (606s, true))
-  resume(whole_town(), 0).close()
-  wait(away)
-  (tab, other) = (open_game(), open_game())
+  (tab, other) = (come_back(resume(whole_town(), 0), away, :closed), open_game())
   wait(0.3s)
   tab.click("Hurrah!")  // The first charter came at 10:00.
   for lobe in ["Forge, beat 3", "Forge, beat 4", "Carousel, beat 4"] { tab.click(lobe) }
-  rate = number_in(shown(tab, ".rate"))
+  rate = numbers(tab, ".rate")[0]
   expect (rate < 4_200) == is_poorer
   expect shown(other, ".rate") == shown(tab, ".rate")
 
-  tab.close()
   other.close()
-  wait(1h)
-  again = open_game()
+  again = come_back(tab, 1h, :closed)
   wait(0.3s)
-  expect (number_in(shown(again, ".toast")) / 60 - rate).abs() <= rate / 50
+  expect (numbers(again, ".toast")[0] / 60 - rate).abs() <= rate / 50
 }
 
 test "two tabs share one workshop and one purse" {
@@ -133,20 +104,16 @@ test "two tabs share one workshop and one purse" {
 }
 
 test "a saved game that's damaged, jams or holds unearned energy isn't used" {
-  sound = save_text(Plan { wheels: to_mill }, 500)
-  jammed = save_text(Plan { wheels: to_mill + [oak(20, 460, 467)] }, 500)
+  sound = json.encode(save_of(Plan { wheels: to_mill }, 500))
+  jammed = json.encode(save_of(Plan { wheels: to_mill + [oak(20, 460, 467)] }, 500))
   text = each(sound, sound[..40], jammed, sound.replace(`"pace":0`, `"pace":9`))
-  tab = open_game()
-  tab.store(:local, save_key, text)
-  tab.reload()
+  tab = load(text)
   expect purse(tab) == if text == sound { "500" } else { "30" }
 }
 
 test "a saved town that's refused for one wheel isn't destroyed" {
-  text = save_text(whole_town().after(:add_wheel(oak(20, 39, 390))), 50_000)
-  tab = open_game()
-  tab.store(:local, save_key, text)
-  tab.reload()
+  text = json.encode(save_of(whole_town().after(:add_wheel(oak(20, 39, 390))), 50_000))
+  tab = load(text)
   wait(5.6s)
   expect tab.stored(:local, "{save_key}.unread") == text
 }
@@ -155,10 +122,8 @@ test "whatever is wrong with a save, it's either played, or set aside with a war
   set_time_limit(120s)
   field = each(`"x":378`, `"teeth":20`, `"pace":0`, `"walked":0`)
   damaged = "{field.cut(':').0}:{each("9", "-1", "9000000000000000000", "?")}"
-  text = save_text(Plan { wheels: to_mill }, 500).replace(field, damaged)
-  tab = open_game()
-  tab.store(:local, save_key, text)
-  tab.reload()
+  text = json.encode(save_of(Plan { wheels: to_mill }, 500)).replace(field, damaged)
+  tab = load(text)
   is_played = purse(tab) == "500"
 
   wait(5.6s)
@@ -173,16 +138,12 @@ test "a save from an earlier version is played, and so is one with a later versi
     + `"supplied":0,"to_machines":0,"to_friction":0},"trades":[],"is_under_way":false},`
     + each("", `"weather":"fair",`)
     + `"purse":180000000,"time":"2027-03-01T09:00:00.000252Z"}`
-  tab = open_game()
-  tab.store(:local, save_key, text)
-  tab.reload()
+  tab = load(text)
   expect purse(tab) == "500" and shown(tab, ".mill h3") == "Millstone ×3"
 }
 
 test "an old save of the whole town comes back with its parts, its coins and its flags" {
-  tab = open_game()
-  tab.store(:local, save_key, samples.old_town_save)
-  tab.reload()
+  tab = load(samples.old_town_save)
   expect purse(tab) == "100,509" and tab.count(css(".bunting")) == 1
   expect tab.count(css(".part")) == 1 + 19 + 2 and tab.count(css(".part .flywheel")) == 2
   expect tab.count(css(".coupling .beats")) == 6
@@ -192,10 +153,8 @@ test "an old save of the whole town comes back with its parts, its coins and its
 test "a saved game runs on with huge totals, unless they're about to overflow" {
   (total, expected) = each((7_000_000_000_000_000_000, "505"), (9_223_372_036_854_775_000, "30"))
   field = each(`"supplied":`, `"walked":`)
-  text = save_text(Plan { wheels: to_mill }, 500).replace("{field}0", "{field}{total}")
-  tab = open_game()
-  tab.store(:local, save_key, text)
-  tab.reload()
+  text = json.encode(save_of(Plan { wheels: to_mill }, 500)).replace("{field}0", "{field}{total}")
+  tab = load(text)
   tab.click("Ledger")
   wait(5.6s)
   expect purse(tab) == expected

@@ -3,7 +3,7 @@ import ./grade { Grade }
 import ./judges { Duty }
 import ./plan { Change }
 import ./rank { Rank }
-import ./samples { cam, fine_town, grand_town, oak, to_mill, to_press, whole_town }
+import ./samples { cam, fine_town, grand_town, oak, save_of, to_mill, to_press, whole_town }
 
 fn milling(start: Moment) -> Game {
   var game = Game(start)
@@ -124,19 +124,8 @@ test "an old save of the whole town settles within 1% of 8,450 a minute, with no
   expect ((game.coins() - before) / 60 - 8_450).abs() <= 84
 }
 
-fn save_of(plan: Plan, rank: Rank, coins: Int) -> Saved {
-  Saved {
-    plan,
-    workshop: Workshop(),
-    judges: Judges(rank: rank),
-    purse: coins * coin,
-    time: Clock.now(),
-  }
-}
-
-// A game that's already been built, with the donkey about to set off.
-fn game_of(plan: Plan, rank: Rank, coins: Int) -> Game {
-  save_of(plan, rank, coins).restore() else panic("the samples keep the rules")
+fn game_of(plan: Plan, coins: Int, rank: Rank = :village) -> Game {
+  save_of(plan, coins, rank: rank).restore() else panic("the samples keep the rules")
 }
 
 fn Game.make(edit self, change: Change) { @rebuild(@works.plan.after(change)) }
@@ -144,7 +133,7 @@ fn Game.make(edit self, change: Change) { @rebuild(@works.plan.after(change)) }
 fn Game.run(edit self, time: Duration) { @advance_to(@time + time) }
 
 test "a fine machine needs the first charter, and a grand one the second" {
-  var village = game_of(Plan {}, :village, 100_000), town = game_of(Plan {}, :market_town, 200_000)
+  var village = game_of(Plan {}, 100_000), town = game_of(Plan {}, 200_000, rank: :market_town)
   expect village.make(:regrade(:mill, :fine)) fails Refusal.needs_charter(:market_town)
   town.make(:regrade(:mill, :fine))
   expect town.make(:regrade(:mill, :grand)) fails Refusal.needs_charter(:borough)
@@ -152,12 +141,12 @@ test "a fine machine needs the first charter, and a grand one the second" {
 }
 
 test "a grade is refused when it's one coin too dear" {
-  var game = game_of(Plan {}, :market_town, 11_999)
+  var game = game_of(Plan {}, 11_999, rank: :market_town)
   expect game.make(:regrade(:mill, :fine)) fails Refusal.too_dear(1)
 }
 
 test "grades sell for what they cost" {
-  var game = game_of(Plan {}, :borough, 9_000_000)
+  var game = game_of(Plan {}, 9_000_000, rank: :borough)
   for (grade, left) in [
     (Grade.fine, 8_000_000),
     (:grand, 0),
@@ -171,7 +160,7 @@ test "grades sell for what they cost" {
 
 test "a change of grade turns away just that machine's orders, connected or not" {
   plan = whole_town().after(:couple(:mill, :clutch(false))).after(:couple(:press, :clutch(false)))
-  var game = game_of(plan, :market_town, 12_000)
+  var game = game_of(plan, 12_000, rank: :market_town)
   game.run(30s)
   if each(false, true) { game.make(:remove_wheel(to_mill[0])) }
   expect game.workshop.backlog(:mill) == 100
@@ -187,7 +176,7 @@ test "a save is refused if its charters don't allow a grade" {
   (grade, needed) = each((Grade.plain, 0), (:fine, 1), (:grand, 2))
   plan = Plan {}.after(:regrade(each(Machine.mill, :carousel), grade))
   for charters, rank in Rank.all {
-    expect (save_of(plan, rank, 0).restore() is not none) == (charters >= needed)
+    expect (save_of(plan, 0, rank: rank).restore() is not none) == (charters >= needed)
   }
 }
 
@@ -218,7 +207,7 @@ fn Game.reloaded(self) -> Game {
 }
 
 test "the whole town fails its first spell by the millstone, and wins its second" {
-  var game = game_of(whole_town(), :village, 0)
+  var game = game_of(whole_town(), 0)
   game.run(5m - 100ms)
   expect game.shortfalls() == [] and game.judges.ticks_left() == 1
   game.run(100ms)
@@ -234,7 +223,7 @@ test "the whole town fails its first spell by the millstone, and wins its second
 }
 
 test "a lobe that's switched off and straight on again starts the spell afresh" {
-  var game = game_of(whole_town(), :village, 0)
+  var game = game_of(whole_town(), 0)
   game.run(9m)
   for lobes in [cam([2]), cam([2, 5])] { game.make(:couple(:mill, lobes)) }
   expect game.shortfalls() == [(:mill, 73)]
@@ -242,7 +231,7 @@ test "a lobe that's switched off and straight on again starts the spell afresh" 
 }
 
 test "an hour away brings one charter, which stays when every part is sold" {
-  var game = game_of(whole_town(), :village, 0)
+  var game = game_of(whole_town(), 0)
   game.run(1h)
   expect game.judges.rank == :market_town and game.judges.duty(game.works) == :awaiting_grade(:fine)
   game.rebuild(Plan {})
@@ -251,7 +240,7 @@ test "an hour away brings one charter, which stays when every part is sold" {
 }
 
 test "a saw with one beat wins nothing" {
-  var game = game_of(whole_town().after(:couple(:saw, cam([3]))), :village, 0)
+  var game = game_of(whole_town().after(:couple(:saw, cam([3]))), 0)
   game.run(10m)
   expect game.shortfalls() == [(:saw, 43)] and not game.judges.saw_rest
   game.run(50m)
@@ -259,7 +248,7 @@ test "a saw with one beat wins nothing" {
 }
 
 test "while he keeps resting no spell is finished, and each begins at a rest's end" {
-  var game = game_of(whole_town().after(:couple(:forge, cam([1, 3, 4]))), :village, 0)
+  var game = game_of(whole_town().after(:couple(:forge, cam([1, 3, 4]))), 0)
   var ticks_at_work = 0
   for _ in 0..36_000 {
     was_resting = game.workshop.drive.is_resting()
@@ -280,13 +269,13 @@ test "while he keeps resting no spell is finished, and each begins at a rest's e
 
 test "the fine town is a Borough at 5:00, and the grand town a City" {
   (plan, rank) = each((fine_town(), Rank.market_town), (grand_town(), Rank.borough))
-  var game = game_of(plan, rank, 0)
+  var game = game_of(plan, 0, rank: rank)
   expect game.wins_after(5m)
   expect game.purse == Machine.all.sum(machine => game.workshop.earned_by(machine))
 }
 
 test "in a City the judges have gone home, and he works on" {
-  var game = game_of(grand_town(), :city, 0)
+  var game = game_of(grand_town(), 0, rank: :city)
   game.run(11m)
   expect game.judges == Judges(rank: :city) and game.judges.duty(game.works) == :gone_home
   expect game.coins() > 10 * 139_000
@@ -301,7 +290,7 @@ test "the judges wait while any one machine is unconnected, or a grade too low" 
     (grand_town().after(:regrade(machine, :fine)), Rank.borough, Duty.awaiting_grade(:grand)),
   )
 
-  var game = game_of(plan, rank, 0)
+  var game = game_of(plan, 0, rank: rank)
   game.run(6m)
   expect game.judges == Judges(rank: rank) and game.judges.duty(game.works) == duty
 }
@@ -319,7 +308,7 @@ test "what an old save had already earned doesn't count toward a charter" {
 
 test "a charter comes on the same tick, however the time is cut up by reloads" (gaps: List<u16>) {
   start = Clock.now()
-  var game = game_of(fine_town(), :market_town, 0), now = start
+  var game = game_of(fine_town(), 0, rank: :market_town), now = start
   for gap in gaps {
     now = min(now + 1ms * Int(gap), start + 299s)
     game.advance_to(now)
@@ -341,8 +330,7 @@ test "a save is refused if its judges' figures are impossible" {
     (`{"is_announcing":true}`, false),
   )
 
-  loaded = json.try_decode<Judges>(text)
-    .map(judges => Saved { ..save_of(whole_town(), :village, 0), judges })
+  loaded = json.try_decode<Judges>(text).map(judges => Saved { ..save_of(whole_town(), 0), judges })
   expect (loaded?.restore() is not none) == is_sound
 }
 
@@ -360,7 +348,7 @@ fn Game.rests_within(edit self, time: Duration) -> Bool {
 }
 
 fn at_two_minutes(plan: Plan, rank: Rank) -> Game {
-  var game = game_of(plan, rank, 0)
+  var game = game_of(plan, 0, rank: rank)
   game.run(2m)
   game
 }
@@ -405,7 +393,7 @@ test "a refused move changes nothing, and the charter still comes at 10:00" {
     (wheel.great_wheel.at, Refusal.flywheel_without_shaft),
   )
 
-  var game = game_of(whole_town(), :village, 0)
+  var game = game_of(whole_town(), 0)
   game.run(8m)
   before = copy game
   expect game.move(village.post(:saw), to) fails why
@@ -433,7 +421,7 @@ test "an unwise move in the grand town is accepted, and he's soon resting" {
 test "on a faster shaft a moved flywheel keeps the wheels' energy, and a bought one their momentum" {
   // The inertia goes from 3 + 5 to 3 + 50, or from 3 if the flywheel is sold first.
   (slow, fast) = (samples.to_saw[0].at, village.post(:saw))
-  var moved = game_of(Plan { wheels: samples.to_saw, flywheels: [slow] }, :village, 0)
+  var moved = game_of(Plan { wheels: samples.to_saw, flywheels: [slow] }, 0)
   moved.run(1m)
   var bought = copy moved
   expect moved.rpm() == "5.2"
@@ -452,7 +440,7 @@ test "no run of moves makes energy, or changes the purse, the flywheels or the o
   steps: List<(u8, u8, u8)>,
 ) {
   (plan, rank) = each((whole_town(), Rank.village), (grand_town(), Rank.borough))
-  var game = game_of(plan.after(:add_wheel(oak(8, 1100, 250))), rank, 0)
+  var game = game_of(plan.after(:add_wheel(oak(8, 1100, 250))), 0, rank: rank)
   shafts = game.works.plan.shafts()
   game.run(30s)
   for (which, place, ticks) in steps {

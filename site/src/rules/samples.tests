@@ -1,16 +1,20 @@
-// Wheels and layouts that several tests use.
+// Wheels, layouts and saves that several tests use.
+import ./game { Saved }
 import ./grade { Grade }
+import ./judges { Judges }
 import ./plan { Coupling, Plan }
+import ./rank { Rank }
 import ./ratio { Teeth }
 import ./village { Machine }
 import ./wheel { Coordinate, Point, Wheel }
+import ./workshop { Workshop, coin }
 
-pub fn oak(teeth: Teeth, x: Coordinate, y: Coordinate) -> Wheel {
-  Wheel { at: Point { x, y }, teeth }
-}
+pub fn point(x: Coordinate, y: Coordinate) -> Point { Point { x, y } }
+
+pub fn oak(teeth: Teeth, x: Coordinate, y: Coordinate) -> Wheel { Wheel { at: point(x, y), teeth } }
 
 pub fn brass(teeth: Teeth, x: Coordinate, y: Coordinate) -> Wheel {
-  Wheel { at: Point { x, y }, teeth, material: :brass }
+  Wheel { at: point(x, y), teeth, material: :brass }
 }
 
 // These turn the millstone at ×3, the press at ×3/2 and the saw at ×10.
@@ -112,4 +116,15 @@ pub fn grand_town() -> Plan {
     .after(:couple(:clock, cam([2, 3])))
     .after(:couple(:forge, cam([6])))
     .after(:couple(:carousel, cam([1, 2])))
+}
+
+// A game that's already been built, with the donkey about to set off.
+pub fn save_of(plan: Plan, coins: Int, rank: Rank = :village) -> Saved {
+  Saved {
+    plan,
+    workshop: Workshop(),
+    judges: Judges(rank: rank),
+    purse: coins * coin,
+    time: Clock.now(),
+  }
 }
