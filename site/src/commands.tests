@@ -1,7 +1,7 @@
 import test_tabs { css }
-import ./playing { build_mill, click_at, open_game, purse, resume, save_elsewhere, shown }
+import ./playing { build_mill, click_at, open_game, places, purse, resume, save_elsewhere, shown }
 import ./rules/plan { Plan }
-import ./rules/samples { cam, save_of }
+import ./rules/samples { cam, point, save_of }
 
 with test_tabs
 
@@ -16,6 +16,17 @@ test "the millstone can be connected with the keyboard alone" {
   }
 
   expect shown(tab, ".mill h3") == "Millstone ×3" and purse(tab) == "9"
+}
+
+test "Shift aims finely, and Space uses what's in hand" {
+  tab = open_game()
+  tab.focus("The village green")
+  for (key, times) in [("4", 1), ("down", 15), ("shift+right", 2), ("space", 1)] {
+    for _ in 0..times { tab.press(key) }
+  }
+
+  expect places(tab, ".part") == [point(600, 390), point(608, 690)]
+  expect tab.count(css(".part.still .oak")) == 1 and purse(tab) == "21"
 }
 
 test "keys choose the material and the tool, and Escape puts it down" {

@@ -43,6 +43,21 @@ test "a cam works its machine on just the beats that are chosen" {
   expect tab.attribute(css(".lit-beat"), "transform") == "rotate(120)"
 }
 
+test "a cam on a clutch that's out has no lobes, and selling it leaves the clutch in" {
+  tab = resume(Plan { wheels: to_mill }, 120)
+  for step in ["Fit a clutch to the millstone", "Millstone clutch", "Fit a cam to the millstone"] {
+    tab.click(step)
+  }
+
+  wait(1s)
+  expect tab.count(css(".lobe")) == 6 and tab.count(css(".lobe[aria-pressed=true]")) == 0
+  expect shown(tab, ".verdict") == "switched out" and shown(tab, ".rate") == "+0 a minute"
+
+  tab.click("Sell cam of the millstone")
+  expect purse(tab) == "80" and tab.is_checked("Millstone clutch")
+  expect shown(tab, ".rate") == "+60 a minute"
+}
+
 test "the millstone is drawn turning only while its clutch is in" {
   is_in = each(true, false)
   tab = resume(Plan { wheels: to_mill }.after(:couple(:mill, :clutch(is_in))), 0)

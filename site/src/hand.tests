@@ -5,7 +5,7 @@ import ./playing {
   shown, skip, tap_at,
 }
 import ./rules/plan { Plan }
-import ./rules/samples { fine_town, grand_town, oak, point, to_mill, to_saw, whole_town }
+import ./rules/samples { brass, fine_town, grand_town, oak, point, to_mill, to_saw, whole_town }
 
 with test_tabs
 
@@ -37,6 +37,34 @@ test "a wheel that would jam is shown as such, and refused" {
   expect purse(tab) == "21" and tab.count(css(".part")) == 2
 }
 
+test "a wheel is refused over the edge of the green, and on a machine's house" {
+  tab = open_game()
+  tab.click("20 teeth")
+  for (x, y, why) in [
+    (20.0, 390.0, "That's over the edge of the green."),
+    (225.0, 285.0, "The millstone is in the way."),
+  ] {
+    point_at(tab, x, y)
+    expect shown(tab, ".prospect") == why
+    click_in_place(tab)
+    expect purse(tab) == "30"
+  }
+}
+
+test "a wheel that would turn at ×45 is refused, and one at ×30 is offered" {
+  tab = resume(Plan { wheels: [oak(40, 800, 390), oak(8, 800, 486), brass(48, 800, 486)] }, 100)
+  tab.click("Brass")
+  tab.click("8 teeth")
+  click_at(tab, 800.0, 598.0)
+  expect shown(tab, ".prospect") == "A shaft would fly apart at more than ×40."
+    and purse(tab) == "100"
+
+  tab.click("12 teeth")
+  point_at(tab, 800.0, 606.0)
+  expect shown(tab, ".prospect")
+    == "Buy this 12-tooth brass wheel and its shaft for 24 coins. It turns at ×30 the donkey's pace."
+}
+
 test "a second click on the same spot buys nothing" {
   tab = open_game()
   tab.click("8 teeth")
@@ -57,6 +85,18 @@ test "a part that takes the very last coin is on offer" {
   point_at(tab, 850.0, 420.0)
   expect shown(tab, ".prospect")
     .starts_with("Buy this 40-tooth oak wheel and its shaft for 52 coins.")
+}
+
+test "a part that was too dear is offered as the coins come in, with the mouse still" {
+  tab = resume(Plan { wheels: to_mill }, 0)
+  tab.click("20 teeth")
+  point_at(tab, 760.0, 390.0)
+  expect shown(tab, ".prospect") == "You're 9 coins short."
+  wait(10.6s)
+  expect shown(tab, ".prospect")
+    == "Buy this 20-tooth oak wheel and its shaft for 9 coins. It turns at ×3 the donkey's pace."
+  click_in_place(tab)
+  expect purse(tab) == "1" and places(tab, ".part").has(point(760, 390))
 }
 
 test "a brass wheel shares an oak wheel's shaft, and each sells for what it cost" {

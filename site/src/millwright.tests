@@ -4,6 +4,7 @@ import ./playing { click_at, numbers, open_game, resume, shown, skip }
 import ./rules/grade { Grade }
 import ./rules/plan { Plan }
 import ./rules/samples { brass, cam, fine_town, grand_town, to_mill, to_press, to_saw, whole_town }
+import ./rules/wheel { Wheel }
 import ./rules/workshop { quality }
 
 with test_tabs
@@ -48,6 +49,29 @@ test "his recipe for the saw gives ×10, and then calls for cams" {
   click_at(tab, 840.0, 250.0)
   expect shown(tab, ".saw h3") == "Saw ×10"
   expect shown(tab, ".millwright strong") == "That's more than he can pull at once."
+}
+
+test "when the donkey has to rest, he asks for a flywheel if that would help, or else for less work" {
+  (plan, words) = each(
+    (
+      Plan { ..whole_town(), flywheels: [] },
+      "The hammer is too much for him alone. Give the forge a cam with one beat, and put a "
+        + "flywheel on a fast shaft to carry him through it.",
+    ),
+    (
+      whole_town().after(:couple(:forge, cam([1, 2, 3]))),
+      "He keeps having to rest. Move work off the beats that go over the line, or gear a machine "
+        + "down, which makes it lighter.",
+    ),
+  )
+
+  expect shown(resume(plan, 0), ".millwright") == words
+}
+
+test "the millstone's shaft is ringed while nothing has been begun, whatever its grade" {
+  (wheels, rings) = each((List<Wheel>(), 1), (List.filled(1, to_mill[0]), 0), (to_press, 0))
+  plan = Plan { wheels }.after(:regrade(:mill, each(Grade.plain, :fine)))
+  expect resume(plan, 0, rank: :market_town).count(css(".beacon")) == rings
 }
 
 test "the flags are out only while the whole town runs well" {

@@ -35,6 +35,22 @@ test "what he earned while you were away is kept after a short visit" {
   }
 }
 
+test "there's a notice only after more than a minute away" {
+  var tab = come_back(resume(Plan { wheels: to_mill }, 0), 50s, :closed)
+  wait(0.3s)
+  expect purse(tab) == "49" and shown(tab, ".toast") == ""
+
+  tab = come_back(tab, 70s, :closed)
+  wait(0.3s)
+  expect shown(tab, ".toast").starts_with("While you were away, he earned 70 coins.")
+}
+
+test "there's no notice if he earned nothing" {
+  tab = come_back(resume(Plan {}, 30), 8h, :closed)
+  wait(0.3s)
+  expect purse(tab) == "30" and shown(tab, ".toast") == ""
+}
+
 test "after more than an hour away, the notice says that he stopped" {
   set_time_limit(120s)
   stopped = "504,192 coins. He stopped after the first hour."
@@ -116,6 +132,19 @@ test "a saved town that's refused for one wheel isn't destroyed" {
   tab = load(text)
   wait(5.6s)
   expect tab.stored(:local, "{save_key}.unread") == text
+}
+
+test "each unreadable save is set aside under a key of its own" {
+  for text in ["first", "second"] {
+    tab = load(text)
+    wait(6s)
+    expect purse(tab) == "30" and shown(tab, ".toast").contains("It's been set aside")
+    tab.close()
+  }
+
+  tab = open_game()
+  expect tab.stored(:local, "one-donkey-power.unread") == "first"
+  expect tab.stored(:local, "one-donkey-power.unread.2") == "second"
 }
 
 test "whatever is wrong with a save, it's either played, or set aside with a warning" {
