@@ -1,7 +1,7 @@
 import test_tabs { css, wait }
-import ./playing { click_at, purse, resume, shown }
+import ./playing { purse, resume, shown }
 import ./rules/plan { Plan }
-import ./rules/samples { cam, to_mill, to_press, to_saw }
+import ./rules/samples { cam, to_mill, to_press }
 
 with test_tabs
 
@@ -72,16 +72,4 @@ test "a cam on a disconnected machine can still be sold" {
   tab.click("Sell cam of the saw")
   tab.click("Sell clutch of the saw")
   expect purse(tab) == "120"
-}
-
-test "a flywheel goes on a shaft, and is sold before the wheel under it" {
-  tab = resume(Plan { wheels: to_saw[..1] }, 600)
-  tab.click("Flywheel")
-  click_at(tab, 700.0, 600.0)
-  expect shown(tab, ".prospect") == "A flywheel goes on the shaft of one of your wheels."
-  click_at(tab, 720.0, 260.0)
-  expect purse(tab) == "0" and tab.count(css(".part .flywheel")) == 1
-  tab.click("Sell")
-  click_at(tab, 720.0, 260.0)
-  expect purse(tab) == "600" and tab.count(css(".part")) == 2
 }

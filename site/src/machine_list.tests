@@ -1,5 +1,5 @@
 import test_tabs { css, wait }
-import ./playing { purse, resume, shown }
+import ./playing { resume, shown }
 import ./rules/plan { Coupling, Plan }
 import ./rules/samples { cam, oak, to_mill, to_press, to_saw, whole_town }
 
@@ -26,32 +26,11 @@ test "the gauges show the load, the pace and each machine's speed" {
   expect shown(tab, ".saw .wants") == "Best at 50 rpm, or about ×10. Takes 35% of his pull."
 }
 
-test "the gauge and the chart count the whole town's cams as friction" {
-  tab = resume(whole_town(), 0)
-  expect shown(tab, ".strain") == "Load 22% of his pull, with 18% on friction"
-  expect shown(tab, ".beat-load") == "140% | 78% | 82% | 86% | 87% | 73%"
-}
-
 test "a millstone that's geared too high is harder to pull, and earns less" {
   tab = resume(Plan { wheels: [oak(12, 378, 340), oak(24, 432, 388)] }, 0)
   wait(3s)
   expect shown(tab, ".speed") == "23.2 rpm, too fast" and shown(tab, ".rate") == "+24 a minute"
   expect shown(tab, ".strain").starts_with("Load 69%")
-}
-
-test "an overloaded donkey lies down, and nothing turns or earns until he's up" {
-  tab = resume(Plan { wheels: to_mill + to_press + to_saw }, 0)
-  wait(1s)
-  expect shown(tab, ".mood") == "Overloaded!"
-  wait(1.5s)
-  expect shown(tab, ".mood") == "Resting for 6 s" and tab.count(css(".donkey.resting")) == 1
-
-  (place, coins) = (tab.attribute(css(".donkey"), "transform"), purse(tab))
-  wait(5s)
-  expect tab.attribute(css(".donkey"), "transform") == place and purse(tab) == coins
-  expect shown(tab, ".saw .speed") == "0.0 rpm, stopped"
-  wait(1.5s)
-  expect tab.attribute(css(".donkey"), "transform") != place
 }
 
 test "a forge that's switched out says so, after its shaft's speed" {

@@ -84,6 +84,11 @@ pub fn build_mill(tab: BrowserTab) {
   click_at(tab, 440.0, 390.0)
 }
 
+pub fn lift(tab: BrowserTab, x: F64, y: F64) {
+  tab.click("Move")
+  click_at(tab, x, y)
+}
+
 pub fn shown(tab: BrowserTab, selector: Str) -> Text { tab.texts(css(selector)).join(" | ") }
 
 pub fn purse(tab: BrowserTab) -> Text { shown(tab, ".purse strong") }
@@ -109,3 +114,7 @@ pub fn poses(tab: BrowserTab, selector: Str) -> List<Pose> {
 pub fn places(tab: BrowserTab, selector: Str) -> List<Point> {
   poses(tab, selector).map(pose => pose.at)
 }
+
+pub fn flywheels(tab: BrowserTab) -> List<Point> { places(tab, ".part:has(.flywheel)") }
+
+pub fn lifted_on(tab: BrowserTab) -> List<Point> { places(tab, ".lifted") }

@@ -3,7 +3,7 @@ import random
 import test_tabs { css, wait }
 import ./playing {
   Absence, build_mill, click_at, come_back, load, numbers, open_game, purse, resume, save_key,
-  stored_game, shown,
+  shown, stored_game,
 }
 import ./rules/plan { Plan }
 import ./rules/samples { oak, save_of, to_mill, whole_town }

@@ -28,6 +28,8 @@ pub const to_saw: List<Wheel> = [
   brass(20, 850, 170),
 ]
 
+pub fn mill_with_flywheel() -> Plan { Plan { wheels: to_mill, flywheels: [to_mill[0].at] } }
+
 // These turn the millstone at ×15/2, which suits a fine one.
 pub const to_fine_mill: List<Wheel> = [oak(8, 378, 340), oak(48, 393, 451)]
 
