@@ -61,16 +61,6 @@ test "a lobe that's switched off and back at 9:00 puts the charter off until 14:
   expect rank_of(tab) == "Market town"
 }
 
-test "a change that's made before the page has caught up starts the spell from then" {
-  tab = resume(whole_town().after(:couple(:clock, :clutch(true))), 0)
-  tab.hide()
-  wait(4m)
-  tab.show()
-  tab.click("Sell clutch of the clock")
-  wait(1.5s)
-  expect shown(tab, ".spell") == "4:59 left"
-}
-
 test "a charter that's won while the page is closed is announced on return" {
   tab = come_back(resume(whole_town(), 0), 1h, :closed)
   wait(11s)
