@@ -42,12 +42,12 @@ test "the wheels are drawn turning at their ratios" {
 }
 
 test "the whole town stands up to clicking at random" {
-  set_time_limit(120s)
+  set_time_limit(120s)  // The random steps wait, with the whole town being drawn.
   resume(whole_town(), 500).run_random_steps(60)
 }
 
 test "so does a Borough with coins to rebuild its machines" {
-  set_time_limit(120s)
+  set_time_limit(120s)  // The random steps wait, with the fine town being drawn.
   tab = resume(fine_town(), 10_000_000, rank: :borough)
   tab.click("Rebuild")
   tab.run_random_steps(40)

@@ -21,7 +21,6 @@ test "a new game is a Village, whose judges wait for the machines" {
 }
 
 test "the whole town falls short at 5:00, and wins at 10:00 despite a reload and a refusal" {
-  set_time_limit(120s)
   tab = resume(whole_town(), 0)
   skip(tab, 299.5s)
   expect shown(tab, ".duty") == "The judges are watching, for the first charter."
@@ -96,7 +95,6 @@ test "when he keeps resting, the page says that's why no spell ends" {
 }
 
 test "the fine town becomes a Borough, and the grand town a City" {
-  set_time_limit(120s)
   (plan, rank, title, landmark, duty) = each(
     (
       fine_town(),
@@ -127,7 +125,7 @@ test "the fine town's save is set aside if it has no charter" {
 }
 
 test "two tabs share one spell and one charter, and announce it again after a fresh start" {
-  set_time_limit(120s)
+  set_time_limit(120s)  // Two tabs work through 16 minutes of the whole town.
   (first, second) = (resume(whole_town(), 0), open_game())
   second.hide()
   skip(first, 1m)
@@ -152,7 +150,6 @@ test "two tabs share one spell and one charter, and announce it again after a fr
 }
 
 test "a City is celebrated with fireworks and a crown, and a Borough isn't" {
-  set_time_limit(120s)
   tab = resume(grand_town(), 0, rank: :borough)
   expect tab.count(css(".fireworks, .crown")) == 0
   skip(tab, 301s)
@@ -166,7 +163,7 @@ test "a City is celebrated with fireworks and a crown, and a Borough isn't" {
 const first_news = "Now we're a Market town!"
 
 test "the announcement comes back until it's closed, by its button or by Escape" {
-  set_time_limit(120s)
+  set_time_limit(120s)  // The page works through an hour of the whole town.
   var tab = come_back(resume(whole_town(), 0), 601s, each(Absence.hidden, :closed))
   wait(0.3s)
   expect news(tab) == first_news
@@ -184,7 +181,6 @@ test "the announcement comes back until it's closed, by its button or by Escape"
 }
 
 test "a stray click beside the announcement doesn't close it" {
-  set_time_limit(120s)
   tab = resume(whole_town(), 0)
   playing.point_at(tab, 100.0, 400.0)
   skip(tab, 601s)
@@ -193,7 +189,6 @@ test "a stray click beside the announcement doesn't close it" {
 }
 
 test "closing the announcement in one tab closes it in the other, even after a reload" {
-  set_time_limit(120s)
   (first, second) = (resume(whole_town(), 0), open_game())
   second.hide()
   skip(first, 601s)
@@ -212,7 +207,6 @@ test "closing the announcement in one tab closes it in the other, even after a r
 }
 
 test "a tab that slept through a charter and its closing doesn't announce it" {
-  set_time_limit(120s)
   tab = resume(fine_town(), 0, rank: :market_town)
   skip(tab, 299s)
   tab.hide()
@@ -224,7 +218,6 @@ test "a tab that slept through a charter and its closing doesn't announce it" {
 }
 
 test "a fresh start in another tab clears the announcement" {
-  set_time_limit(120s)
   tab = resume(whole_town(), 0)
   skip(tab, 601s)
   expect news(tab) == first_news
@@ -247,7 +240,7 @@ fn old_market_town() -> Text {
 }
 
 test "an old save's charter counts as announced, and its next one is announced until it's closed" {
-  set_time_limit(120s)
+  set_time_limit(120s)  // Each reload forecasts the fine town afresh.
   tab = load(old_market_town())
   expect rank_of(tab) == "Market town" and news(tab) == ""
   expect purse(tab) == "500" and tab.count(css(".green .part")) == 1 + 24 + 1
@@ -263,7 +256,7 @@ test "an old save's charter counts as announced, and its next one is announced u
 type Step = pass_time | reload | reopen | close_by_button | close_by_escape | fresh_town
 
 test "whatever two tabs do, both announce a charter from when it's won until it's closed" {
-  set_time_limit(120s)
+  set_time_limit(480s)  // Each of the two tabs works through hours of the fine town.
   var rng = random.new(each(1, 2, 3))
   var tabs = [resume(fine_town(), 0, rank: :market_town), open_game()]
   var known_rank = "Market town", announcements = 0

@@ -19,7 +19,6 @@ test "a second click on the same spot buys nothing" {
 }
 
 test "after a sale, a click on the same spot offers the next before it sells it" {
-  set_time_limit(120s)
   tab = resume(mill_with_flywheel(), 0)
   tab.click("Sell")
   click_at(tab, 378.0, 340.0)
@@ -44,7 +43,6 @@ test "a part that was too dear is offered as the coins come in, with the mouse s
 }
 
 test "between pixels, a click buys the wheel that's offered, or is refused for the jam that's shown" {
-  set_time_limit(120s)
   tab = resume(Plan { wheels: to_mill + [oak(20, 760, 390)] }, 100)
   tab.click("20 teeth")
   (x, y, offer, coins) = each(
@@ -60,7 +58,6 @@ test "between pixels, a click buys the wheel that's offered, or is refused for t
 }
 
 test "a click goes to the outline, even if the arrow keys have moved that from the mouse" {
-  set_time_limit(120s)
   tab = open_game()
   tab.click("20 teeth")
   point_at(tab, 700.0, 700.0)
@@ -86,7 +83,7 @@ fn promised_by(line: Str, outline: Point, held: Point?, plan: Plan) -> Change? {
 }
 
 test "with any tool and anywhere, a click does just what the line said, where the outline was" {
-  set_time_limit(120s)
+  set_time_limit(120s)  // Each of the 30 clicks is checked against the saved game.
   (seed, label) = each((1, "20 teeth"), (2, "Flywheel"), (3, "Move"), (4, "Sell"))
   var rng = random.new(seed), changes = 0
   tab = resume(Plan { wheels: to_mill + to_saw, flywheels: [to_mill[0].at, to_saw[1].at] }, 1_300)

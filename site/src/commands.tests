@@ -63,7 +63,6 @@ test "Undo doesn't reach back past a fresh start, or another tab's work" {
 }
 
 test "a Redo that can't be afforded after another tab starts over isn't used up" {
-  set_time_limit(120s)
   tab = resume(Plan {}, 500)
   tab.click("40 teeth")
   click_at(tab, 850.0, 420.0)

@@ -6,7 +6,6 @@ import ./rules/samples { grand_town, whole_town }
 with test_tabs
 
 test "on a phone, two taps connect the millstone" {
-  set_time_limit(120s)
   tab = open_game()
   tab.resize(390, 800)
   tab.tap("20 teeth")
@@ -20,7 +19,6 @@ test "on a phone, two taps connect the millstone" {
 }
 
 test "the whole town fits a phone" {
-  set_time_limit(120s)
   (plan, rank) = each((whole_town(), Rank.village), (grand_town(), Rank.city))
   tab = resume(plan, 1_000_000, rank: rank)
   tab.resize(360, 740)
@@ -64,7 +62,6 @@ test "on a laptop, the green takes most of the window and the tray is in sight" 
 }
 
 test "at 1280×800 the page fills the window, and all seven machines are in sight" {
-  set_time_limit(120s)
   tab = resume(whole_town().after(:couple(:clock, :clutch(true))), 0)
   tab.resize(1280, 800)
   skip(tab, 301s)
@@ -82,7 +79,6 @@ test "at 1280×800 the page fills the window, and all seven machines are in sigh
 }
 
 test "the bunting is clear of the zoom buttons" {
-  set_time_limit(120s)
   tab = resume(whole_town(), 0)
   tab.resize(each(360, 1280), 800)
   bunting = tab.bounding_box(css(".bunting"))
@@ -90,7 +86,6 @@ test "the bunting is clear of the zoom buttons" {
 }
 
 test "on a phone the signs are large enough to read, and inside the green" {
-  set_time_limit(120s)
   tab = resume(grand_town(), 0, rank: :borough)
   tab.resize(390, 800)
   green = tab.bounding_box(css(".green"))
@@ -114,7 +109,6 @@ test "a tree gives way to a wheel, and is back when the wheel goes" {
 }
 
 test "the zoom buttons cover none of the green, the town hall included, and no part of the tray" {
-  set_time_limit(120s)
   tab = resume(grand_town(), 0, rank: :borough)
   for (width, height) in [(360, 740), (800, 900), (1280, 800), (1366, 700)] {
     tab.resize(width, height)
@@ -126,7 +120,6 @@ test "the zoom buttons cover none of the green, the town hall included, and no p
 }
 
 test "on a phone, each sign is below its machine" {
-  set_time_limit(120s)
   tab = resume(whole_town(), 0)
   tab.resize(390, 800)
   expect shown(tab, ":nth-child(4 of .house) .large-sign") == "Loom · 24 rpm"

@@ -110,7 +110,6 @@ test "a flywheel goes on a shaft, and is sold before the wheel under it" {
 }
 
 test "Sell takes the part that's pointed at, and not a larger one round it" {
-  set_time_limit(120s)
   tab = resume(whole_town(), 0)
   tab.click("Sell")
 

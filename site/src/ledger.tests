@@ -6,7 +6,6 @@ import ./rules/samples { to_mill, to_press }
 with test_tabs
 
 test "the ledger accounts for a minute's energy and coins, once he's up to pace" {
-  set_time_limit(120s)
   tab = resume(Plan { wheels: to_mill + to_press }, 0)
   tab.click("Ledger")
   wait(5s)

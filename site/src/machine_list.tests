@@ -34,7 +34,7 @@ test "a millstone that's geared too high is harder to pull, and earns less" {
 }
 
 test "a forge that's switched out says so, after its shaft's speed" {
-  set_time_limit(120s)
+  set_time_limit(120s)  // The whole town is drawn for a minute.
   (coupling, rpm) = each((Coupling.clutch(false), "35.0"), (cam([]), "34.8"))
   tab = resume(whole_town().after(:couple(:forge, coupling)), 0)
   tab.set_frame_rate(1)
@@ -49,7 +49,6 @@ test "a forge that's switched out says so, after its shaft's speed" {
 }
 
 test "a machine reads 'cam lifted' until he's up to pace, and not between its lobes" {
-  set_time_limit(120s)
   tab = resume(whole_town(), 0)
   tab.set_frame_rate(1)
   wait(20.5s)
@@ -79,7 +78,6 @@ test "while he rests, even a machine whose clutch is out reads 'stopped'" {
 }
 
 test "a dial's longest words stay clear of the controls beside it" {
-  set_time_limit(120s)
   tab = resume(Plan { wheels: to_saw }.after(:couple(:saw, :clutch(false))), 0)
   tab.resize(each(360, 401, 1440), 900)
   wait(1s)

@@ -10,7 +10,7 @@ import ./rules/workshop { quality }
 with test_tabs
 
 test "doing as he says gets the first two machines going" {
-  set_time_limit(120s)
+  set_time_limit(120s)  // It draws a minute's frames, while the coins come in.
   tab = open_game()
   expect shown(tab, ".millwright").contains("Pick the 20-tooth oak wheel")
   tab.click("20 teeth")
@@ -28,7 +28,6 @@ test "doing as he says gets the first two machines going" {
 }
 
 test "his recipe for the saw gives ×10, and then calls for cams" {
-  set_time_limit(120s)
   tab = resume(Plan { wheels: to_mill + to_press }, 400)
   tab.click("12 teeth")
   click_at(tab, 690.0, 275.0)
@@ -93,7 +92,6 @@ test "he leads from the first flags to the first fine machine, and the flags sta
 }
 
 test "what he says goes by the rank and the grades" {
-  set_time_limit(120s)
   fine_mill = Plan {}.after(:regrade(:mill, :fine))
   grand_mill = Plan { wheels: to_mill[..1] }.after(:regrade(:mill, :grand))
   (plan, rank, words) = each(
@@ -132,7 +130,7 @@ test "each recipe is from the tray, and earns well at a busy donkey's pace" {
 }
 
 test "when the saw has his wheels and still falls short, he blames the donkey's pace" {
-  set_time_limit(120s)
+  set_time_limit(120s)  // Each of the six clicks forecasts the fine town afresh.
   tab = resume(fine_town(), 0, rank: :market_town)
   skip(tab, 2m)
   for lobe in ["Forge, beat 3", "Forge, beat 6", "Loom, beat 4", "Millstone, beat 5"] {
@@ -149,7 +147,6 @@ test "when the saw has his wheels and still falls short, he blames the donkey's 
 }
 
 test "a saw that's rebuilt fine on its old wheels still gets his recipe" {
-  set_time_limit(120s)
   tab = resume(whole_town().after(:regrade(:saw, :fine)), 0, rank: :market_town)
   expect shown(tab, ".millwright")
     == "The saw is well off its best speed. It wants 110 rpm, or a bit over ×22. "

@@ -52,7 +52,6 @@ test "a flywheel can be moved with the keyboard alone" {
 }
 
 test "on a phone, two taps move a flywheel" {
-  set_time_limit(120s)
   tab = resume(mill_with_flywheel(), 0)
   tab.resize(390, 800)
   tab.tap("Move")
@@ -65,7 +64,6 @@ test "on a phone, two taps move a flywheel" {
 }
 
 test "a move to a still shaft says that nothing turns it" {
-  set_time_limit(120s)
   tab = resume(whole_town().after(:add_wheel(oak(12, 700, 60))), 0)
   skip(tab, 2m)
   lift(tab, 900.0, 655.0)
@@ -78,7 +76,7 @@ test "a move to a still shaft says that nothing turns it" {
 }
 
 test "an unwise move in the grand town brings the flags down" {
-  set_time_limit(120s)
+  set_time_limit(120s)  // The grand town is drawn until he rests.
   tab = resume(grand_town(), 0, rank: :borough)
   skip(tab, 2m)
   lift(tab, 900.0, 655.0)
@@ -89,7 +87,6 @@ test "an unwise move in the grand town brings the flags down" {
 }
 
 test "a refused move says why, and leaves the flywheel lifted and the spell running" {
-  set_time_limit(120s)
   tab = resume(whole_town(), 0)
   skip(tab, 8m)
   lift(tab, 850.0, 170.0)
@@ -116,7 +113,6 @@ test "a refused move says why, and leaves the flywheel lifted and the spell runn
 type PuttingDown = own_shaft | escape | same_tool | other_tool | reload
 
 test "however a flywheel is put down, the game is as if it hadn't been touched" {
-  set_time_limit(120s)
   way = each(PuttingDown.own_shaft, :escape, :same_tool, :other_tool, :reload)
   tab = resume(whole_town(), 0)
   var untouched = stored_game(tab)
@@ -161,7 +157,6 @@ test "a lifted flywheel that's undone leaves nothing lifted, even once it's redo
 }
 
 test "when two tabs lift one flywheel, the first to move it leaves the other empty-handed" {
-  set_time_limit(120s)
   (first, second) = (resume(mill_with_flywheel(), 0), open_game())
   for tab in [first, second] { lift(tab, 378.0, 340.0) }
   if each(false, true) { second.hide() }

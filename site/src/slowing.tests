@@ -52,7 +52,7 @@ fn warned_on_a_phone() -> BrowserTab {
 }
 
 test "a first tap on a faster shaft only warns, and a second makes the move" {
-  set_time_limit(120s)
+  set_time_limit(120s)  // The fine town is drawn for ten seconds.
   tab = warned_on_a_phone()
   wait(10s)
   expect shown(tab, ".prospect") == saw_warning
@@ -68,7 +68,6 @@ test "a first tap on a faster shaft only warns, and a second makes the move" {
 }
 
 test "a mouse moves the flywheel to the saw with one click" {
-  set_time_limit(120s)
   tab = fine_town_at_two_minutes()
   lift(tab, 560.0, 665.0)
   click_at(tab, 850.0, 170.0)
@@ -76,7 +75,6 @@ test "a mouse moves the flywheel to the saw with one click" {
 }
 
 test "after the warning, one tap on a slower shaft moves it there, and he keeps his pace" {
-  set_time_limit(120s)
   tab = warned_on_a_phone()
   var untouched = stored_game(tab)
   tap_at(tab, 378.0, 340.0)
@@ -87,7 +85,6 @@ test "after the warning, one tap on a slower shaft moves it there, and he keeps 
 }
 
 test "after the warning, a tap on its own shaft puts it down, and the saw needs two taps again" {
-  set_time_limit(120s)
   tab = warned_on_a_phone()
   tap_at(tab, 560.0, 665.0)
   expect lifted_on(tab) == [] and tab.is_disabled("Undo")
@@ -104,7 +101,6 @@ test "after the warning, a tap on its own shaft puts it down, and the saw needs 
 }
 
 test "a tap off the green takes the warning away, and the saw needs two taps again" {
-  set_time_limit(120s)
   tab = warned_on_a_phone()
   tab.tap("Brass")
   expect shown(tab, ".prospect") == "It's lifted. Pick another shaft, or its own to put it down."
@@ -113,7 +109,6 @@ test "a tap off the green takes the warning away, and the saw needs two taps aga
 }
 
 test "two quick taps on the faster shaft move the flywheel there, and don't zoom" {
-  set_time_limit(120s)
   tab = fine_town_at_two_minutes()
   width = tab.bounding_box(css(".green")).width
   tab.tap("Move")
@@ -131,7 +126,7 @@ test "two quick taps on the faster shaft move the flywheel there, and don't zoom
 type Press = tap | click | click_in_place | enter
 
 test "however it's asked for, a move slows him only after its warning, and needs no other press" {
-  set_time_limit(120s)
+  set_time_limit(120s)  // Each of the 30 presses is checked against the saved game.
   var rng = random.new(each(1, 2, 3))
   speeds = [
     (point(378, 340), 3), (point(440, 390), 3), (point(769, 258), 5), (point(850, 170), 10),

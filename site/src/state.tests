@@ -52,7 +52,7 @@ test "there's no notice if he earned nothing" {
 }
 
 test "after more than an hour away, the notice says that he stopped" {
-  set_time_limit(120s)
+  set_time_limit(120s)  // The page works through an hour of the whole town.
   stopped = "504,192 coins. He stopped after the first hour."
   (away, absence, words) = each(
     (59m, Absence.closed, "495,732 coins."),
@@ -67,7 +67,6 @@ test "after more than an hour away, the notice says that he stopped" {
 }
 
 test "however you leave and for however long, the notice accounts for all of the time away" {
-  set_time_limit(120s)
   (absence, seed) = (each(Absence.closed, :hidden, :reloaded_while_hidden), each(0..2))
   var rng = random.stream(seed, Int(absence))
   seconds = each(rng.between(120, 3_590), 3_599, 3_601, rng.between(3_610, 200_000))
@@ -90,7 +89,7 @@ test "however you come back, under five seconds of his work is ever unsaved" {
 }
 
 test "the forecast after a change is what the next hour brings, in either tab" {
-  set_time_limit(120s)
+  set_time_limit(120s)  // It takes long forecasts in two tabs, and an hour of the whole town.
 
   // These works have two rhythms, and where he is in his lap decides which they fall into.
   (away, is_poorer) = each((613.5s, false), (606s, true))
@@ -109,7 +108,7 @@ test "the forecast after a change is what the next hour brings, in either tab" {
 }
 
 test "two tabs share one workshop and one purse" {
-  set_time_limit(120s)
+  set_time_limit(120s)  // Two tabs are drawn for 20 seconds.
   (first, second) = (open_game(), open_game())
   first.click("20 teeth")
   second.click("20 teeth")
@@ -148,7 +147,6 @@ test "each unreadable save is set aside under a key of its own" {
 }
 
 test "whatever is wrong with a save, it's either played, or set aside with a warning" {
-  set_time_limit(120s)
   field = each(`"x":378`, `"teeth":20`, `"pace":0`, `"walked":0`)
   damaged = "{field.cut(':').0}:{each("9", "-1", "9000000000000000000", "?")}"
   text = json.encode(save_of(Plan { wheels: to_mill }, 500)).replace(field, damaged)

@@ -96,7 +96,7 @@ fn varied_town(edit rng: random.Rng) -> Plan {
 // Works on the very edge of a rest can change their rhythm after hours, which no trial of a fixed
 // length can see. So this measures how often the forecast is right, as README.md reports it.
 test "the forecast comes true for at least 98 in 100 variations of the town" {
-  set_time_limit(120s)
+  set_time_limit(120s)  // That's 600 hours of work.
   var rng = random.new(1), misses = 0
   for _ in 0..200 {
     (earlier, plan) = (varied_town(edit rng), varied_town(edit rng))
