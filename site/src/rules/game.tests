@@ -1,9 +1,9 @@
 import json
 import ./grade { Grade }
-import ./judges { Duty }
 import ./plan { Change }
 import ./rank { Rank }
-import ./samples { cam, fine_town, grand_town, oak, save_of, to_mill, to_press, whole_town }
+import ./sample_games { game_of, make, reloaded, run, wins_after }
+import ./samples { fine_town, grand_town, oak, save_of, to_mill, to_press, whole_town }
 
 fn milling(start: Moment) -> Game {
   var game = Game(start)
@@ -124,25 +124,17 @@ test "an old save of the whole town settles within 1% of 8,450 a minute, with no
   expect ((game.coins() - before) / 60 - 8_450).abs() <= 84
 }
 
-fn game_of(plan: Plan, coins: Int, rank: Rank = :village) -> Game {
-  save_of(plan, coins, rank: rank).restore() else panic("the samples keep the rules")
-}
-
-fn Game.make(edit self, change: Change) { @rebuild(@works.plan.after(change)) }
-
-fn Game.run(edit self, time: Duration) { @advance_to(@time + time) }
-
 test "a fine machine needs the first charter, and a grand one the second" {
   var village = game_of(Plan {}, 100_000), town = game_of(Plan {}, 200_000, rank: :market_town)
-  expect village.make(:regrade(:mill, :fine)) fails Refusal.needs_charter(:market_town)
-  town.make(:regrade(:mill, :fine))
-  expect town.make(:regrade(:mill, :grand)) fails Refusal.needs_charter(:borough)
+  expect make(edit village, :regrade(:mill, :fine)) fails Refusal.needs_charter(:market_town)
+  make(edit town, :regrade(:mill, :fine))
+  expect make(edit town, :regrade(:mill, :grand)) fails Refusal.needs_charter(:borough)
   expect village.coins() == 100_000 and town.coins() == 188_000
 }
 
 test "a grade is refused when it's one coin too dear" {
   var game = game_of(Plan {}, 11_999, rank: :market_town)
-  expect game.make(:regrade(:mill, :fine)) fails Refusal.too_dear(1)
+  expect make(edit game, :regrade(:mill, :fine)) fails Refusal.too_dear(1)
 }
 
 test "grades sell for what they cost" {
@@ -153,7 +145,7 @@ test "grades sell for what they cost" {
     (:fine, 8_000_000),
     (:plain, 9_000_000),
   ] {
-    game.make(:regrade(:carousel, grade))
+    make(edit game, :regrade(:carousel, grade))
     expect game.coins() == left
   }
 }
@@ -161,13 +153,13 @@ test "grades sell for what they cost" {
 test "a change of grade turns away just that machine's orders, connected or not" {
   plan = whole_town().after(:couple(:mill, :clutch(false))).after(:couple(:press, :clutch(false)))
   var game = game_of(plan, 12_000, rank: :market_town)
-  game.run(30s)
-  if each(false, true) { game.make(:remove_wheel(to_mill[0])) }
+  run(edit game, 30s)
+  if each(false, true) { make(edit game, :remove_wheel(to_mill[0])) }
   expect game.workshop.backlog(:mill) == 100
 
   // There's no tick between these, and still the orders don't come back.
   for grade in [Grade.fine, :plain] {
-    game.make(:regrade(:mill, grade))
+    make(edit game, :regrade(:mill, grade))
     expect game.workshop.backlog(:mill) == 0 and game.workshop.backlog(:press) == 100
   }
 }
@@ -188,159 +180,13 @@ test "a saved order book can't be fuller than its grade allows" {
   }
 }
 
-// Runs the game for this long, and says whether a charter came on just the last tick.
-fn Game.wins_after(edit self, time: Duration) -> Bool {
-  before = @judges.rank
-  @run(time - 100ms)
-  was_early = @judges.rank != before
-  @run(100ms)
-  not was_early and some(@judges.rank) == before.next()
-}
-
-fn Game.shortfalls(self) -> List<(Machine, Int)> {
-  @judges.shortfalls.map((machine, percent) => (machine, Int(percent)))
-}
-
-fn Game.reloaded(self) -> Game {
-  json.decode<Saved>(json.encode(@saved())).restore()
-    else panic("a game that's played can be loaded")
-}
-
-test "the whole town fails its first spell by the millstone, and wins its second" {
-  var game = game_of(whole_town(), 0)
-  game.run(5m - 100ms)
-  expect game.shortfalls() == [] and game.judges.ticks_left() == 1
-  game.run(100ms)
-  expect game.shortfalls() == [(:mill, 73)] and game.judges.ticks_left() == 3_000
-
-  // Neither a reload nor a refused change starts the spell afresh.
-  game.run(2m)
-  game = game.reloaded()
-  game.run(1m)
-  expect game.make(:regrade(:mill, :fine)) fails Refusal.needs_charter(:market_town)
-  expect game.make(:add_wheel(oak(20, 460, 467))) fails _
-  expect game.wins_after(2m) and game.shortfalls() == []
-}
-
-test "a lobe that's switched off and straight on again starts the spell afresh" {
-  var game = game_of(whole_town(), 0)
-  game.run(9m)
-  for lobes in [cam([2]), cam([2, 5])] { game.make(:couple(:mill, lobes)) }
-  expect game.shortfalls() == [(:mill, 73)]
-  expect game.wins_after(5m)
-}
-
-test "an hour away brings one charter, which stays when every part is sold" {
-  var game = game_of(whole_town(), 0)
-  game.run(1h)
-  expect game.judges.rank == :market_town and game.judges.duty(game.works) == :awaiting_grade(:fine)
-  game.rebuild(Plan {})
-  game.run(1h)
-  expect game.judges.rank == :market_town
-}
-
-test "a saw with one beat wins nothing" {
-  var game = game_of(whole_town().after(:couple(:saw, cam([3]))), 0)
-  game.run(10m)
-  expect game.shortfalls() == [(:saw, 43)] and not game.judges.saw_rest
-  game.run(50m)
-  expect game.judges.rank == :village
-}
-
-test "while he keeps resting no spell is finished, and each begins at a rest's end" {
-  var game = game_of(whole_town().after(:couple(:forge, cam([1, 3, 4]))), 0)
-  var ticks_at_work = 0
-  for _ in 0..36_000 {
-    was_resting = game.workshop.drive.is_resting()
-    game.run(100ms)
-    ticks_at_work = if was_resting or game.workshop.drive.is_resting() {
-      0
-    } else {
-      ticks_at_work + 1
-    }
-
-    expect game.judges.ticks_left() == 3_000 - ticks_at_work
-  }
-
-  expect game.judges.rank == :village and game.shortfalls() == [] and game.judges.saw_rest
-  game.rebuild(whole_town())
-  expect not game.judges.saw_rest
-}
-
-test "the fine town is a Borough at 5:00, and the grand town a City" {
-  (plan, rank) = each((fine_town(), Rank.market_town), (grand_town(), Rank.borough))
-  var game = game_of(plan, 0, rank: rank)
-  expect game.wins_after(5m)
-  expect game.purse == Machine.all.sum(machine => game.workshop.earned_by(machine))
-}
-
-test "in a City the judges have gone home, and he works on" {
-  var game = game_of(grand_town(), 0, rank: :city)
-  game.run(11m)
-  expect game.judges == Judges(rank: :city) and game.judges.duty(game.works) == :gone_home
-  expect game.coins() > 10 * 139_000
-}
-
-test "the judges wait while any one machine is unconnected, or a grade too low" {
-  machine = each(Machine.mill, :press, :saw, :loom, :clock, :forge, :carousel)
-  unhooked = whole_town().wheels.filter(wheel => wheel.at != village.post(machine))
-  (plan, rank, duty) = each(
-    (Plan { wheels: unhooked }, Rank.village, Duty.awaiting_gearing),
-    (fine_town().after(:regrade(machine, :plain)), Rank.market_town, Duty.awaiting_grade(:fine)),
-    (grand_town().after(:regrade(machine, :fine)), Rank.borough, Duty.awaiting_grade(:grand)),
-  )
-
-  var game = game_of(plan, 0, rank: rank)
-  game.run(6m)
-  expect game.judges == Judges(rank: rank) and game.judges.duty(game.works) == duty
-}
-
-test "what an old save had already earned doesn't count toward a charter" {
-  saved = json.decode<Saved>(samples.old_town_save)
-  var game = saved.restore() else panic("it has to load")
-  expect game.wins_after(5m)
-
-  game = Saved { ..saved, plan: saved.plan.after(:couple(:saw, cam([3]))) }.restore()
-    else panic("so does this")
-  game.run(5m)
-  expect game.judges.shortfalls.keys() == [:saw]
-}
-
-test "a charter comes on the same tick, however the time is cut up by reloads" (gaps: List<u16>) {
-  start = Clock.now()
-  var game = game_of(fine_town(), 0, rank: :market_town), now = start
-  for gap in gaps {
-    now = min(now + 1ms * Int(gap), start + 299s)
-    game.advance_to(now)
-    game = game.reloaded()
-  }
-
-  expect game.wins_after(start + 5m - game.time)
-}
-
-test "a save is refused if its judges' figures are impossible" {
-  (text, is_sound) = each(
-    (`{"watched":2999,"opening":[["mill",0]],"shortfalls":[["saw",74]]}`, true),
-    (`{"watched":3000}`, false),
-    (`{"watched":9,"opening":[["mill",1]]}`, false),
-    (`{"watched":9,"opening":[["mill",-1]]}`, false),
-    (`{"shortfalls":[["saw",75]]}`, false),
-    (`{"rank":"empire"}`, false),
-    (`{"rank":"market_town","is_announcing":true}`, true),
-    (`{"is_announcing":true}`, false),
-  )
-
-  loaded = json.try_decode<Judges>(text).map(judges => Saved { ..save_of(whole_town(), 0), judges })
-  expect (loaded?.restore() is not none) == is_sound
-}
-
-fn Game.move(edit self, from: Point, to: Point) { @make(:move_flywheel(from, to)) }
+fn Game.move(edit self, from: Point, to: Point) { make(edit self, :move_flywheel(from, to)) }
 
 fn Game.rpm(self) -> Text { (F64(@workshop.drive.pace) / 10_000.0).to_fixed(1) }
 
 fn Game.rests_within(edit self, time: Duration) -> Bool {
   for _ in 0..time.ms() / 100 {
-    @run(100ms)
+    run(edit self, 100ms)
     if @workshop.drive.is_resting() { return true }
   }
 
@@ -349,7 +195,7 @@ fn Game.rests_within(edit self, time: Duration) -> Bool {
 
 fn at_two_minutes(plan: Plan, rank: Rank) -> Game {
   var game = game_of(plan, 0, rank: rank)
-  game.run(2m)
+  run(edit game, 2m)
   game
 }
 
@@ -359,8 +205,8 @@ test "a flywheel moves between the mill's shafts with an empty purse, and nothin
   game.move(to_mill[0].at, to_mill[1].at)
   expect game.works.plan.flywheels == [to_mill[1].at] and game.purse == 0
   expect game.rpm() == "5.2" and game.works.friction == 360
-  game.run(1m)
-  settled.run(1m)
+  run(edit game, 1m)
+  run(edit settled, 1m)
   expect game.workshop == settled.workshop and game.coins() == 60
 }
 
@@ -372,10 +218,10 @@ test "the saw's flywheel goes to the loom without a stop, and the charter comes 
   expect game.rpm() == "4.1" and (before.works.friction, game.works.friction) == (3_511, 3_411)
 
   var watched = copy game
-  expect watched.wins_after(5m) and watched.judges.rank == :market_town
+  expect wins_after(edit watched, 5m) and watched.judges.rank == :market_town
   expect not game.rests_within(1h)
   coins = game.coins()
-  game.run(1h)
+  run(edit game, 1h)
   expect ((game.coins() - coins) / 60 - 8_450).abs() <= 84
 }
 
@@ -394,10 +240,10 @@ test "a refused move changes nothing, and the charter still comes at 10:00" {
   )
 
   var game = game_of(whole_town(), 0)
-  game.run(8m)
+  run(edit game, 8m)
   before = copy game
   expect game.move(village.post(:saw), to) fails why
-  expect game == before and game.wins_after(2m)
+  expect game == before and wins_after(edit game, 2m)
 }
 
 test "the fine town's flywheel goes to the millstone, and it's a Borough at 7:00" {
@@ -406,8 +252,8 @@ test "the fine town's flywheel goes to the millstone, and it's a Borough at 7:00
   expect game.works.friction == 4_909
 
   var watched = copy game
-  expect watched.wins_after(5m) and watched.judges.rank == :borough
-  expect watched.reloaded().works.plan.flywheels == [village.post(:mill)]
+  expect wins_after(edit watched, 5m) and watched.judges.rank == :borough
+  expect reloaded(watched).works.plan.flywheels == [village.post(:mill)]
   expect not game.rests_within(1h)
 }
 
@@ -422,15 +268,15 @@ test "on a faster shaft a moved flywheel keeps the wheels' energy, and a bought 
   // The inertia goes from 3 + 5 to 3 + 50, or from 3 if the flywheel is sold first.
   (slow, fast) = (samples.to_saw[0].at, village.post(:saw))
   var moved = game_of(Plan { wheels: samples.to_saw, flywheels: [slow] }, 0)
-  moved.run(1m)
+  run(edit moved, 1m)
   var bought = copy moved
   expect moved.rpm() == "5.2"
 
   moved.move(slow, fast)
-  moved.run(100ms)
+  run(edit moved, 100ms)
   for change in [Change.remove_flywheel(slow), :add_flywheel(fast)] {
-    bought.make(change)
-    bought.run(100ms)
+    make(edit bought, change)
+    run(edit bought, 100ms)
   }
 
   expect (moved.rpm(), bought.rpm()) == ("2.1", "0.3")
@@ -442,7 +288,7 @@ test "no run of moves makes energy, or changes the purse, the flywheels or the o
   (plan, rank) = each((whole_town(), Rank.village), (grand_town(), Rank.borough))
   var game = game_of(plan.after(:add_wheel(oak(8, 1100, 250))), 0, rank: rank)
   shafts = game.works.plan.shafts()
-  game.run(30s)
+  run(edit game, 30s)
   for (which, place, ticks) in steps {
     before = copy game
     flywheels = before.works.plan.flywheels
@@ -456,7 +302,7 @@ test "no run of moves makes energy, or changes the purse, the flywheels or the o
     (was, now) = (before.workshop.drive, game.workshop.drive)
     expect game.works.inertia * now.pace * now.pace <= was.stored()
     expect now.pace == was.pace or game.works.inertia * (now.pace + 1).pow(2) > was.stored()
-    game = game.reloaded()
-    game.run(100ms * (Int(ticks) % 20))
+    game = reloaded(game)
+    run(edit game, 100ms * (Int(ticks) % 20))
   }
 }
