@@ -8,11 +8,9 @@ import ./wheel { Point }
 import ./works { Refusal, Works }
 import ./workshop { Workshop, coin, most_in_a_tick }
 
-const starting_coins = 30
-pub const tick_ms = 1000 / drive.ticks_a_second
+part game/clock, game/saving, game/theorems
 
-// The donkey goes on for this long while nobody is watching.
-pub const longest_absence = 1h
+const starting_coins = 30
 
 pub type Game {
   pub readonly works: Works = Works.bare(),
@@ -100,200 +98,4 @@ pub fn Game.rebuild(edit self, plan: Plan) {
   @works = works
   @workshop.set_grades(plan)
   @judges.see_change()
-}
-
-// A move is free, and loses no flywheel and no order. It slows him only if the wheels would
-// otherwise gain energy, and then no more than it has to. This is only here to be proved.
-pub fn a_move_costs_nothing(start: Game, from: Point, to: Point) -> Bool {
-  claim result
-
-  var game = start
-  plan = start.works.plan
-  game.rebuild(plan.after(:move_flywheel(from, to))) catch why {
-    return game == start and why is not :too_dear(_) and why is not :needs_charter(_)
-  }
-
-  // The cams and the orders are as they were, and `rebuild` takes any real move for one.
-  prove game.workshop.is_regraded(start.workshop, plan)
-  prove game.works.plan.flywheels == plan.flywheels or game.works.plan.is_move_from(plan)
-
-  // Without these, the proof is found only by a long search.
-  prove game.works.plan.price() == plan.price()
-  prove game.works.plan.flywheels.has(to) or not plan.flywheels.has(from)
-
-  (before, after) = (start.workshop.drive, game.workshop.drive)
-  would_gain = game.works.inertia * (after.pace + 1) * (after.pace + 1) > before.stored()
-  game.purse == start.purse
-    and game.works.plan.flywheels.size == plan.flywheels.size
-    and (game.works.plan.flywheels.has(to) or not plan.flywheels.has(from))
-    and (after.fatigue, after.rest_left) == (before.fatigue, before.rest_left)
-    and (after.pace == before.pace or (game.works.inertia > start.works.inertia and would_gain))
-}
-
-// Ten ticks fall due in each second, for up to an hour. None does if the clock has gone back.
-spec fn ticks_due(from: Moment, to: Moment) -> Int {
-  min(max(to.micros() - from.micros(), 0) / 100_000, 36_000)
-}
-
-// A claim can't make a call that edits, so this makes it on a copy.
-fn ticked(workshop: Workshop, works: Works) -> Workshop? {
-  var next = workshop
-  _ = next.tick(works)
-  next
-}
-
-spec fn after_ticks(workshop: Workshop, works: Works, ticks: Int) -> Workshop? {
-  if ticks <= 0 { return workshop }
-  ticked(try after_ticks(workshop, works, ticks - 1), works)
-}
-
-fn watched(judges: Judges, works: Works, before: Workshop, after: Workshop) -> Judges? {
-  var next = judges
-  next.watch(works, before, after)
-  next
-}
-
-spec fn after_watching(judges: Judges, workshop: Workshop, works: Works, ticks: Int) -> Judges? {
-  if ticks <= 0 { return judges }
-  before = try after_ticks(workshop, works, ticks - 1)
-  after = try after_ticks(workshop, works, ticks)
-  watched(try after_watching(judges, workshop, works, ticks - 1), works, before, after)
-}
-
-pub fn Game.advance_to(edit self, now: Moment) {
-  claim @purse >= old @purse
-
-  // The works run for just the ticks that are due, and the purse gets just what the machines earn.
-  spec due = ticks_due(old @time, now)
-  claim identical(after_ticks(old @workshop, @works, due), some(@workshop))
-  claim @purse == old @purse + Machine.all.sum(machine => @workshop.gain(machine, old @workshop))
-  claim identical(@works, old @works)
-
-  // The judges watch each of those ticks, and no other.
-  claim identical(after_watching(old @judges, old @workshop, @works, due), some(@judges))
-
-  // No tick is paid twice unless the clock goes back, and the odd part of one is kept for later.
-  claim @time <= now and ticks_due(@time, now) == 0
-  claim if 0s <= now - old @time <= 1h { @time.micros() == old @time.micros() + due * 100_000 }
-
-  // If the clock has been set back, the game carries on from the new time.
-  if now < @time { @time = now }
-  if now - @time > longest_absence { @time = now - longest_absence }
-
-  ticks = (now - @time).ms() / tick_ms
-  for done in 0..ticks {
-    // Without this, the proof is found only by a long search.
-    invariant identical(after_ticks(old @workshop, @works, done), some(@workshop)) and ticks == due
-    invariant identical(after_watching(old @judges, old @workshop, @works, done), some(@judges))
-
-    before = copy @workshop
-    @purse += @workshop.tick(@works)
-    @judges.watch(@works, before, @workshop)
-  }
-
-  @time = @time + Duration.from_ms(ticks * tick_ms)
-}
-
-proof fn ticks_add_up(start: Game, middle: Game, first: Int, more: Int) {
-  spec works = start.works
-
-  require first >= 0 and more >= 0
-  require identical(after_ticks(start.workshop, start.works, first), some(middle.workshop))
-  require identical(
-    after_watching(start.judges, start.workshop, start.works, first),
-    some(middle.judges),
-  )
-
-  claim identical(
-    after_ticks(start.workshop, works, first + more),
-    after_ticks(middle.workshop, works, more),
-  )
-  claim identical(
-    after_watching(start.judges, start.workshop, works, first + more),
-    after_watching(middle.judges, middle.workshop, works, more),
-  )
-
-  if more > 0 { ticks_add_up(start, middle, first, more - 1) }
-}
-
-// Looking in during the hour makes no difference to the judges, so a charter comes at the same
-// moment whether or not the page is open. This is only here to be proved.
-pub fn looking_in_changes_nothing(start: Game, visit: Moment, now: Moment) -> Bool {
-  require start.time <= visit <= now and now - start.time <= 1h
-  claim result
-
-  var visited = start, left_alone = start
-  visited.advance_to(visit)
-  proof ticks_add_up(start, visited, ticks_due(start.time, visit), ticks_due(visited.time, now))
-  visited.advance_to(now)
-  left_alone.advance_to(now)
-  visited.judges == left_alone.judges and visited.workshop == left_alone.workshop
-}
-
-// Whether he'd stop short of `now`, so that some of the ticks until then would never be worked.
-pub fn Game.stops_before(self, now: Moment) -> Bool {
-  claim result == (ticks_due(@time, now) < (now.micros() - @time.micros()) / 100_000)
-
-  now - @time >= longest_absence + Duration.from_ms(tick_ms)
-}
-
-pub fn Game.is_up_to(self, now: Moment) -> Bool { 0 <= (now - @time).ms() < tick_ms }
-
-// The laps that he's walked, for drawing. It plays the latest stride out between ticks.
-pub fn Game.laps_at(self, now: Moment) -> F64 {
-  still_to_play = 1.0 - F64((now - @time).ms()) / F64(tick_ms)
-  (F64(@workshop.drive.walked) - still_to_play * F64(@workshop.drive.stride)) / F64(drive.lap)
-}
-
-// Speeds and loads aren't saved. They're worked out again, so a saved plan meets the same checks as
-// a new one.
-pub data Saved {
-  plan: Plan,
-  workshop: Workshop,
-  judges: Judges = Judges(),
-  purse: Amount,
-  time: Moment,
-}
-
-pub Saved is Json { is_saved = true }
-
-pub fn Game.saved(self) -> Saved {
-  Saved { plan: @works.plan, workshop: @workshop, judges: @judges, purse: @purse, time: @time }
-}
-
-// A saved total above this is too near to overflowing. He'd have to work for 13 years to reach it.
-const largest_total = 7_500_000_000_000_000_000
-
-fn Saved.has_totals_within(self, limit: Int) -> Bool {
-  @purse <= limit and @workshop.has_totals_within(limit)
-}
-
-pub fn Saved.restore(self) -> Game? {
-  claim (result is not none)
-    == (@has_totals_within(largest_total)
-      and @judges.rank.allows(@plan)
-      and @judges.agree_with(@workshop)
-      and Works(@plan) returns _)
-  claim if result is some(game) { identical(game.saved(), self) }
-
-  if not @has_totals_within(largest_total) { return none }
-  if @judges.rank.missing_for(@plan) is not none { return none }
-  if not @judges.agree_with(@workshop) { return none }
-  works = Works(@plan) catch _ { return none }
-  Game { works, workshop: @workshop, judges: @judges, purse: @purse, time: @time }
-}
-
-// A game that's been loaded can tick for a whole year, and no total comes near to overflowing. This
-// is only here to be proved.
-pub fn totals_fit_for_a_year(saved: Saved) -> Bool {
-  claim result
-
-  var game = saved.restore() else return true
-  for done in 0..365 * 24 * 60 * drive.ticks_a_minute {
-    invariant game.saved().has_totals_within(largest_total + done * most_in_a_tick)
-
-    game.purse += game.workshop.tick(game.works)
-  }
-
-  game.saved().has_totals_within(9_000_000_000_000_000_000)
 }
