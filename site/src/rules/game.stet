@@ -3,9 +3,10 @@ import json { Json }
 import ./drive { Amount }
 import ./judges { Judges }
 import ./plan { Plan }
+import ./quote { Quote }
 import ./village { Machine }
 import ./wheel { Point }
-import ./works { Refusal, Works }
+import ./works { Works }
 import ./workshop { Workshop, coin, most_in_a_tick }
 
 part game/clock, game/saving, game/theorems
@@ -57,28 +58,6 @@ pub fn Game.rebuild(edit self, plan: Plan) {
   claim @purse + @works.plan.price() * coin == old @purse + old @works.plan.price() * coin
   claim @time == old @time
 
-  // A change of grade turns that machine's orders away, and a flywheel that's moved to a faster
-  // shaft has to be spun up. Nothing else in the workshop changes.
-  claim if succeeds { @workshop.is_regraded(old @workshop, plan) }
-  claim identical(@workshop.drive, old @workshop.drive)
-    or (plan.is_move_from(old @works.plan) and @works.inertia > old @works.inertia)
-
-  // That's done at once, or the next tick would slow him as it does for a new flywheel.
-  claim if succeeds and plan.is_move_from(old @works.plan) and @works.inertia > old @works.inertia {
-    @workshop.drive.inertia == @works.inertia
-  }
-
-  // No change puts energy into the wheels, or slows him more than it has to for that.
-  spec was = old @workshop.drive
-  claim @workshop.drive.is_slowed_from(was)
-  claim @workshop.drive.pace == was.pace
-    or @works.inertia * (@workshop.drive.pace + 1) * (@workshop.drive.pace + 1) > was.stored()
-
-  // Any change starts the spell afresh, and none wins a charter.
-  claim if succeeds {
-    @judges.ticks_left() == 5 * 60 * 10 and @judges.rank == old @judges.rank
-  }
-
   // A plan that can be built is refused only if it needs a charter, or if the purse and the old
   // parts won't pay for it.
   claim if Works(plan) returns _ {
@@ -86,16 +65,26 @@ pub fn Game.rebuild(edit self, plan: Plan) {
     succeeds == (is_affordable and @judges.rank.allows(plan))
   }
 
-  if @judges.rank.missing_for(plan) is some(rank) { fail Refusal.needs_charter(rank) }
-  works = Works(plan)
-  cost = plan.price() - @works.plan.price()
-  if cost > @coins() { fail Refusal.too_dear(cost - @coins()) }
-  @purse -= cost * coin
-  if plan.is_move_from(@works.plan) and works.inertia > @works.inertia {
-    @workshop.move_flywheel(works.inertia)
+  // The workshop is refitted and no more, so what's claimed of that holds for every change.
+  claim if succeeds {
+    identical(some(@workshop), refitted(old @workshop, old @works, @works))
   }
 
+  // Any change starts the spell afresh, and none wins a charter.
+  claim if succeeds {
+    @judges.ticks_left() == 5 * 60 * 10 and @judges.rank == old @judges.rank
+  }
+
+  Quote { works, cost } = take Quote(@works.plan, plan, @judges.rank, @coins())
+  @purse -= cost * coin
+  @workshop.refit(@works, works)
   @works = works
-  @workshop.set_grades(plan)
-  @judges.see_change()
+  @judges.restart_spell()
+}
+
+// A claim can't make a call that edits, so this makes it on a copy.
+fn refitted(workshop: Workshop, before: Works, after: Works) -> Workshop? {
+  var next = workshop
+  next.refit(before, after)
+  next
 }

@@ -2,6 +2,7 @@ import json
 import ./grade { Grade }
 import ./sample_games { game_of, make, run }
 import ./samples { oak, to_mill, to_press, whole_town }
+import ./works { Refusal }
 
 fn milling(start: Moment) -> Game {
   var game = Game(start)

@@ -93,7 +93,7 @@ pub fn Judges.duty(self, works: Works) -> Duty {
   if Machine.all.all(it => works.drives(it)) { :watching } else { :awaiting_gearing }
 }
 
-pub fn Judges.see_change(edit self) {
+pub fn Judges.restart_spell(edit self) {
   @watched = 0
   @saw_rest = false
 }
@@ -122,7 +122,7 @@ pub fn Judges.watch(edit self, works: Works, before: Workshop, after: Workshop) 
     identical(@shortfalls, old @shortfalls)
   }
 
-  if @duty(works) != :watching { return @see_change() }
+  if @duty(works) != :watching { return @restart_spell() }
   if before.drive.is_resting() or after.drive.is_resting() {
     @watched = 0
     @saw_rest = true
@@ -180,8 +180,7 @@ fn Judges.end_spell(edit self, works: Works, workshop: Workshop) {
   }
 
   @shortfalls = shortfalls
-  @watched = 0
-  @saw_rest = false
+  @restart_spell()
 }
 
 // Whatever the workshop does after a change, tick by tick, a charter comes only at the end of five

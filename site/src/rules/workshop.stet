@@ -1,6 +1,6 @@
 // The works in motion: the donkey turns the cams and the machines, and the machines fill orders.
 import json { Json }
-import ./drive { Amount, Drive, Inertia, Load }
+import ./drive { Amount, Drive }
 import ./grade { Figures, Grade }
 import ./plan { Plan }
 import ./village { Beat, Machine, beat_count }
@@ -219,9 +219,34 @@ fn Workshop.serve(edit self, machine: Machine, works: Works, speed: Amount) -> A
   trade.tick(grade.figures(machine), speed)
 }
 
+// Carries the motion and the orders over from the old works to the new.
+pub fn Workshop.refit(edit self, before: Works, after: Works) {
+  spec was = old @drive
+  spec is_move_to_faster = after.plan.is_move_from(before.plan) and after.inertia > before.inertia
+
+  // A change of grade turns that machine's orders away, and a flywheel that's moved to a faster
+  // shaft has to be spun up. Nothing else changes.
+  claim @keeps_cams_and_trades(old self, after.plan)
+  claim identical(@drive, was) or is_move_to_faster
+
+  // It's spun up at once, or the next tick would slow him as it does for a new flywheel.
+  claim if is_move_to_faster { @drive.inertia == after.inertia }
+
+  // No change puts energy into the wheels, or slows him more than it has to for that.
+  claim @drive.is_slowed_from(was)
+  claim @drive.pace == was.pace
+    or after.inertia * (@drive.pace + 1) * (@drive.pace + 1) > was.stored()
+
+  if after.plan.is_move_from(before.plan) and after.inertia > before.inertia {
+    @drive.move_flywheel(after.inertia)
+  }
+
+  @set_grades(after.plan)
+}
+
 // Whether this has the cams, the takings and the orders of `before`, less just the orders that were
 // placed at another grade than the plan's.
-pub spec fn Workshop.is_regraded(self, before: Workshop, plan: Plan) -> Bool {
+pub spec fn Workshop.keeps_cams_and_trades(self, before: Workshop, plan: Plan) -> Bool {
   @cam_beat() == before.cam_beat() and every machine: Machine {
     @earned_by(machine) == before.earned_by(machine) and every grade: Grade {
       @orders_at(machine, grade)
@@ -231,8 +256,8 @@ pub spec fn Workshop.is_regraded(self, before: Workshop, plan: Plan) -> Bool {
 }
 
 // Turns away the orders of each machine whose grade has changed, even if it isn't connected.
-pub fn Workshop.set_grades(edit self, plan: Plan) {
-  claim @is_regraded(old self, plan) and identical(@drive, old @drive)
+fn Workshop.set_grades(edit self, plan: Plan) {
+  claim @keeps_cams_and_trades(old self, plan) and identical(@drive, old @drive)
 
   for done, machine in Machine.all {
     invariant every it: Machine {
@@ -245,8 +270,6 @@ pub fn Workshop.set_grades(edit self, plan: Plan) {
     if edit @trades.get(machine) is some(trade) { trade.set_grade(plan.grade(machine)) }
   }
 }
-
-pub fn Workshop.move_flywheel(edit self, inertia: Inertia) { @drive.move_flywheel(inertia) }
 
 pub fn Workshop.turn_orders_away(edit self) {
   for _, edit trade in @trades { trade.orders = 0 }

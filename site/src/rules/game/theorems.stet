@@ -13,7 +13,7 @@ pub fn a_move_costs_nothing(start: Game, from: Point, to: Point) -> Bool {
   }
 
   // The cams and the orders are as they were, and `rebuild` takes any real move for one.
-  prove game.workshop.is_regraded(start.workshop, plan)
+  prove game.workshop.keeps_cams_and_trades(start.workshop, plan)
   prove game.works.plan.flywheels == plan.flywheels or game.works.plan.is_move_from(plan)
 
   // Without these, the proof is found only by a long search.
