@@ -20,11 +20,8 @@ import ./tray { Prospect, Tray }
 claim before state.start_over() { dialog.confirm returned true }
 
 view Page() {
-  <div
-    class="page light"
-    on.keydown={commands.press(event)}
-    on.pointerup={if event.touch { hand.drop_warning() }}
-  >
+  // The hand hears every press end, so that a tap off the green takes its warning away.
+  <div class="page light" on.keydown={commands.press(event)} on.pointerup={hand.end_press(event)}>
     <Masthead/>
     <main>
       <div class="yard"><Millwright/><Green/><Prospect/><Tray/></div>

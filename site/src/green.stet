@@ -1,5 +1,6 @@
 // The village green, with the works turning on it.
 import extra/zoomable { Zoom, Zoomable }
+import ./ghost { Ghost, Guides }
 import ./hand
 import ./picture/donkey { Donkey, Track }
 import ./picture/festival { Fireworks }
@@ -13,28 +14,19 @@ import ./rules/wheel { Point, great_wheel }
 import ./sites { Footing, House }
 import ./state
 
-// How things stood when the pointer came down. Not every browser's click says what made it.
-data Press {
-  zoom: Zoom = Zoom(),
-  warning: Point? = none,
-  is_finger: Bool = false,
-  is_pen: Bool = false,
-}
-
 pub view Green() {
   var zoom = Zoom()
-  var press = Press {}
+  var zoom_at_press = Zoom()
+
+  fn begin_press(event: PointerEvent) {
+    @zoom_at_press = @zoom
+    hand.begin_press(event)
+  }
 
   fn click(event: PointerEvent) {
     // Two quick clicks with a tool in hand aren't a request to zoom.
-    if hand.tool != :look { @zoom = @press.zoom }
-
-    // A pen that can't hover has aimed at nothing, and is like a finger.
-    if @press.is_finger or (@press.is_pen and hand.aim is none) {
-      hand.tap(point_of(event), @press.warning)
-    } else {
-      hand.click(point_of(event))
-    }
+    if hand.tool != :look { @zoom = @zoom_at_press }
+    hand.click(point_of(event))
   }
 
   <Zoomable label="Map" most={4.0} zoom={edit @zoom}>
@@ -46,12 +38,7 @@ pub view Green() {
         role="presentation"
         on.pointermove={hand.aim_at(point_of(event))}
         on.pointerleave={hand.stop_aiming()}
-        on.pointerdown={@press = Press {
-          zoom: @zoom,
-          warning: hand.warning,
-          is_finger: event.touch,
-          is_pen: event.pen,
-        }}
+        on.pointerdown={begin_press(event)}
         on.click={click(event)}
       >
         <Layers/>
@@ -103,57 +90,11 @@ fn steer(event: KeyEvent) {
     "ArrowRight" => hand.move_aim(step, 0)
     "ArrowUp" => hand.move_aim(0, -step)
     "ArrowDown" => hand.move_aim(0, step)
-    "Enter" | " " => hand.use_tool()
+    "Enter" | " " => hand.take_offer()
     else => return
   }
 
   event.prevent_default()
-}
-
-// While a tool is in hand, each shaft shows its ratio, and rings mark the gaps that can be bridged.
-view Guides() {
-  for at in state.works.plan.shafts() key at {
-    ratio = state.works.ratio_at(at) else continue
-    <text class="caption ratio" x={at.x} y={at.y + 5}>{ratio.label()}</text>
-  }
-  for index, at in hand.bridges key index { <circle class="bridge" cx={at.x} cy={at.y} r="10"/> }
-}
-
-// The part that a click would add or move, or a ring round the one that it would sell or lift.
-view Ghost() {
-  <g class="ghost-part" class.refused={hand.outlook is some(:refused(_))}>
-    match hand.proposal {
-      some(:add_wheel(wheel)) => <g transform={move_to(wheel.at)}>
-        <Cog wheel={wheel}/>
-        <circle class="halo" r={wheel.radius() + 7}/>
-        if hand.outlook is some(:allowed(_, some(ratio))) {
-          <text class="caption" y="5">{ratio.label()}</text>
-        }
-        if hand.outlook == some(:refused(:jammed)) { <text class="caption" y="5">"Jam!"</text> }
-      </g>
-      some(:add_flywheel(at)) => <g transform={move_to(at)}>
-        <Flywheel/><circle class="halo" r="38"/>
-      </g>
-      some(:move_flywheel(from, to)) => {
-        <path class="move-line" d="M{from.x} {from.y}L{to.x} {to.y}"/>
-        <g transform={move_to(to)}>
-          <Flywheel/>
-          <circle class="halo" r="38"/>
-          if hand.outlook is some(:allowed(_, some(ratio))) {
-            <text class="caption" y="5">{ratio.label()}</text>
-          }
-        </g>
-      }
-      some(:remove_wheel(wheel)) => <circle
-        class="halo sold"
-        transform={move_to(wheel.at)}
-        r={wheel.radius() + 7}
-      />
-      some(:remove_flywheel(at)) => <circle class="halo sold" transform={move_to(at)} r="38"/>
-      _ if hand.liftable is some(at) => <circle class="halo" transform={move_to(at)} r="38"/>
-      else => if hand.aim is some(at) { <circle class="halo" transform={move_to(at)} r="10"/> }
-    }
-  </g>
 }
 
 view Gearing() {

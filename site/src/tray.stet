@@ -59,18 +59,18 @@ view Slot(tool: Tool, label: Str, price: Int?, children: view()) {
 }
 
 pub view Prospect() {
-  live words = match (hand.proposal, hand.outlook) {
-    (_, some(:refused(why))) => wording.refusal(why)
-    (some(change), some(:allowed(cost, ratio))) => offer(change, cost, ratio)
+  live words = match hand.offer {
+    some(:change(_, :refused(why))) => wording.refusal(why)
+    some(:change(change, :allowed(cost, ratio))) => terms(change, cost, ratio)
+    some(:lift(at)) => "Lift this flywheel. {motion(state.works.ratio_at(at))}"
     _ if hand.lifted is not none => "It's lifted. Pick another shaft, or its own to put it down."
-    _ if hand.liftable is some(at) => "Lift this flywheel. {motion(state.works.ratio_at(at))}"
     else => inspection() else instruction(hand.tool)
   }
 
-  <p class="prospect" class.refused={hand.outlook is some(:refused(_))} role="status">{@words}</p>
+  <p class="prospect" class.refused={hand.is_refused} role="status">{@words}</p>
 }
 
-fn offer(change: Change, cost: Int, ratio: Ratio?) -> Text {
+fn terms(change: Change, cost: Int, ratio: Ratio?) -> Text {
   sum = wording.coins(cost.abs())
   match change {
     :add_wheel(wheel) => {
@@ -81,7 +81,7 @@ fn offer(change: Change, cost: Int, ratio: Ratio?) -> Text {
     :remove_wheel(wheel) => "Sell this {wording.wheel_name(wheel)} for {sum}."
     :remove_flywheel(_) => "Sell this flywheel for {sum}."
     :move_flywheel(_, _) => {
-      warning = if hand.warning is none { "" } else { " Spinning it up will slow him." }
+      warning = if hand.warned_shaft is none { "" } else { " Spinning it up will slow him." }
       "Move it here. {motion(ratio)}{warning}"
     }
     :couple(_, _) | :regrade(_, _) => panic("no tool changes a machine")

@@ -1,4 +1,3 @@
-import json
 import ./grade { Grade }
 import ./sample_games { game_of, make, run }
 import ./samples { oak, to_mill, to_press, whole_town }
