@@ -1,7 +1,7 @@
 // The sound of the town. Each machine knocks in time with its own shaft.
 import browser
 import ./rules/village { Machine }
-import ./state
+import ./turning
 
 pub var is_on = false
 
@@ -41,7 +41,7 @@ task listen {
 }
 
 fn knocks_so_far(machine: Machine) -> Int {
-  (state.turns_of(machine) * voice_of(machine).knocks).floor().to_int()
+  (turning.turns_of(machine) * voice_of(machine).knocks).floor().to_int()
     else panic("turns are finite")
 }
 

@@ -32,7 +32,7 @@ pub fn press(event: KeyEvent) {
   match @listener.press(event, all) else return {
     :choose(tool) => hand.choose(tool)
     :choose_material(material) => hand.choose_material(material)
-    :undo => state.step_back()
-    :redo => state.step_forward()
+    :undo => state.take_step(:undo)
+    :redo => state.take_step(:redo)
   }
 }

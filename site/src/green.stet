@@ -13,6 +13,7 @@ import ./rules/village { Machine }
 import ./rules/wheel { Point, great_wheel }
 import ./sites { Footing, House }
 import ./state
+import ./turning
 
 pub view Green() {
   var zoom = Zoom()
@@ -59,7 +60,7 @@ view Layers() {
   for machine in Machine.all { <House machine={machine}/> }
   <g transform={move_to(great_wheel.at)}>
     <Donkey
-      laps={state.laps}
+      laps={turning.laps}
       is_resting={state.is_resting}
       is_straining={state.is_overloaded}
       is_crowned={state.rank == :city}
@@ -119,7 +120,7 @@ view Turning(spin: Spin, children: view()) {
   <g
     class="part"
     class.still={spin.rate == 0.0}
-    transform="{move_to(spin.wheel.at)} rotate({spin.angle(state.laps).to_fixed(2)})"
+    transform="{move_to(spin.wheel.at)} rotate({spin.angle(turning.laps).to_fixed(2)})"
   >
     children()
   </g>

@@ -31,8 +31,8 @@ test "a change that's made before the page has caught up starts the spell from t
       fall_behind(50s)
       match step {
         0 => state.make(:couple(:clock, :fixed))
-        1 => state.step_back()
-        else => state.step_forward()
+        1 => state.take_step(:undo)
+        else => state.take_step(:redo)
       }
 
       // Those 50 seconds have been worked, and none of them is in the new spell.

@@ -13,10 +13,10 @@ pub view Masthead() {
     <p class="purse"><strong class="price">{state.coins.with_commas()}</strong>" in the purse"</p>
     <p class="rate"><strong>"+{state.forecast.income().with_commas()}"</strong>" a minute"</p>
     <div class="commands">
-      <IconButton label="Undo" disabled={not state.can_undo} on.click={state.step_back()}>
+      <IconButton label="Undo" disabled={not state.can_undo} on.click={state.take_step(:undo)}>
         <Icon name={icons.undo_2}/>
       </IconButton>
-      <IconButton label="Redo" disabled={not state.can_redo} on.click={state.step_forward()}>
+      <IconButton label="Redo" disabled={not state.can_redo} on.click={state.take_step(:redo)}>
         <Icon name={icons.redo_2}/>
       </IconButton>
       <IconButton label="Sound" aria-pressed={clatter.is_on} on.click={clatter.toggle()}>

@@ -4,6 +4,7 @@ import ./picture/villagers { Villager }
 import ./picture/wheels { move_to }
 import ./rules/village { Machine }
 import ./state
+import ./turning
 import ./wording
 
 // This goes under the wheels.
@@ -12,7 +13,7 @@ pub view Footing(machine: Machine) {
   belt = "M{post.x} {post.y}L{house.x} {house.y + 16}"
 
   <path d={belt} stroke="#6b4a2b" stroke-width="8"/>
-  <path d={belt} class="belt" stroke-dashoffset={state.turns_of(machine).floor_mod(1.0) * -96.0}/>
+  <path d={belt} class="belt" stroke-dashoffset={turning.turns_of(machine).floor_mod(1.0) * -96.0}/>
   <g transform={move_to(post)}>
     <circle r="15" fill="#d8d3c6"/>
     <rect x="-4" y="-4" width="8" height="8" fill="#5d4630"/>
@@ -34,7 +35,7 @@ pub view House(machine: Machine) {
     <Drawing
       machine={machine}
       grade={state.works.plan.grade(machine)}
-      turns={state.turns_of(machine)}
+      turns={turning.turns_of(machine)}
     />
     if state.works.drives(machine) { <Queue machine={machine}/> }
     <Sign machine={machine}/>

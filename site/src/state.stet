@@ -10,9 +10,16 @@ import ./rules/plan { Change, Plan }
 import ./rules/rank { Rank }
 import ./rules/village { Machine }
 import ./rules/works { Refusal }
+import ./turning
 import ./wording
 
 const saving_interval = 5s
+
+// A tab whose game is further behind than this has been asleep, and not just between frames.
+const longest_gap_awake = 1s
+
+// After any longer than this, the owner is told what he earned meanwhile.
+const longest_quiet_absence = 1m
 
 live slot = storage.slot<Saved?>(
   "one-donkey-power",
@@ -29,12 +36,6 @@ var saved_at = @current.time
 
 // How the works were moving when they were last changed or loaded. The forecast goes on from there.
 var forecast_start = @current.workshop
-
-// How far the donkey has walked. Every wheel's angle follows from this one number.
-pub var laps = 0.0
-
-// A machine stands still while its clutch is out, so each keeps its own count of turns.
-var machine_turns = Map<Machine, F64>()
 
 pub live can_undo = @history.can_undo()
 pub live can_redo = @history.can_redo()
@@ -54,16 +55,17 @@ pub live load = @works.load(@cam_beat)
 pub live is_resting = @workshop.drive.is_resting()
 pub live is_overloaded = @workshop.drive.is_overloaded_by(@load)
 
-pub fn turns_of(machine: Machine) -> F64 { @machine_turns.get(machine) else 0.0 }
-
 pub fn speed_of(machine: Machine) -> Int {
   @works.speed_of(machine, @cam_beat, @workshop.drive.pace)
 }
 
+// Each change catches up first. If the page had fallen behind, the judges would otherwise count the
+// time before the change as part of the spell after it.
+//
 // If the change is refused, this says why and returns false.
 pub fn make(change: Change) -> ignorable Bool {
   before = @works.plan
-  keep_up()
+  keep_up(Clock.now())
 
   // Catching up may have brought another tab's works, and the change was chosen for the old ones.
   if @works.plan != before { return false }
@@ -72,17 +74,19 @@ pub fn make(change: Change) -> ignorable Bool {
   true
 }
 
+pub type Step = undo | redo
+
 // A step can be too dear after another tab has started over. It then goes back into the history.
-pub fn step_back() {
-  keep_up()
+pub fn take_step(step: Step) {
+  keep_up(Clock.now())
   var wanted = copy @works.plan
-  if @history.undo(edit wanted) and not build(wanted) { @history.redo(edit wanted) }
+  if step_history(step, edit wanted) and not build(wanted) {
+    _ = step_history(if step == :undo { :redo } else { :undo }, edit wanted)
+  }
 }
 
-pub fn step_forward() {
-  keep_up()
-  var wanted = copy @works.plan
-  if @history.redo(edit wanted) and not build(wanted) { @history.undo(edit wanted) }
+fn step_history(step: Step, edit wanted: Plan) -> Bool {
+  if step == :undo { @history.undo(edit wanted) } else { @history.redo(edit wanted) }
 }
 
 pub fn refuse(why: Refusal) { toasts.show(wording.refusal(why), kind: :warning) }
@@ -100,7 +104,7 @@ fn build(wanted: Plan) -> Bool {
 
 // Catching up may bring a later charter than the one that was shown, and that's still to be seen.
 pub fn close_announcement(shown: Rank) {
-  keep_up()
+  keep_up(Clock.now())
   if @announcement != shown { return }
   @current.close_announcement()
   save()
@@ -151,40 +155,30 @@ task keep_time {
   loop {
     _ = await Window.next_frame()
     now = Clock.now()
-    if not @current.is_up_to(now) { catch_up(now) }
-    turn_to(@current.laps_at(now))
+    keep_up(now)
+    turning.follow(@current, now)
   }
 }
 
-// This comes before each change. If the page had fallen behind, the judges would otherwise count
-// the time before the change as part of the spell after it.
-fn keep_up() {
-  now = Clock.now()
-  if not @current.is_up_to(now) { catch_up(now) }
-}
-
-fn catch_up(now: Moment) {
+// Brings the game up to now, and keeps it in step with its copy in storage.
+fn keep_up(now: Moment) {
+  if @current.is_up_to(now) { return }
   is_save_due = not (0s <= now - @saved_at < saving_interval)
 
-  // A tab that's been asleep may not have heard yet what another has saved.
-  if is_save_due or now - @current.time > 1s { @slot.read_again() }
+  // This tab may not have heard yet what another has saved.
+  if is_save_due or now - @current.time > longest_gap_awake { @slot.read_again() }
 
-  (was_away, coins_before, rank_before) = (now - @current.time > 1m, @coins, @rank)
-  stop = if @current.stops_before(now) { " He stopped after the first hour." } else { "" }
-  @current.advance_to(now)
-  if was_away and @coins > coins_before {
-    toasts.show("While you were away, he earned {wording.coins(@coins - coins_before)}.{stop}")
-  }
-
+  rank_before = @rank
+  work_until(now)
   if is_save_due or @rank != rank_before { save() }
 }
 
-fn turn_to(walked: F64) {
-  for machine in Machine.all {
-    if speed_of(machine) > 0 and @works.ratio_of(machine) is some(ratio) {
-      @machine_turns[machine] = turns_of(machine) + (walked - @laps) * ratio.approximately()
-    }
+// Runs the game, and gives notice of what he earned if the owner has been away.
+fn work_until(now: Moment) {
+  was_away = now - @current.time > longest_quiet_absence
+  (coins_before, has_stopped) = (@coins, @current.stops_before(now))
+  @current.advance_to(now)
+  if was_away and @coins > coins_before {
+    toasts.show(wording.while_away(@coins - coins_before, has_stopped))
   }
-
-  @laps = walked
 }

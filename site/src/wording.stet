@@ -42,6 +42,11 @@ pub fn charter(rank: Rank) -> Text {
   }
 }
 
+pub fn while_away(earned: Int, has_stopped: Bool) -> Text {
+  stop = if has_stopped { " He stopped after the first hour." } else { "" }
+  "While you were away, he earned {coins(earned)}.{stop}"
+}
+
 pub fn refusal(why: Refusal) -> Text {
   match why {
     :no_room(what) => obstacle(what)
