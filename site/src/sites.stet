@@ -17,7 +17,9 @@ pub view Footing(machine: Machine) {
   <g transform={move_to(post)}>
     <circle r="15" fill="#d8d3c6"/>
     <rect x="-4" y="-4" width="8" height="8" fill="#5d4630"/>
-    if machine == :mill and state.next_step == :begin { <circle class="beacon" r="19"/> }
+    if machine == :mill and state.next_step.is_first_step(state.works) {
+      <circle class="beacon" r="19"/>
+    }
     if not state.works.plan.has_shaft(post) {
       <text class="caption shaft-price" class.left={post.x < house.x} y="38">
         "Shaft, {wording.coins(machine.shaft_price)}"

@@ -12,14 +12,24 @@ pub type Advice =
   | bridge(Machine)
   | fit_cams
   | fit_flywheel
-  | lighten
-  | give_beats(Machine)
+  | keeps_resting
+  | too_few_beats(Machine)
   | regear(Machine)
-  | lighten_beats(Machine)
-  | fill_beats(Machine)
+  | donkey_too_slow(Machine)
+  | donkey_too_quick(Machine)
   | connect(Machine)
   | rebuild(Machine, Grade)
   | celebrate
+
+// Whether it's to connect the first machine, on a green where none is running.
+pub fn Advice.is_first_step(self, works: Works) -> Bool {
+  self is :begin | :connect(_) and not Machine.all.any(machine => works.drives(machine))
+}
+
+// A machine has to earn this much of its best for the flags, and this much for him to move on to
+// another.
+const flags_percent = 75
+const passable_percent = 50
 
 // It takes about this much to carry the forge through a beat. A flywheel on a slow shaft has less.
 table hammer_inertia(grade: Grade) -> Int {
@@ -30,7 +40,8 @@ table hammer_inertia(grade: Grade) -> Int {
 
 // The flags are up while all seven machines earn three quarters of their best, with no rests.
 pub fn has_flags(works: Works, forecast: Forecast) -> Bool {
-  not forecast.has_rests and Machine.all.all(it => earns_at_least(75, it, works, forecast))
+  not forecast.has_rests
+    and Machine.all.all(it => earns_at_least(flags_percent, it, works, forecast))
 }
 
 fn earns_at_least(percent: Int, machine: Machine, works: Works, forecast: Forecast) -> Bool {
@@ -52,7 +63,7 @@ pub fn for_works(works: Works, forecast: Forecast, rank: Rank) -> Advice {
   claim if result == :begin { not recipe.is_met(works, :mill) }
 
   // He says that its wheels are right only when they are.
-  claim if result is :lighten_beats(machine) | :fill_beats(machine) {
+  claim if result is :donkey_too_slow(machine) | :donkey_too_quick(machine) {
     recipe.is_met(works, machine)
   }
 
@@ -63,11 +74,17 @@ pub fn for_works(works: Works, forecast: Forecast, rank: Rank) -> Advice {
     return :bridge(machine)
   }
 
-  if running.is_empty() { return :begin }
+  // Someone who has rebuilt the millstone doesn't need the first lesson again.
+  if running.is_empty() and works.plan.grade(:mill) == :plain { return :begin }
 
   // Until the town is complete, a new machine or a new grade is worth more than fine tuning.
   outdated = Machine.all.filter(it => works.plan.grade(it).steps < rank.top_grade.steps)
-  good_percent = if idle.is_empty() and outdated.is_empty() { 75 } else { 50 }
+  good_percent = if idle.is_empty() and outdated.is_empty() {
+    flags_percent
+  } else {
+    passable_percent
+  }
+
   for machine in running {
     if earns_at_least(good_percent, machine, works, forecast) { continue }
     return for_shortfall(machine, works, forecast)
@@ -79,11 +96,15 @@ pub fn for_works(works: Works, forecast: Forecast, rank: Rank) -> Advice {
 }
 
 fn for_shortfall(machine: Machine, works: Works, forecast: Forecast) -> Advice {
-  if is_short_of_beats(works, machine) { return :give_beats(machine) }
+  if is_short_of_beats(works, machine) { return :too_few_beats(machine) }
   if not recipe.is_met(works, machine) { return :regear(machine) }
 
   // With the right wheels and enough beats, all that's left is his pace on them.
-  if forecast.is_too_slow(machine, works) { :lighten_beats(machine) } else { :fill_beats(machine) }
+  if forecast.is_too_slow(machine, works) {
+    :donkey_too_slow(machine)
+  } else {
+    :donkey_too_quick(machine)
+  }
 }
 
 fn for_overload(works: Works, running: [Machine], rank: Rank) -> Advice {
@@ -97,7 +118,7 @@ fn for_overload(works: Works, running: [Machine], rank: Rank) -> Advice {
   if is_hammer_too_much(works) and works.inertia < hammer_inertia(works.plan.grade(:forge)) {
     :fit_flywheel
   } else {
-    :lighten
+    :keeps_resting
   }
 }
 

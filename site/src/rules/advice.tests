@@ -9,6 +9,7 @@ fn advice(plan: Plan, rank: Rank = :village) -> Advice {
 fn flags(plan: Plan) -> Bool { has_flags(Works(plan), Forecast(Works(plan), Workshop())) }
 
 expect advice(Plan {}) == :begin
+expect advice(Plan {}.after(:regrade(:mill, :fine)), rank: :market_town) == :connect(:mill)
 expect advice(Plan { wheels: to_mill[..1] }) == :bridge(:mill)
 expect advice(Plan { wheels: to_mill }) == :connect(:press)
 expect advice(Plan { wheels: to_press }) == :connect(:mill)
@@ -16,19 +17,19 @@ expect advice(Plan { wheels: [oak(12, 378, 340), oak(24, 432, 388)] }) == :regea
 expect advice(Plan { wheels: to_mill + to_press + to_saw }) == :fit_cams
 expect advice(Plan { ..whole_town(), flywheels: [] }) == :fit_flywheel
 expect advice(Plan { ..whole_town(), flywheels: [village.post(:mill)] }) == :fit_flywheel
-expect advice(whole_town().after(:couple(:forge, cam([1, 2, 3])))) == :lighten
-expect advice(whole_town().after(:couple(:loom, cam([2, 4])))) == :give_beats(:loom)
+expect advice(whole_town().after(:couple(:forge, cam([1, 2, 3])))) == :keeps_resting
+expect advice(whole_town().after(:couple(:loom, cam([2, 4])))) == :too_few_beats(:loom)
 
 test "a forge that's switched out isn't blamed for his rests" {
   plan = Plan { ..whole_town(), flywheels: [] }
     .after(:couple(:forge, :clutch(false)))
     .after(:couple(:press, :fixed))
-  expect advice(plan) == :lighten
+  expect advice(plan) == :keeps_resting
 }
 
 test "near his limit, the friction of cams is enough to make him rest" {
   (coupling, expected) =
-    each((Coupling.clutch(true), Advice.connect(:saw)), (:cam([true; 6]), :lighten))
+    each((Coupling.clutch(true), Advice.connect(:saw)), (:cam([true; 6]), :keeps_resting))
   to_clock = [oak(48, 595, 174), brass(8, 595, 174), brass(48, 500, 115)]
   var plan = Plan { wheels: to_mill + to_press + to_clock }
   plan.flywheels = plan.shafts()
@@ -39,7 +40,7 @@ test "near his limit, the friction of cams is enough to make him rest" {
 }
 
 // The flags stay down for works that only seem to run well at first.
-expect advice(samples.slowly_tiring_town()) == :lighten
+expect advice(samples.slowly_tiring_town()) == :keeps_resting
 
 // The game can be won.
 expect advice(whole_town()) == :celebrate
@@ -67,7 +68,7 @@ expect advice(grand_town(), rank: each(Rank.borough, :city)) == :celebrate
 
 test "after a rebuilding, he asks for the beats and the gearing that the new grade needs" {
   (machine, expected) = each(
-    (Machine.mill, Advice.give_beats(:mill)),
+    (Machine.mill, Advice.too_few_beats(:mill)),
     (Machine.saw, Advice.regear(:saw)),
     // On their old wheels, these two are too heavy for him.
     (Machine.press, Advice.regear(:press)),
@@ -97,7 +98,7 @@ test "when he's too slow on the saw's beats, moving work off them does help" {
     .after(:couple(:forge, cam([6])))
     .after(:couple(:loom, cam([2, 3, 6])))
     .after(:couple(:mill, cam([3, 4, 5, 6])))
-  expect advice(plan, rank: :market_town) == :lighten_beats(:saw)
+  expect advice(plan, rank: :market_town) == :donkey_too_slow(:saw)
   expect saw_income(plan.after(:couple(:forge, cam([3])))) > saw_income(plan)
 }
 
@@ -106,7 +107,7 @@ test "when he's too quick on the saw's beats, more work on them or a lower ratio
   plan = Plan { wheels, flywheels: [village.post(:saw)] }
     .after(:regrade(:saw, :grand))
     .after(:couple(:saw, cam([1, 3, 5])))
-  expect advice(plan, rank: :borough) == :fill_beats(:saw)
+  expect advice(plan, rank: :borough) == :donkey_too_quick(:saw)
 
   busier = Plan { ..plan, wheels: wheels + to_mill }.after(:couple(:mill, cam([1, 3, 5])))
   lower = Plan { ..plan, wheels: to_saw[..2] + [brass(26, 769, 258), brass(34, 850, 170)] }
