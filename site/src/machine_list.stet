@@ -1,7 +1,6 @@
 // A row for each machine, with its speed, its takings and its coupling.
 import ./couplings { CouplingControls }
 import ./gauges { BeatChart }
-import ./rules/drive
 import ./rules/reading
 import ./rules/village { Machine }
 import ./state
@@ -46,8 +45,7 @@ view MachineRow(machine: Machine) {
 
 view SpeedDial(machine: Machine, speed: Int) {
   // The dial runs from half the best speed to double it.
-  live share =
-    (F64(speed) / F64(state.works.figures(machine).best_rpm * drive.one_rpm)).clamp(0.5, 2.0)
+  live share = (F64(speed) / F64(state.works.figures(machine).best_speed())).clamp(0.5, 2.0)
   live verdict = reading.for_machine(machine, state.works, state.workshop)
 
   <div class="speed">

@@ -8,6 +8,7 @@ import ./rules/forecast { Forecast }
 import ./rules/game { Game, Saved }
 import ./rules/plan { Change, Plan }
 import ./rules/rank { Rank }
+import ./rules/trial { Trial }
 import ./rules/village { Machine }
 import ./rules/works { Refusal }
 import ./turning
@@ -40,8 +41,9 @@ var forecast_start = @current.workshop
 pub live can_undo = @history.can_undo()
 pub live can_redo = @history.can_redo()
 pub live works = @current.works
-pub live forecast = Forecast(@works, @forecast_start)
-pub live next_step = advice.for_works(@works, @forecast, @rank)
+live trial = Trial(@works, @forecast_start)
+pub live forecast = Forecast(@trial)
+pub live next_step = advice.for_works(@works, @trial, @rank)
 pub live has_flags = advice.has_flags(@works, @forecast)
 pub live workshop = @current.workshop
 pub live judges = @current.judges

@@ -4,8 +4,10 @@ import ./forecast { Forecast }
 import ./grade { Grade }
 import ./rank { Rank }
 import ./recipe
+import ./trial { Trial }
 import ./village { Beat, Machine, beat_count }
 import ./works { Works, usual_rpm }
+import ./workshop { quality }
 
 pub type Advice =
   | begin
@@ -48,7 +50,7 @@ fn earns_at_least(percent: Int, machine: Machine, works: Works, forecast: Foreca
   forecast.income_of(machine) * 100 >= works.figures(machine).takings * percent
 }
 
-pub fn for_works(works: Works, forecast: Forecast, rank: Rank) -> Advice {
+pub fn for_works(works: Works, trial: Trial, rank: Rank) -> Advice {
   // The hammer is called too much for him only if it's at work, and would overload him by itself.
   claim if result == :fit_flywheel {
     works.weight(:forge) + works.friction > drive.full_pull
@@ -67,6 +69,7 @@ pub fn for_works(works: Works, forecast: Forecast, rank: Rank) -> Advice {
     recipe.is_met(works, machine)
   }
 
+  forecast = Forecast(trial)
   (running, idle) =
     (Machine.all.filter(it => works.drives(it)), Machine.all.filter(it => not works.drives(it)))
   if forecast.has_rests { return for_overload(works, running, rank) }
@@ -87,7 +90,7 @@ pub fn for_works(works: Works, forecast: Forecast, rank: Rank) -> Advice {
 
   for machine in running {
     if earns_at_least(good_percent, machine, works, forecast) { continue }
-    return for_shortfall(machine, works, forecast)
+    return for_shortfall(machine, works, trial)
   }
 
   if idle.first() is some(machine) { return :connect(machine) }
@@ -95,16 +98,31 @@ pub fn for_works(works: Works, forecast: Forecast, rank: Rank) -> Advice {
   :rebuild(machine, works.plan.grade(machine).above() else panic("it's below the top grade"))
 }
 
-fn for_shortfall(machine: Machine, works: Works, forecast: Forecast) -> Advice {
+fn for_shortfall(machine: Machine, works: Works, trial: Trial) -> Advice {
   if is_short_of_beats(works, machine) { return :too_few_beats(machine) }
   if not recipe.is_met(works, machine) { return :regear(machine) }
 
   // With the right wheels and enough beats, all that's left is his pace on them.
-  if forecast.is_too_slow(machine, works) {
-    :donkey_too_slow(machine)
-  } else {
-    :donkey_too_quick(machine)
+  if is_too_slow(machine, works, trial) { return :donkey_too_slow(machine) }
+  :donkey_too_quick(machine)
+}
+
+// Whether a machine loses more pay by turning below its best speed than by turning above it, in the
+// minute after the trial. It can do both in one lap.
+fn is_too_slow(machine: Machine, works: Works, trial: Trial) -> Bool {
+  figures = works.figures(machine)
+  var workshop = trial.last.workshop, lost_below = 0, lost_above = 0
+  for _ in 0..drive.ticks_a_minute {
+    (beat, earned) = (workshop.cam_beat(), workshop.earned_by(machine))
+    _ = workshop.tick(works)
+    speed = works.speed_of(machine, beat, workshop.drive.pace)
+    percent = quality(figures, speed)
+    if percent == 0 { continue }
+    lost = (workshop.earned_by(machine) - earned) * (100 - percent) / percent
+    if speed < figures.best_speed() { lost_below += lost } else { lost_above += lost }
   }
+
+  lost_below > lost_above
 }
 
 fn for_overload(works: Works, running: [Machine], rank: Rank) -> Advice {

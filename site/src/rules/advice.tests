@@ -2,11 +2,13 @@ import ./plan { Coupling, Plan }
 import ./samples { brass, cam, fine_town, grand_town, oak, to_mill, to_press, to_saw, whole_town }
 import ./workshop { Workshop }
 
+fn trial_of(plan: Plan) -> Trial { Trial(Works(plan), Workshop()) }
+
 fn advice(plan: Plan, rank: Rank = :village) -> Advice {
-  for_works(Works(plan), Forecast(Works(plan), Workshop()), rank)
+  for_works(Works(plan), trial_of(plan), rank)
 }
 
-fn flags(plan: Plan) -> Bool { has_flags(Works(plan), Forecast(Works(plan), Workshop())) }
+fn flags(plan: Plan) -> Bool { has_flags(Works(plan), Forecast(trial_of(plan))) }
 
 expect advice(Plan {}) == :begin
 expect advice(Plan {}.after(:regrade(:mill, :fine)), rank: :market_town) == :connect(:mill)
@@ -91,7 +93,7 @@ test "the flags go by each machine's present grade" {
   expect not flags(samples.slowly_tiring_town()) and not flags(Plan {})
 }
 
-fn saw_income(plan: Plan) -> Int { Forecast(Works(plan), Workshop()).income_of(:saw) }
+fn saw_income(plan: Plan) -> Int { Forecast(trial_of(plan)).income_of(:saw) }
 
 test "when he's too slow on the saw's beats, moving work off them does help" {
   plan = fine_town()

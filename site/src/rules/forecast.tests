@@ -3,8 +3,10 @@ import ./plan { Plan }
 import ./samples {
   cam, slowly_tiring_town, to_mill, to_press, to_saw, town_with_fast_flywheel, whole_town,
 }
+import ./works { Works }
+import ./workshop { Workshop }
 
-fn forecast(plan: Plan) -> Forecast { Forecast(Works(plan), Workshop()) }
+fn forecast(plan: Plan) -> Forecast { Forecast(Trial(Works(plan), Workshop())) }
 
 expect forecast(Plan {}).income() == 0
 expect forecast(Plan { wheels: to_mill }).income() == 60
@@ -33,7 +35,7 @@ test "the forecast is within a fiftieth of what half an hour really brings" {
   var real = Workshop(), pay = 0
   for _ in 0..30 * 600 { pay += real.tick(works) }
   income = pay / coin / 30
-  expect (Forecast(works, Workshop()).income() - income).abs() <= income.ceil_div(50)
+  expect (Forecast(Trial(works, Workshop())).income() - income).abs() <= income.ceil_div(50)
 }
 
 // Whether the forecast is right about rests, and within a fiftieth of what these hours really
@@ -47,7 +49,7 @@ fn comes_true(plan: Plan, start: Workshop, hours: Int) -> Bool {
     if real.drive.is_resting() { has_rests = true }
   }
 
-  (expected, income) = (Forecast(works, start), pay / coin / (hours * 60))
+  (expected, income) = (Forecast(Trial(works, start)), pay / coin / (hours * 60))
   expected.has_rests == has_rests and (expected.income() - income).abs() <= income.ceil_div(50)
 }
 
@@ -77,7 +79,7 @@ test "works that have two rhythms are forecast in the one that they'll fall into
   plan =
     whole_town().after(:couple(:forge, cam([1, 3, 4]))).after(:couple(:carousel, cam([3, 4, 5])))
   moving = running(whole_town(), 6000)
-  expect Forecast(Works(plan), moving).income() < forecast(plan).income() * 9 / 10
+  expect Forecast(Trial(Works(plan), moving)).income() < forecast(plan).income() * 9 / 10
   expect comes_true(plan, Workshop(), 2) and comes_true(plan, moving, 2)
 }
 

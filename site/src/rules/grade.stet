@@ -1,5 +1,6 @@
 // The grades that a machine can be built at, and what it asks and earns at each.
 import json { Json }
+import ./drive
 import ./village { Machine, beat_count }
 
 // `steps` counts from plain. `yield` and `worth` are the takings and the whole price, as multiples
@@ -19,6 +20,9 @@ pub fn Grade.below(self) -> Grade? { Grade.all.get(@steps - 1) }
 // - `takings` is the most coins that those orders bring in a minute.
 pub data Figures { best_rpm: Int, strain: Int, beats: Int, takings: Int }
   where 1 <= best_rpm <= 110 and strain > 0 and 1 <= beats <= beat_count and 1 <= takings <= 80_000
+
+// This is in the same units as his pace.
+pub fn Figures.best_speed(self) -> Int { @best_rpm * drive.one_rpm }
 
 pub fn Grade.figures(self, machine: Machine) -> Figures {
   claim result.takings == machine.plain_takings * @yield

@@ -47,7 +47,7 @@ pub fn for_machine(machine: Machine, works: Works, workshop: Workshop) -> Readin
 }
 
 fn for_speed(figures: Figures, speed: Int) -> Reading {
-  is_slow = speed < figures.best_rpm * drive.one_rpm
+  is_slow = speed < figures.best_speed()
   match quality(figures, speed) {
     90..=100 => :just_right
     65..=89 => if is_slow { :a_bit_slow } else { :a_bit_fast }

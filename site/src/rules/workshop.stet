@@ -22,7 +22,7 @@ pub fn quality(figures: Figures, speed: Amount) -> Int {
   claim if speed == figures.best_rpm * drive.one_rpm { result == 100 }
   claim if speed == 0 { result == 0 }
 
-  best = figures.best_rpm * drive.one_rpm
+  best = figures.best_speed()
   miss: Amount = 8 * (speed - best) * (speed - best)
   100 - 100 * miss / (miss + speed * best)
 }
