@@ -1,4 +1,5 @@
 // Each machine's place on the green: its shaft's footing, its belt, its house and its sign.
+import ./picture/colors { shade }
 import ./picture/machines { Drawing }
 import ./picture/villagers { Villager }
 import ./picture/wheels { move_to }
@@ -16,7 +17,7 @@ pub view Footing(machine: Machine) {
   <path d={belt} class="belt" stroke-dashoffset={turning.turns_of(machine).floor_mod(1.0) * -96.0}/>
   <g transform={move_to(post)}>
     <circle r="15" fill="#d8d3c6"/>
-    <rect x="-4" y="-4" width="8" height="8" fill="#5d4630"/>
+    <rect x="-4" y="-4" width="8" height="8" fill={shade}/>
     if machine == :mill and state.next_step.is_first_step(state.works) {
       <circle class="beacon" r="19"/>
     }

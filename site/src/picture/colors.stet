@@ -1,4 +1,4 @@
-// The paints of the buildings.
+// The paints that the pictures share.
 
 pub const plaster: Literal = "#f7ecd4"
 pub const timber: Literal = "#8a5a30"

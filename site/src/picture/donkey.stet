@@ -1,10 +1,12 @@
 // The donkey, and the track that he walks.
 import math { tau }
 import ../rules/village { Beat, beat_count }
-import ./colors { gold }
+import ./colors { gold, red }
+import ./shadow { Shadow }
 import ./teeth
 
-const track_radius = 62.0
+// He walks this far from the axle.
+const walking_radius = 62.0
 const steps_a_lap = 11.0
 
 pub view Track(beat: Beat) {
@@ -30,7 +32,7 @@ pub view Track(beat: Beat) {
 // He sets off clockwise from the top, and is seen from the side, facing the way that he's going.
 fn placement(laps: F64) -> Text {
   angle = laps.floor_mod(1.0) * tau
-  (x, y) = (track_radius * angle.sin(), -track_radius * angle.cos())
+  (x, y) = (walking_radius * angle.sin(), -walking_radius * angle.cos())
   breadth = min(0.55 + 1.5 * angle.cos().abs(), 1.0)
   facing = if angle.cos() < 0.0 { -breadth } else { breadth }
   "translate({x.to_fixed(1)} {y.to_fixed(1)}) scale({facing.to_fixed(2)} 1)"
@@ -41,7 +43,7 @@ pub view Donkey(laps: F64, is_resting: Bool, is_straining: Bool, is_crowned: Boo
   live nod = if is_resting { 26.0 } else if is_straining { 34.0 } else { @swing / 8.0 }
 
   <g class="donkey" class.resting={is_resting} transform={placement(laps)}>
-    <ellipse cy="29" rx="32" ry="6" fill="#0002" stroke="none"/>
+    <Shadow y={29} width={32}/>
     if not is_resting {
       <Leg x={-15} swing={-@swing} coat="#7f7873"/>
       <Leg x={14} swing={@swing} coat="#7f7873"/>
@@ -55,8 +57,8 @@ pub view Donkey(laps: F64, is_resting: Bool, is_straining: Bool, is_crowned: Boo
       </g>
       <rect x="-26" y="-13" width="50" height="28" rx="14"/>
       <path d="M-12 13q11-8 24 0z" fill="#e9e2d8" stroke="none"/>
-      <path d="M-12-13h19v15q-9 4-19 0z" fill="#c8452f"/>
-      <path d="M-10-2q7 3 15 0" fill="none" stroke="#f6c945"/>
+      <path d="M-12-13h19v15q-9 4-19 0z" fill={red}/>
+      <path d="M-10-2q7 3 15 0" fill="none" stroke={gold}/>
       <g transform="translate(15 -3) rotate({@nod})">
         <Head is_asleep={is_resting}/>
         if is_crowned {

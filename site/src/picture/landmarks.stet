@@ -1,7 +1,7 @@
 // What stands on the green besides the works. None of it is in a wheel's way, so it gives way.
 import ../rules/plan { Plan }
 import ../rules/rank { Rank }
-import ../rules/wheel { Coordinate, Point }
+import ../rules/wheel { Coordinate, Point, flywheel_reach }
 
 // Each is drawn within its `reach` of its place, once the town has this many charters.
 pub table Kind | reach: Int | charters: Int {
@@ -40,9 +40,8 @@ const all: List<Landmark> = [
   landmark(:cathedral, 110, 104), landmark(:statue, 1156, 552), landmark(:boat, 1152, 140),
 ]
 
-// These take in the tips of a wheel's teeth, and a flywheel's tire.
+// This takes in the tips of a wheel's teeth.
 const tooth_reach = 5
-const flywheel_reach = 35
 
 pub fn standing(plan: Plan, rank: Rank) -> List<Landmark> {
   all.filter(it => it.kind.charters <= rank.charters and not it.is_covered(plan))

@@ -6,10 +6,11 @@ import ../rules/wheel { Point, Wheel }
 import ./colors {
   blue, brick, glass, gold, iron, marble, plaster, purple, red, shade, stone, timber,
 }
+import ./shadow { Shadow }
 import ./teeth
 
 pub view Drawing(machine: Machine, grade: Grade, turns: F64) {
-  <ellipse cy="42" rx="72" ry="11" fill="#0002" stroke="none"/>
+  <Shadow y={42} width={72} depth={11}/>
   match machine {
     :mill => <Shed roof="#d9b45a" grade={grade}><Mill turns={turns}/></Shed>
     :press => <Shed roof="#c9694a" grade={grade}><Press turns={turns}/></Shed>
@@ -243,7 +244,7 @@ view ClockTower(grade: Grade, turns: F64) {
   </g>
 }
 
-const horse_colors: List<Literal> = ["#fffaec", "#8cc3d4", "#f3b2a4", "#f6c945"]
+const horse_colors: List<Literal> = ["#fffaec", glass, "#f3b2a4", gold]
 
 view Carousel(grade: Grade, turns: F64) {
   paint = match grade {

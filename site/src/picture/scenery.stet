@@ -1,7 +1,9 @@
 // The ground, and what stands on it: grass, fields, a stream, trees and cottages.
 import ../rules/rank { Rank }
 import ../rules/village
+import ./colors { glass, plaster }
 import ./landmarks { Landmark }
+import ./shadow { Shadow }
 import ./town
 import ./wheels { move_to }
 
@@ -52,7 +54,7 @@ pub view Scenery(rank: Rank) {
       stroke-width="32"
     />
     <path d={stream} stroke="#dfe3b0" stroke-width="50"/>
-    <path d={stream} stroke="#8cc3d4" stroke-width="38"/>
+    <path d={stream} stroke={glass} stroke-width="38"/>
     <path d={stream} stroke="#d6eff3" stroke-width="2.5" stroke-dasharray="14 38"/>
   </g>
 }
@@ -79,7 +81,7 @@ pub view Landmarks(landmarks: [Landmark]) {
 
 view Tree(leaves: Literal) {
   <g transform="translate(0 11)" stroke="#4d6538">
-    <ellipse cy="14" rx="20" ry="5" fill="#0002" stroke="none"/>
+    <Shadow y={14} width={20} depth={5}/>
     <path d="M0 13V-6" stroke="#6b4a2b" stroke-width="6"/>
     <path d="M-14 0a12 12 0 0 1-3-23a17 17 0 0 1 34 0a12 12 0 0 1-3 23z" fill={leaves}/>
     <path d="M-10-12v.1M3-26v.1M12-10v.1" stroke-width="4"/>
@@ -88,10 +90,10 @@ view Tree(leaves: Literal) {
 
 view Cottage() {
   <g transform="translate(0 10)">
-    <ellipse cy="16" rx="36" ry="6" fill="#0002" stroke="none"/>
-    <path d="M-26 16v-28h52v28zM10-30v-10h8v10" fill="#f7ecd4"/>
+    <Shadow y={16} width={36}/>
+    <path d="M-26 16v-28h52v28zM10-30v-10h8v10" fill={plaster}/>
     <path d="M-32-10l10-22h44l10 22z" fill="#c9694a"/>
     <path d="M-16 16V-1h11v17z" fill="#6b4a2b"/>
-    <path d="M6-2h11v9H6z" fill="#8cc3d4"/>
+    <path d="M6-2h11v9H6z" fill={glass}/>
   </g>
 }

@@ -4,13 +4,10 @@ import ./colors {
 }
 import ./donkey { GoldenDonkey }
 import ./machines { Dome, Pennant }
+import ./shadow { Shadow }
 import ./villagers { Villager }
 
 const awnings: List<Literal> = [red, blue, purple, "#5d9a3c"]
-
-view Shadow(y: Int, width: Int) {
-  <ellipse cy={y} rx={width} ry="6" fill="#0002" stroke="none"/>
-}
 
 pub view Stall(kind: Int) {
   <Shadow y={26} width={32}/>

@@ -1,14 +1,15 @@
 // The people of the village, and the flags that they hang out.
 import ../rules/village
+import ./colors { blue, gold, red }
 
-const colors: List<Literal> = ["#4f86a8", "#c8452f", "#f6c945", "#8c6c9c", "#fffaec"]
+const dyes: List<Literal> = [blue, red, gold, "#8c6c9c", "#fffaec"]
 const skins: List<Literal> = ["#f0c9a0", "#c68d5e", "#8f5f3d"]
 
 // A villager stands on the origin.
 pub view Villager(kind: Int) {
   <g class="villager">
     <path d="M-3 0v-6M3 0v-6" stroke-width="3"/>
-    <path d="M-8-6q0-15 8-15t8 15z" fill={colors[kind % colors.size]}/>
+    <path d="M-8-6q0-15 8-15t8 15z" fill={dyes[kind % dyes.size]}/>
     <circle cy="-25" r="6" fill={skins[kind % skins.size]}/>
     <path d="M-2-25v.6M2-25v.6"/>
     if kind % 2 == 0 {
@@ -30,7 +31,7 @@ pub view Bunting() {
       along = F64(x % swag_width) / F64(swag_width)
       <path
         d="M-11 0h22L0 26z"
-        fill={colors[flag % colors.size]}
+        fill={dyes[flag % dyes.size]}
         transform="translate({x} {4.0 + 144.0 * along * (1.0 - along)}) rotate({25.0 - 50.0 * along})"
       />
     }

@@ -7,7 +7,9 @@ pub type Obstacle = edge | donkey | house(Machine) | post(Machine) | wheel | sha
 // Wheels that don't mesh need this much between them, or the tips of their teeth would catch.
 const tooth_clearance = 9
 const shaft_spacing = 24
-const track_radius = 104
+
+// No wheel may come nearer than this to the axle, or it would be in his way.
+const donkey_clearance = 104
 
 pub fn first_obstacle(wheels: [Wheel]) -> Obstacle? {
   for index, wheel in wheels {
@@ -21,7 +23,7 @@ pub fn obstacle(wheel: Wheel, others: [Wheel]) -> Obstacle? {
   (at, radius) = (wheel.at, wheel.radius())
   if not (radius <= at.x <= village.width - radius) { return :edge }
   if not (radius <= at.y <= village.height - radius) { return :edge }
-  if at.is_within(track_radius + radius, great_wheel.at) { return :donkey }
+  if at.is_within(donkey_clearance + radius, great_wheel.at) { return :donkey }
   if clash(wheel, great_wheel) or others.any(other => clash(wheel, other)) { return :wheel }
   if others.any(other => other.at != at and other.at.is_within(shaft_spacing, at)) { return :shaft }
 

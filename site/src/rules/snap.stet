@@ -2,15 +2,12 @@
 import ./plan { Change, Plan }
 import ./room
 import ./village { Machine }
-import ./wheel { Point, Wheel }
+import ./wheel { Point, Wheel, flywheel_reach }
 import ./works { Works }
 
 // How far the pointer may be from a shaft, or from a place to mesh, and still be drawn to it.
 const shaft_reach = 24
 const mesh_reach = 36
-
-// This takes in a flywheel's tire, which is wider than the smallest wheels.
-const flywheel_reach = 35
 
 // Where to put a wheel that's held at `held.at`. A shaft comes first, and then a gap to bridge.
 pub fn settle(works: Works, held: Wheel) -> Point {

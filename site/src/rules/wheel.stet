@@ -33,6 +33,9 @@ pub data Wheel { at: Point, teeth: Teeth, material: Material = :oak }
 // The donkey walks inside this one, and everything else is driven from its rim.
 pub const great_wheel = Wheel { at: Point { x: 600, y: 390 }, teeth: 60 }
 
+// This takes in a flywheel's tire, which is wider than the smallest wheels.
+pub const flywheel_reach = 35
+
 // How far from a perfect fit two wheels may be, and still mesh.
 const play = 2
 
