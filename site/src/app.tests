@@ -1,5 +1,5 @@
 import test_tabs { BrowserTab, css, open_tab, wait }
-import ./playing { poses, resume }
+import ./playing { click_at, open_game, places, poses, purse, resume, shown }
 import ./rules/plan { Plan }
 import ./rules/samples { fine_town, oak, to_mill, whole_town }
 
@@ -11,6 +11,29 @@ test "the donkey sets off by himself, with 30 coins in the purse" {
   start = tab.attribute(css(".donkey"), "transform")
   wait(1s)
   expect tab.attribute(css(".donkey"), "transform") != start
+}
+
+// Where a ring is drawn on the green.
+fn center_of(tab: BrowserTab, ring: Str) -> (F64, F64) {
+  [x, y] = ["cx", "cy"].filter_map(name => tab.attribute(css(ring), name)?.to_float()) else {
+    panic("a ring has a center")
+  }
+
+  (x, y)
+}
+
+test "README.md's first two wheels take a new game from 30 coins to 60 a minute" {
+  tab = open_game()
+  expect purse(tab) == "30" and shown(tab, ".rate") == "+0 a minute"
+  tab.click("20 teeth")
+  [shaft] = places(tab, "g:has(> .beacon)") else panic("one shaft has a ring round it")
+  click_at(tab, F64(shaft.x), F64(shaft.y))
+  expect purse(tab) == "18" and tab.count(css(".bridge")) == 2
+
+  (x, y) = center_of(tab, ":nth-child({each(1, 2)} of .bridge)")
+  click_at(tab, x, y)
+  expect purse(tab) == "9" and shown(tab, ".mill h3") == "Millstone ×3"
+  expect shown(tab, ".rate") == "+60 a minute"
 }
 
 test "each machine's sign gives its best speed" {
