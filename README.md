@@ -214,7 +214,7 @@ the *grand town*.
 
 - **Tested** against runs of several hours: With the whole town's flywheels moved and up to five
   lobes changed, the forecast is within 2%, and right about whether he rests, at least 98 times in
-  100. The fine and grand towns are each tested against an hour's run.
+  a hundred. The fine and grand towns are each tested against an hour's run.
 - **Tested:** The flags go up when all seven machines are forecast to earn three quarters of their
   best, with no rests. The judges go by real takings, so a spell with a slow start can fail under
   them.
